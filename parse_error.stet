@@ -1,0 +1,21 @@
+// What's wrong with a selector's text, and where.
+
+// `offset` counts bytes from 0. `line` and `column` count from 1, and a column is a character.
+pub data ParseError { problem: Problem, offset: Size, line: Int, column: Int }
+
+pub type Problem =
+  | expected(Text)  // Says in words what should have come here.
+  | invalid_escape
+
+ParseError is Shown {
+  fn text(self) -> Text { "line {@line}, column {@column}: {@problem}" }
+}
+
+Problem is Shown {
+  fn text(self) -> Text {
+    match self {
+      :expected(what) => "expected {what}"
+      :invalid_escape => "this backslash isn't followed by a character or a valid code for one"
+    }
+  }
+}

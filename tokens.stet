@@ -1,0 +1,78 @@
+// Reads the small pieces that a selector is written in.
+
+import scan { Scanner }
+import ./parse_error { ParseError, Problem }
+
+const spaces = ascii_set(" \t\n\r\u{c}")
+
+pub fn error_at(input: Scanner, offset: Size, take problem: Problem) -> ParseError {
+  position = scan.position(input.text, offset)
+  ParseError { problem, offset, line: position.line, column: position.column }
+}
+
+pub fn expected(input: Scanner, what: Str) -> ParseError {
+  error_at(input, input.offset(), :expected(what))
+}
+
+pub fn skip_spaces(edit input: Scanner) {
+  claim input.remaining() <= old input.remaining()
+
+  input.skip_while(spaces)
+}
+
+pub fn is_at_name(input: Scanner) -> Bool {
+  input.peek() is some(char) and (char == '\\' or is_name_char(char))
+}
+
+// Reads a name and resolves its escapes. `what` describes it, for the error if there isn't one.
+pub fn read_name(edit input: Scanner, what: Str) -> Text {
+  if not is_at_name(input) { fail expected(input, what) }
+
+  var name = ""
+  loop {
+    name.add(input.eat_chars_while(is_name_char))
+    if input.peek() != '\\' { return name }
+    name.push_char(read_escape(edit input))
+  }
+}
+
+// These are CSS's ranges. They leave out the likes of a no-break space and a curly quote, which
+// would otherwise be pasted into a name unseen, and make it match nothing.
+fn is_name_char(char: Char) -> Bool {
+  match char {
+    'a'..='z' | 'A'..='Z' | '0'..='9' | '-' | '_' => true
+    '\u{b7}' | '\u{c0}'..='\u{d6}' | '\u{d8}'..='\u{f6}' | '\u{f8}'..='\u{37d}' => true
+    '\u{37f}'..='\u{1fff}' | '\u{200c}' | '\u{200d}' | '\u{203f}' | '\u{2040}' => true
+    '\u{2070}'..='\u{218f}' | '\u{2c00}'..='\u{2fef}' | '\u{3001}'..='\u{d7ff}' => true
+    '\u{f900}'..='\u{fdcf}' | '\u{fdf0}'..='\u{fffd}' | '\u{10000}'..='\u{10ffff}' => true
+    else => false
+  }
+}
+
+// Reads a backslash, and then either a character or up to six hex digits and an optional space.
+fn read_escape(edit input: Scanner) -> Char {
+  start = input.offset()
+  _ = input.eat("\\")
+
+  var code: u32 = 0, digits = 0
+  while digits < 6 and input.peek()?.to_digit(16) is some(digit) {
+    _ = input.next()
+    code = code * 16 + u32(digit)
+    digits += 1
+  }
+
+  if digits == 0 {
+    if input.next() is some(char) and not is_line_break(char) { return char }
+  } else if code != 0 and Char.of(code) is some(char) {
+    _ = eat_line_break(edit input) or input.eat(" ") or input.eat("\t")
+    return char
+  }
+
+  fail error_at(input, start, :invalid_escape)
+}
+
+fn is_line_break(char: Char) -> Bool { char is '\n' | '\r' | '\u{c}' }
+
+fn eat_line_break(edit input: Scanner) -> Bool {
+  input.eat("\r\n") or input.eat("\n") or input.eat("\r") or input.eat("\u{c}")
+}

@@ -1,0 +1,11 @@
+// The functions that a caller supplies for reading its own nodes.
+
+pub trait Tree {
+  // Stands for one node, as an index, a handle or a path does. No two nodes may be equal.
+  type Node: Key + Copy + Owned
+
+  // The kind of node, such as "button".
+  name(self, node: Self.Node) -> Str
+  id(self, node: Self.Node) -> Str?
+  has_class(self, node: Self.Node, class: Str) -> Bool
+}
