@@ -1,9 +1,50 @@
 // Decides whether a node matches a selector.
 
-import ./syntax { Test }
+import ./syntax { Chain, Test }
 import ./tree { Tree }
 
-pub fn passes<T: Tree>(tree: T, node: T.Node, test: Test) -> Bool {
+// A search that has taken the steps before `step`, and so has come to `node`.
+data Attempt<Node: Owned> { step: Size, node: Node }
+
+// Looks for nodes that fit a chain of steps.
+//
+// Trying every combination of ancestors and siblings could take exponential time. But a nearer
+// candidate has all the ancestors, or all the earlier siblings, that a farther one has. So once
+// the next search of the same kind has begun, going back to an older one can't help, and only the
+// latest of each kind is kept. To resume one is to follow its relation again, from the candidate
+// that failed.
+pub fn search<T: Tree>(tree: T, chain: Chain, subject: T.Node) -> Bool {
+  var now = Attempt { step: 0, node: subject }
+  var next_ancestor: Attempt<T.Node>? = none, next_sibling: Attempt<T.Node>? = none
+  while now.step < chain.steps.size {
+    reached: T.Node? = match chain.steps[now.step] {
+      :test(test) => if passes(tree, now.node, test) { now.node } else { none }
+      :follow(:parent | :ancestor) => tree.parent(now.node)
+      :follow(:previous_sibling | :earlier_sibling) => tree.previous_sibling(now.node)
+    }
+
+    if reached is some(node) {
+      match chain.steps[now.step] {
+        :follow(:ancestor) => {
+          next_ancestor = Attempt { step: now.step, node }
+          next_sibling = none
+        }
+        // The other siblings would only lead to this parent again.
+        :follow(:parent) => next_sibling = none
+        :follow(:earlier_sibling) => next_sibling = Attempt { step: now.step, node }
+        :follow(:previous_sibling) | :test(_) => {}
+      }
+
+      now = Attempt { step: now.step + 1, node }
+    } else {
+      now = next_sibling.take() else next_ancestor.take() else return false
+    }
+  }
+
+  true
+}
+
+fn passes<T: Tree>(tree: T, node: T.Node, test: Test) -> Bool {
   match test {
     :anything => true
     :name(name) => tree.name(node) == name

@@ -1,24 +1,52 @@
 // Turns a selector's text into its parts.
 
 import scan { Scanner }
-import ./syntax { Test }
+import ./syntax { Chain, Relation, Step, Test }
 import ./tokens { expected, is_at_name, read_name, skip_spaces }
 
-pub fn parse(text: Str) -> List<Test> {
+pub fn parse(text: Str) -> Chain {
   var input = scan.new(text)
-  skip_spaces(edit input)
-  tests = read_compound(edit input)
-  skip_spaces(edit input)
+  chain = read_chain(edit input)
   if not input.is_at_end() { fail expected(input, "the end of the selector") }
-  tests
+  chain
+}
+
+// Reads one selector, and the spaces around it.
+fn read_chain(edit input: Scanner) -> Chain {
+  skip_spaces(edit input)
+  var groups: List<List<Step>> = [read_compound(edit input)]
+  while read_relation(edit input) is some(relation) {
+    groups.push([:follow(relation)])
+    groups.push(read_compound(edit input))
+  }
+
+  var steps = List<Step>()
+  while groups.pop() is some(group) { steps.append(group) }
+  Chain { steps }
+}
+
+// Reads a relation and the spaces around it. Returns none if the selector ends here.
+fn read_relation(edit input: Scanner) -> Relation? {
+  start = input.offset()
+  skip_spaces(edit input)
+  relation: Relation = match try input.peek() {
+    '>' => :parent
+    '+' => :previous_sibling
+    '~' => :earlier_sibling
+    else => return if input.offset() > start { :ancestor } else { none }
+  }
+
+  _ = input.next()
+  skip_spaces(edit input)
+  relation
 }
 
 // Reads the tests of one node, such as button.primary#save.
-fn read_compound(edit input: Scanner) -> List<Test> {
-  var tests = List<Test>()
-  while read_test(edit input, tests.is_empty()) is some(test) { tests.push(test) }
-  if tests.is_empty() { fail expected(input, "a selector") }
-  tests
+fn read_compound(edit input: Scanner) -> List<Step> {
+  var steps = List<Step>()
+  while read_test(edit input, steps.is_empty()) is some(test) { steps.push(:test(test)) }
+  if steps.is_empty() { fail expected(input, "a selector") }
+  steps
 }
 
 // Returns none if no test starts here. A name or a * can only be a node's first test.

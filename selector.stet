@@ -6,7 +6,7 @@ pub module
 import ./matcher
 import ./parse_error
 import ./parser
-import ./syntax { Test }
+import ./syntax { Chain }
 import ./tree as trees
 
 // The functions that you supply for reading your own nodes.
@@ -15,10 +15,10 @@ pub trait Tree = trees.Tree
 pub type ParseError = parse_error.ParseError
 pub type Problem = parse_error.Problem
 
-pub type Selector { tests: List<Test> }
+pub type Selector { chain: Chain }
 
-pub fn parse(text: Str) -> Selector fails ParseError { Selector { tests: parser.parse(text) } }
+pub fn parse(text: Str) -> Selector fails ParseError { Selector { chain: parser.parse(text) } }
 
 pub fn Selector.matches<T: Tree>(self, tree: T, node: T.Node) -> Bool {
-  @tests.all(test => matcher.passes(tree, node, test))
+  matcher.search(tree, @chain, node)
 }

@@ -8,4 +8,8 @@ pub trait Tree {
   name(self, node: Self.Node) -> Str
   id(self, node: Self.Node) -> Str?
   has_class(self, node: Self.Node, class: Str) -> Bool
+
+  // Siblings have the same parent, or all have none. Following these must never lead in a circle.
+  parent(self, node: Self.Node) -> Self.Node?
+  previous_sibling(self, node: Self.Node) -> Self.Node?
 }

@@ -2,7 +2,13 @@
 
 import selector { Tree }
 
-pub data Item { name: Text, id: Text? = none, classes: List<Text> = [] }
+pub data Item {
+  name: Text,
+  id: Text? = none,
+  classes: List<Text> = [],
+  parent: Int? = none,
+  previous: Int? = none,
+}
 
 // A node is its item's index, so the nodes of an outline are its lines, counted from 0.
 pub data Outline { items: List<Item> }
@@ -13,10 +19,27 @@ pub Outline is Tree {
   fn name(self, node: Int) -> Str { @items[node].name }
   fn id(self, node: Int) -> Str? { try @items[node].id }
   fn has_class(self, node: Int, class: Str) -> Bool { @items[node].classes.has(class) }
+  fn parent(self, node: Int) -> Int? { @items[node].parent }
+  fn previous_sibling(self, node: Int) -> Int? { @items[node].previous }
 }
 
-// Each line is a name, and then words such as #id and .class.
-pub fn outline(text: Str) -> Outline { Outline { items: text.lines().map(read_item) } }
+// Each line is a name, and then words such as #id and .class. A level is two spaces.
+pub fn outline(text: Str) -> Outline {
+  nested(text.lines().map(line => ((line.size - line.trim_start().size) / 2, read_item(line))))
+}
+
+// Links items by their levels. An item can be at most one level deeper than the one before it.
+pub fn nested(rows: [(Int, Item)]) -> Outline {
+  var items = List<Item>(), latest_by_level = List<Int>()
+  for node, (level, item) in rows {
+    previous = latest_by_level.get(level)
+    items.push(Item { ..item, parent: latest_by_level.get(level - 1), previous })
+    latest_by_level.truncate(level)
+    latest_by_level.push(node)
+  }
+
+  Outline { items }
+}
 
 fn read_item(line: Str) -> Item {
   words = line.words().list()
