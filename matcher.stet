@@ -50,5 +50,8 @@ fn passes<T: Tree>(tree: T, node: T.Node, test: Test) -> Bool {
     :name(name) => tree.name(node) == name
     :id(id) => tree.id(node) is some(own) and own == id
     :class(class) => tree.has_class(node, class)
+    :has_attribute(name) => tree.attribute(node, name) is not none
+    :attribute(name, comparison) =>
+      tree.attribute(node, name) is some(value) and comparison.accepts(value)
   }
 }

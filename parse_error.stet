@@ -6,6 +6,7 @@ pub data ParseError { problem: Problem, offset: Size, line: Int, column: Int }
 pub type Problem =
   | expected(Text)  // Says in words what should have come here.
   | invalid_escape
+  | unclosed_string
 
 ParseError is Shown {
   fn text(self) -> Text { "line {@line}, column {@column}: {@problem}" }
@@ -16,6 +17,7 @@ Problem is Shown {
     match self {
       :expected(what) => "expected {what}"
       :invalid_escape => "this backslash isn't followed by a character or a valid code for one"
+      :unclosed_string => "this string isn't closed on its line"
     }
   }
 }

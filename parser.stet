@@ -1,8 +1,9 @@
 // Turns a selector's text into its parts.
 
 import scan { Scanner }
+import ./comparison { Comparison, Operator }
 import ./syntax { Chain, Relation, Step, Test }
-import ./tokens { expected, is_at_name, read_name, skip_spaces }
+import ./tokens { expected, is_at_name, read_name, read_value, skip_spaces }
 
 pub fn parse(text: Str) -> Chain {
   var input = scan.new(text)
@@ -55,5 +56,32 @@ fn read_test(edit input: Scanner, is_first: Bool) -> Test? {
   if is_first and is_at_name(input) { return :name(read_name(edit input, "a name")) }
   if input.eat("#") { return :id(read_name(edit input, "an identifier")) }
   if input.eat(".") { return :class(read_name(edit input, "a class")) }
+  if input.eat("[") { return read_attribute(edit input) }
   none
+}
+
+// Reads what follows the [ of a test such as [hidden] or [label^="save" i].
+fn read_attribute(edit input: Scanner) -> Test {
+  skip_spaces(edit input)
+  name = read_name(edit input, "an attribute's name")
+  skip_spaces(edit input)
+  if input.eat("]") { return :has_attribute(name) }
+
+  operator = read_operator(edit input)
+  skip_spaces(edit input)
+  wanted = read_value(edit input)
+  skip_spaces(edit input)
+  ignores_case = input.eat("i") or input.eat("I")
+  if not ignores_case { _ = input.eat("s") or input.eat("S") }
+  skip_spaces(edit input)
+  if not input.eat("]") { fail expected(input, "]") }
+  :attribute(name, Comparison { operator, wanted, ignores_case })
+}
+
+fn read_operator(edit input: Scanner) -> Operator {
+  for operator in Operator.all {
+    if input.eat(operator.symbol) { return operator }
+  }
+
+  fail expected(input, "] or one of = ~= |= ^= $= *=")
 }

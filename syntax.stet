@@ -1,7 +1,15 @@
 // A selector, once it's been parsed.
 
+import ./comparison { Comparison }
+
 // Something that's asked of one node.
-pub type Test = anything | name(Text) | id(Text) | class(Text)
+pub type Test =
+  | anything
+  | name(Text)
+  | id(Text)
+  | class(Text)
+  | has_attribute(Text)
+  | attribute(Text, Comparison)
 
 // The ways to get from one node to another. They're written as `>`, a space, `+` and `~`.
 pub type Relation = parent | ancestor | previous_sibling | earlier_sibling

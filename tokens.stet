@@ -36,6 +36,44 @@ pub fn read_name(edit input: Scanner, what: Str) -> Text {
   }
 }
 
+// Reads a string in quotes, or a bare word. That may have dots, so that 0.5 needs no quotes.
+pub fn read_value(edit input: Scanner) -> Text {
+  if input.peek() is some(quote) and quote is '"' | '\'' { return read_string(edit input, quote) }
+
+  var value = ""
+  while is_at_name(input) or input.peek() == '.' {
+    value.add(if input.eat(".") { "." } else { read_name(edit input, "a value") })
+  }
+
+  if value.is_empty() { fail expected(input, "a value") }
+  value
+}
+
+fn read_string(edit input: Scanner, quote: Char) -> Text {
+  start = input.offset()
+  _ = input.next()
+
+  var value = ""
+  loop {
+    value.add(
+      input.eat_chars_while(char => char != quote and char != '\\' and not is_line_break(char))
+    )
+    if input.peek() != '\\' { break }
+    if not eat_line_continuation(edit input) { value.push_char(read_escape(edit input)) }
+  }
+
+  if input.next() != quote { fail error_at(input, start, :unclosed_string) }
+  value
+}
+
+// A backslash at the end of a line lets a string go on.
+fn eat_line_continuation(edit input: Scanner) -> Bool {
+  var ahead = input
+  if not (ahead.eat("\\") and eat_line_break(edit ahead)) { return false }
+  input = ahead
+  true
+}
+
 // These are CSS's ranges. They leave out the likes of a no-break space and a curly quote, which
 // would otherwise be pasted into a name unseen, and make it match nothing.
 fn is_name_char(char: Char) -> Bool {

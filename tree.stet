@@ -9,6 +9,9 @@ pub trait Tree {
   id(self, node: Self.Node) -> Str?
   has_class(self, node: Self.Node, class: Str) -> Bool
 
+  // Returns none if the node doesn't have the attribute.
+  attribute(self, node: Self.Node, name: Str) -> Text?
+
   // Siblings have the same parent, or all have none. Following these must never lead in a circle.
   parent(self, node: Self.Node) -> Self.Node?
   previous_sibling(self, node: Self.Node) -> Self.Node?

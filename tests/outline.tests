@@ -6,6 +6,7 @@ pub data Item {
   name: Text,
   id: Text? = none,
   classes: List<Text> = [],
+  attributes: Map<Text, Text> = Map(),
   parent: Int? = none,
   previous: Int? = none,
 }
@@ -19,11 +20,12 @@ pub Outline is Tree {
   fn name(self, node: Int) -> Str { @items[node].name }
   fn id(self, node: Int) -> Str? { try @items[node].id }
   fn has_class(self, node: Int, class: Str) -> Bool { @items[node].classes.has(class) }
+  fn attribute(self, node: Int, name: Str) -> Text? { @items[node].attributes.get(name) }
   fn parent(self, node: Int) -> Int? { @items[node].parent }
   fn previous_sibling(self, node: Int) -> Int? { @items[node].previous }
 }
 
-// Each line is a name, and then words such as #id and .class. A level is two spaces.
+// Each line is a name, and then words such as #id, .class and key=value. A level is two spaces.
 pub fn outline(text: Str) -> Outline {
   nested(text.lines().map(line => ((line.size - line.trim_start().size) / 2, read_item(line))))
 }
@@ -47,6 +49,7 @@ fn read_item(line: Str) -> Item {
   for word in words[1..] {
     if word.strip_prefix("#") is some(id) { item.id = id }
     if word.strip_prefix(".") is some(class) { item.classes.push(class) }
+    if word.cut('=') is (key, some(value)) { item.attributes[key] = value }
   }
 
   item
