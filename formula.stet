@@ -20,6 +20,15 @@ pub fn Formula.selects(self, position: Position) -> Bool {
   distance % @step == 0 and distance / @step >= 0
 }
 
+// Whether it's no use counting on from this position.
+pub fn Formula.ends_before(self, position: Position) -> Bool {
+  claim every later: Position {
+    if result and later >= position { not @selects(later) }
+  }
+
+  @step <= 0 and @offset < position
+}
+
 // Unlike an Int, this has no limit.
 spec data Natural { value: Int }
 

@@ -1,5 +1,6 @@
 // Decides whether a node matches a selector.
 
+import ./counting { at_end }
 import ./syntax { Chain, Test }
 import ./tree { Tree }
 
@@ -53,5 +54,9 @@ fn passes<T: Tree>(tree: T, node: T.Node, test: Test) -> Bool {
     :has_attribute(name) => tree.attribute(node, name) is not none
     :attribute(name, comparison) =>
       tree.attribute(node, name) is some(value) and comparison.accepts(value)
+    :root => tree.parent(node) is none
+    :position(counting) => counting.selects(tree, node)
+    :only(among) =>
+      at_end(:first, among).selects(tree, node) and at_end(:last, among).selects(tree, node)
   }
 }

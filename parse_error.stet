@@ -5,6 +5,8 @@ pub data ParseError { problem: Problem, offset: Size, line: Int, column: Int }
 
 pub type Problem =
   | expected(Text)  // Says in words what should have come here.
+  | unknown_pseudo_class(Text)
+  | number_too_large
   | invalid_escape
   | unclosed_string
 
@@ -16,6 +18,8 @@ Problem is Shown {
   fn text(self) -> Text {
     match self {
       :expected(what) => "expected {what}"
+      :unknown_pseudo_class(name) => "unknown pseudo-class :{name}"
+      :number_too_large => "this number doesn't fit in 64 bits"
       :invalid_escape => "this backslash isn't followed by a character or a valid code for one"
       :unclosed_string => "this string isn't closed on its line"
     }

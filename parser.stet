@@ -2,8 +2,12 @@
 
 import scan { Scanner }
 import ./comparison { Comparison, Operator }
+import ./counting { Among, Counting, End, at_end }
+import ./formula_parser { read_formula }
 import ./syntax { Chain, Relation, Step, Test }
-import ./tokens { expected, is_at_name, read_name, read_value, skip_spaces }
+import ./tokens {
+  eat_no_case, error_at, expected, is_at_name, read_name, read_symbol, read_value, skip_spaces,
+}
 
 pub fn parse(text: Str) -> Chain {
   var input = scan.new(text)
@@ -57,7 +61,37 @@ fn read_test(edit input: Scanner, is_first: Bool) -> Test? {
   if input.eat("#") { return :id(read_name(edit input, "an identifier")) }
   if input.eat(".") { return :class(read_name(edit input, "a class")) }
   if input.eat("[") { return read_attribute(edit input) }
+  if input.peek() == ':' { return read_pseudo_class(edit input) }
   none
+}
+
+fn read_pseudo_class(edit input: Scanner) -> Test {
+  start = input.offset()
+  read_symbol(edit input, ":")
+  name = read_name(edit input, "a pseudo-class")
+  match name.lower_ascii() {
+    "root" => :root
+    "first-child" => :position(at_end(:first, :all_siblings))
+    "last-child" => :position(at_end(:last, :all_siblings))
+    "only-child" => :only(:all_siblings)
+    "nth-child" => read_counting(edit input, :first, :all_siblings)
+    "nth-last-child" => read_counting(edit input, :last, :all_siblings)
+    "first-of-type" => :position(at_end(:first, :same_name))
+    "last-of-type" => :position(at_end(:last, :same_name))
+    "only-of-type" => :only(:same_name)
+    "nth-of-type" => read_counting(edit input, :first, :same_name)
+    "nth-last-of-type" => read_counting(edit input, :last, :same_name)
+    else => fail error_at(input, start, :unknown_pseudo_class(name))
+  }
+}
+
+fn read_counting(edit input: Scanner, from: End, among: Among) -> Test {
+  read_symbol(edit input, "(")
+  skip_spaces(edit input)
+  formula = read_formula(edit input)
+  skip_spaces(edit input)
+  read_symbol(edit input, ")")
+  :position(Counting { from, among, formula })
 }
 
 // Reads what follows the [ of a test such as [hidden] or [label^="save" i].
@@ -71,10 +105,10 @@ fn read_attribute(edit input: Scanner) -> Test {
   skip_spaces(edit input)
   wanted = read_value(edit input)
   skip_spaces(edit input)
-  ignores_case = input.eat("i") or input.eat("I")
-  if not ignores_case { _ = input.eat("s") or input.eat("S") }
+  ignores_case = eat_no_case(edit input, "i")
+  if not ignores_case { _ = eat_no_case(edit input, "s") }
   skip_spaces(edit input)
-  if not input.eat("]") { fail expected(input, "]") }
+  read_symbol(edit input, "]")
   :attribute(name, Comparison { operator, wanted, ignores_case })
 }
 

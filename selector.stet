@@ -12,6 +12,7 @@ import ./tree as trees
 // The functions that you supply for reading your own nodes.
 pub trait Tree = trees.Tree
 
+pub type Place = trees.Place
 pub type ParseError = parse_error.ParseError
 pub type Problem = parse_error.Problem
 

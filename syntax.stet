@@ -1,6 +1,7 @@
 // A selector, once it's been parsed.
 
 import ./comparison { Comparison }
+import ./counting { Among, Counting }
 
 // Something that's asked of one node.
 pub type Test =
@@ -10,6 +11,9 @@ pub type Test =
   | class(Text)
   | has_attribute(Text)
   | attribute(Text, Comparison)
+  | root
+  | position(Counting)
+  | only(Among)
 
 // The ways to get from one node to another. They're written as `>`, a space, `+` and `~`.
 pub type Relation = parent | ancestor | previous_sibling | earlier_sibling

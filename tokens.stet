@@ -20,6 +20,17 @@ pub fn skip_spaces(edit input: Scanner) {
   input.skip_while(spaces)
 }
 
+// Reads some punctuation that has to come next.
+pub fn read_symbol(edit input: Scanner, symbol: Str) {
+  if not input.eat(symbol) { fail expected(input, symbol) }
+}
+
+// Reads an ASCII word in upper or lower case if it comes next, and returns whether it did.
+pub fn eat_no_case(edit input: Scanner, word: Str) -> Bool {
+  ahead = input.rest.first_bytes(word.size)
+  ahead.equals_no_case_ascii(word) and input.eat(ahead)
+}
+
 pub fn is_at_name(input: Scanner) -> Bool {
   input.peek() is some(char) and (char == '\\' or is_name_char(char))
 }

@@ -15,4 +15,11 @@ pub trait Tree {
   // Siblings have the same parent, or all have none. Following these must never lead in a circle.
   parent(self, node: Self.Node) -> Self.Node?
   previous_sibling(self, node: Self.Node) -> Self.Node?
+  next_sibling(self, node: Self.Node) -> Self.Node?
+
+  // This is optional. Without it, :nth-child counts a node's siblings one by one.
+  place(self, _node: Self.Node) -> Place? { none }
 }
+
+// How many siblings are on each side of a node.
+pub data Place { before: Size, after: Size }

@@ -9,6 +9,7 @@ pub data Item {
   attributes: Map<Text, Text> = Map(),
   parent: Int? = none,
   previous: Int? = none,
+  next: Int? = none,
 }
 
 // A node is its item's index, so the nodes of an outline are its lines, counted from 0.
@@ -23,6 +24,7 @@ pub Outline is Tree {
   fn attribute(self, node: Int, name: Str) -> Text? { @items[node].attributes.get(name) }
   fn parent(self, node: Int) -> Int? { @items[node].parent }
   fn previous_sibling(self, node: Int) -> Int? { @items[node].previous }
+  fn next_sibling(self, node: Int) -> Int? { @items[node].next }
 }
 
 // Each line is a name, and then words such as #id, .class and key=value. A level is two spaces.
@@ -35,6 +37,7 @@ pub fn nested(rows: [(Int, Item)]) -> Outline {
   var items = List<Item>(), latest_by_level = List<Int>()
   for node, (level, item) in rows {
     previous = latest_by_level.get(level)
+    if previous is some(sibling) { items[sibling].next = node }
     items.push(Item { ..item, parent: latest_by_level.get(level - 1), previous })
     latest_by_level.truncate(level)
     latest_by_level.push(node)

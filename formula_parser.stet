@@ -1,0 +1,46 @@
+// Reads a counting formula.
+
+import scan { Scanner }
+import ./formula { Formula }
+import ./tokens { eat_no_case, error_at, expected, skip_spaces }
+
+const decimal_digits = ascii_set("0123456789")
+
+// Reads a formula such as odd, 3, 2n or -n + 3.
+pub fn read_formula(edit input: Scanner) -> Formula {
+  if eat_no_case(edit input, "odd") { return Formula { step: 2, offset: 1 } }
+  if eat_no_case(edit input, "even") { return Formula { step: 2, offset: 0 } }
+
+  start = input.offset()
+  sign = read_sign(edit input) else "+"
+  digits = input.eat_while(decimal_digits)
+  if eat_no_case(edit input, "n") {
+    step = number_at(input, start, sign, if digits.is_empty() { "1" } else { digits })
+    return Formula { step, offset: read_offset(edit input) }
+  }
+
+  if digits.is_empty() {
+    fail error_at(input, start, :expected("a formula such as 2n+1"))
+  }
+
+  Formula { step: 0, offset: number_at(input, start, sign, digits) }
+}
+
+// Reads what follows the n, which may be nothing.
+fn read_offset(edit input: Scanner) -> Int {
+  skip_spaces(edit input)
+  start = input.offset()
+  sign = read_sign(edit input) else return 0
+  skip_spaces(edit input)
+  digits = input.eat_while(decimal_digits)
+  if digits.is_empty() { fail expected(input, "a number") }
+  number_at(input, start, sign, digits)
+}
+
+fn read_sign(edit input: Scanner) -> Text? {
+  if input.eat("+") { "+" } else if input.eat("-") { "-" } else { none }
+}
+
+fn number_at(input: Scanner, start: Size, sign: Str, digits: Str) -> Int {
+  "{sign}{digits}".to_int() else fail error_at(input, start, :number_too_large)
+}
