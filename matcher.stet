@@ -54,6 +54,7 @@ fn passes<T: Tree>(tree: T, node: T.Node, test: Test) -> Bool {
     :has_attribute(name) => tree.attribute(node, name) is not none
     :attribute(name, comparison) =>
       tree.attribute(node, name) is some(value) and comparison.accepts(value)
+    :state(state) => tree.has_state(node, state)
     :root => tree.parent(node) is none
     :position(counting) => counting.selects(tree, node)
     :only(among) =>

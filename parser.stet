@@ -9,20 +9,20 @@ import ./tokens {
   eat_no_case, error_at, expected, is_at_name, read_name, read_symbol, read_value, skip_spaces,
 }
 
-pub fn parse(text: Str) -> Chain {
+pub fn parse(text: Str, states: [Text]) -> Chain {
   var input = scan.new(text)
-  chain = read_chain(edit input)
+  chain = read_chain(edit input, states)
   if not input.is_at_end() { fail expected(input, "the end of the selector") }
   chain
 }
 
 // Reads one selector, and the spaces around it.
-fn read_chain(edit input: Scanner) -> Chain {
+fn read_chain(edit input: Scanner, states: [Text]) -> Chain {
   skip_spaces(edit input)
-  var groups: List<List<Step>> = [read_compound(edit input)]
+  var groups: List<List<Step>> = [read_compound(edit input, states)]
   while read_relation(edit input) is some(relation) {
     groups.push([:follow(relation)])
-    groups.push(read_compound(edit input))
+    groups.push(read_compound(edit input, states))
   }
 
   var steps = List<Step>()
@@ -47,28 +47,32 @@ fn read_relation(edit input: Scanner) -> Relation? {
 }
 
 // Reads the tests of one node, such as button.primary#save.
-fn read_compound(edit input: Scanner) -> List<Step> {
+fn read_compound(edit input: Scanner, states: [Text]) -> List<Step> {
   var steps = List<Step>()
-  while read_test(edit input, steps.is_empty()) is some(test) { steps.push(:test(test)) }
+  while read_test(edit input, states, steps.is_empty()) is some(test) { steps.push(:test(test)) }
   if steps.is_empty() { fail expected(input, "a selector") }
   steps
 }
 
 // Returns none if no test starts here. A name or a * can only be a node's first test.
-fn read_test(edit input: Scanner, is_first: Bool) -> Test? {
+fn read_test(edit input: Scanner, states: [Text], is_first: Bool) -> Test? {
   if is_first and input.eat("*") { return :anything }
   if is_first and is_at_name(input) { return :name(read_name(edit input, "a name")) }
   if input.eat("#") { return :id(read_name(edit input, "an identifier")) }
   if input.eat(".") { return :class(read_name(edit input, "a class")) }
   if input.eat("[") { return read_attribute(edit input) }
-  if input.peek() == ':' { return read_pseudo_class(edit input) }
+  if input.peek() == ':' { return read_pseudo_class(edit input, states) }
   none
 }
 
-fn read_pseudo_class(edit input: Scanner) -> Test {
+fn read_pseudo_class(edit input: Scanner, states: [Text]) -> Test {
   start = input.offset()
   read_symbol(edit input, ":")
   name = read_name(edit input, "a pseudo-class")
+
+  // The caller's states come first, so that adding a pseudo-class here can't change their meaning.
+  if states.has(name) { return :state(name) }
+
   match name.lower_ascii() {
     "root" => :root
     "first-child" => :position(at_end(:first, :all_siblings))

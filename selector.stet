@@ -18,7 +18,10 @@ pub type Problem = parse_error.Problem
 
 pub type Selector { chain: Chain }
 
-pub fn parse(text: Str) -> Selector fails ParseError { Selector { chain: parser.parse(text) } }
+// Parses one selector. `states` lists your own pseudo-classes, such as "hover", without the colon.
+pub fn parse(text: Str, states: [Text] = []) -> Selector fails ParseError {
+  Selector { chain: parser.parse(text, states) }
+}
 
 pub fn Selector.matches<T: Tree>(self, tree: T, node: T.Node) -> Bool {
   matcher.search(tree, @chain, node)

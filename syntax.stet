@@ -11,6 +11,7 @@ pub type Test =
   | class(Text)
   | has_attribute(Text)
   | attribute(Text, Comparison)
+  | state(Text)
   | root
   | position(Counting)
   | only(Among)

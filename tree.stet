@@ -9,6 +9,9 @@ pub trait Tree {
   id(self, node: Self.Node) -> Str?
   has_class(self, node: Self.Node, class: Str) -> Bool
 
+  // This is only asked about the states that you declared when you parsed the selector.
+  has_state(self, node: Self.Node, state: Str) -> Bool
+
   // Returns none if the node doesn't have the attribute.
   attribute(self, node: Self.Node, name: Str) -> Text?
 

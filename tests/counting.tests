@@ -80,6 +80,7 @@ LongList is Tree {
   fn name(self, _node: Int) -> Str { "row" }
   fn id(self, _node: Int) -> Str? { none }
   fn has_class(self, _node: Int, _class: Str) -> Bool { false }
+  fn has_state(self, _node: Int, _state: Str) -> Bool { false }
   fn attribute(self, _node: Int, _name: Str) -> Text? { none }
   fn parent(self, _node: Int) -> Int? { none }
 

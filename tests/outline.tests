@@ -6,6 +6,7 @@ pub data Item {
   name: Text,
   id: Text? = none,
   classes: List<Text> = [],
+  states: List<Text> = [],
   attributes: Map<Text, Text> = Map(),
   parent: Int? = none,
   previous: Int? = none,
@@ -21,13 +22,15 @@ pub Outline is Tree {
   fn name(self, node: Int) -> Str { @items[node].name }
   fn id(self, node: Int) -> Str? { try @items[node].id }
   fn has_class(self, node: Int, class: Str) -> Bool { @items[node].classes.has(class) }
+  fn has_state(self, node: Int, state: Str) -> Bool { @items[node].states.has(state) }
   fn attribute(self, node: Int, name: Str) -> Text? { @items[node].attributes.get(name) }
   fn parent(self, node: Int) -> Int? { @items[node].parent }
   fn previous_sibling(self, node: Int) -> Int? { @items[node].previous }
   fn next_sibling(self, node: Int) -> Int? { @items[node].next }
 }
 
-// Each line is a name, and then words such as #id, .class and key=value. A level is two spaces.
+// Each line is a name, and then words such as #id, .class, :state and key=value. A level is two
+// spaces.
 pub fn outline(text: Str) -> Outline {
   nested(text.lines().map(line => ((line.size - line.trim_start().size) / 2, read_item(line))))
 }
@@ -52,6 +55,7 @@ fn read_item(line: Str) -> Item {
   for word in words[1..] {
     if word.strip_prefix("#") is some(id) { item.id = id }
     if word.strip_prefix(".") is some(class) { item.classes.push(class) }
+    if word.strip_prefix(":") is some(state) { item.states.push(state) }
     if word.cut('=') is (key, some(value)) { item.attributes[key] = value }
   }
 
@@ -59,8 +63,8 @@ fn read_item(line: Str) -> Item {
 }
 
 // Returns the nodes that a selector matches.
-pub fn Outline.pick(self, text: Str) -> List<Int> {
-  parsed = selector.parse(text)
+pub fn Outline.pick(self, text: Str, states: [Text] = []) -> List<Int> {
+  parsed = selector.parse(text, states)
   var picked = List<Int>()
   for node in 0..@items.size {
     if parsed.matches(self, node) { picked.push(node) }
