@@ -1,11 +1,19 @@
 // Decides whether a node matches a selector.
 
 import ./counting { at_end }
-import ./syntax { Chain, Test }
+import ./syntax { Chain, Syntax, Test }
 import ./tree { Tree }
 
 // A search that has taken the steps before `step`, and so has come to `node`.
 data Attempt<Node: Owned> { step: Size, node: Node }
+
+// Whether a negated chain fits a node, for each pair that one match has worked out so far.
+type Answers<Node: Key + Owned> = Map<(Size, Node), Bool>
+
+pub fn matches<T: Tree>(tree: T, syntax: Syntax, node: T.Node) -> Bool {
+  var answers = Answers<T.Node>()
+  search(tree, syntax.chains, syntax.chains.size - 1, node, edit answers)
+}
 
 // Looks for nodes that fit a chain of steps.
 //
@@ -14,12 +22,23 @@ data Attempt<Node: Owned> { step: Size, node: Node }
 // the next search of the same kind has begun, going back to an older one can't help, and only the
 // latest of each kind is kept. To resume one is to follow its relation again, from the candidate
 // that failed.
-pub fn search<T: Tree>(tree: T, chain: Chain, subject: T.Node) -> Bool {
+fn search<T: Tree>(
+  tree: T,
+  chains: [Chain],
+  index: Size,
+  subject: T.Node,
+  edit answers: Answers<T.Node>,
+) -> Bool {
+  chain = chains[index]
   var now = Attempt { step: 0, node: subject }
   var next_ancestor: Attempt<T.Node>? = none, next_sibling: Attempt<T.Node>? = none
   while now.step < chain.steps.size {
     reached: T.Node? = match chain.steps[now.step] {
-      :test(test) => if passes(tree, now.node, test) { now.node } else { none }
+      :test(test) => if passes(tree, chains, test, now.node, edit answers) {
+        now.node
+      } else {
+        none
+      }
       :follow(:parent | :ancestor) => tree.parent(now.node)
       :follow(:previous_sibling | :earlier_sibling) => tree.previous_sibling(now.node)
     }
@@ -45,7 +64,13 @@ pub fn search<T: Tree>(tree: T, chain: Chain, subject: T.Node) -> Bool {
   true
 }
 
-fn passes<T: Tree>(tree: T, node: T.Node, test: Test) -> Bool {
+fn passes<T: Tree>(
+  tree: T,
+  chains: [Chain],
+  test: Test,
+  node: T.Node,
+  edit answers: Answers<T.Node>,
+) -> Bool {
   match test {
     :anything => true
     :name(name) => tree.name(node) == name
@@ -59,5 +84,27 @@ fn passes<T: Tree>(tree: T, node: T.Node, test: Test) -> Bool {
     :position(counting) => counting.selects(tree, node)
     :only(among) =>
       at_end(:first, among).selects(tree, node) and at_end(:last, among).selects(tree, node)
+    :none_of(choices) => {
+      for index in choices {
+        if search_once(tree, chains, index, node, edit answers) { return false }
+      }
+
+      true
+    }
   }
+}
+
+// Each candidate of one search would repeat the searches in its negations, so without these
+// answers the time would be exponential in how deeply they're nested.
+fn search_once<T: Tree>(
+  tree: T,
+  chains: [Chain],
+  index: Size,
+  node: T.Node,
+  edit answers: Answers<T.Node>,
+) -> Bool {
+  if answers.get((index, node)) is some(answer) { return answer }
+  fits = search(tree, chains, index, node, edit answers)
+  if chains[index].has_search() { answers[(index, node)] = fits }
+  fits
 }

@@ -1,5 +1,7 @@
 // What's wrong with a selector's text, and where.
 
+import ./syntax { max_nesting }
+
 // `offset` counts bytes from 0. `line` and `column` count from 1, and a column is a character.
 pub data ParseError { problem: Problem, offset: Size, line: Int, column: Int }
 
@@ -7,6 +9,7 @@ pub type Problem =
   | expected(Text)  // Says in words what should have come here.
   | unknown_pseudo_class(Text)
   | number_too_large
+  | nested_too_deeply
   | invalid_escape
   | unclosed_string
 
@@ -20,6 +23,7 @@ Problem is Shown {
       :expected(what) => "expected {what}"
       :unknown_pseudo_class(name) => "unknown pseudo-class :{name}"
       :number_too_large => "this number doesn't fit in 64 bits"
+      :nested_too_deeply => ":not can't be nested more than {max_nesting} deep"
       :invalid_escape => "this backslash isn't followed by a character or a valid code for one"
       :unclosed_string => "this string isn't closed on its line"
     }

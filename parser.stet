@@ -4,30 +4,87 @@ import scan { Scanner }
 import ./comparison { Comparison, Operator }
 import ./counting { Among, Counting, End, at_end }
 import ./formula_parser { read_formula }
-import ./syntax { Chain, Relation, Step, Test }
+import ./syntax { Chain, Relation, Step, Syntax, Test, max_nesting }
 import ./tokens {
   eat_no_case, error_at, expected, is_at_name, read_name, read_symbol, read_value, skip_spaces,
 }
 
-pub fn parse(text: Str, states: [Text]) -> Chain {
-  var input = scan.new(text)
-  chain = read_chain(edit input, states)
-  if not input.is_at_end() { fail expected(input, "the end of the selector") }
-  chain
+type Parser { input: Scanner, states: [Text], chains: List<Chain> = [] }
+
+pub fn parse(text: Str, states: [Text]) -> Syntax {
+  var parser = Parser { input: scan.new(text), states }
+  _ = parser.read_chain(depth: 0)
+  if not parser.input.is_at_end() { fail expected(parser.input, "the end of the selector") }
+  Syntax { chains: take parser.chains }
 }
 
-// Reads one selector, and the spaces around it.
-fn read_chain(edit input: Scanner, states: [Text]) -> Chain {
-  skip_spaces(edit input)
-  var groups: List<List<Step>> = [read_compound(edit input, states)]
-  while read_relation(edit input) is some(relation) {
+// Reads one selector and the spaces around it, and returns its index in `chains`. `depth` is the
+// number of negations that it's inside.
+fn Parser.read_chain(edit self, depth: Int) -> Size {
+  skip_spaces(edit @input)
+  var groups: List<List<Step>> = [@read_compound(depth)]
+  while read_relation(edit @input) is some(relation) {
     groups.push([:follow(relation)])
-    groups.push(read_compound(edit input, states))
+    groups.push(@read_compound(depth))
   }
 
   var steps = List<Step>()
   while groups.pop() is some(group) { steps.append(group) }
-  Chain { steps }
+  @chains.push(Chain { steps })
+  @chains.size - 1
+}
+
+// Reads the tests of one node, such as button.primary#save.
+fn Parser.read_compound(edit self, depth: Int) -> List<Step> {
+  var steps = List<Step>()
+  while @read_test(steps.is_empty(), depth) is some(test) { steps.push(:test(test)) }
+  if steps.is_empty() { fail expected(@input, "a selector") }
+  steps
+}
+
+// Returns none if no test starts here. A name or a * can only be a node's first test.
+fn Parser.read_test(edit self, is_first: Bool, depth: Int) -> Test? {
+  if is_first and @input.eat("*") { return :anything }
+  if is_first and is_at_name(@input) { return :name(read_name(edit @input, "a name")) }
+  if @input.eat("#") { return :id(read_name(edit @input, "an identifier")) }
+  if @input.eat(".") { return :class(read_name(edit @input, "a class")) }
+  if @input.eat("[") { return read_attribute(edit @input) }
+  if @input.peek() == ':' { return @read_pseudo_class(depth) }
+  none
+}
+
+fn Parser.read_pseudo_class(edit self, depth: Int) -> Test {
+  start = @input.offset()
+  read_symbol(edit @input, ":")
+  name = read_name(edit @input, "a pseudo-class")
+
+  // The caller's states come first, so that adding a pseudo-class here can't change their meaning.
+  if @states.has(name) { return :state(name) }
+
+  match name.lower_ascii() {
+    "not" if depth >= max_nesting => fail error_at(@input, start, :nested_too_deeply)
+    "not" => @read_negation(depth + 1)
+    "root" => :root
+    "first-child" => :position(at_end(:first, :all_siblings))
+    "last-child" => :position(at_end(:last, :all_siblings))
+    "only-child" => :only(:all_siblings)
+    "nth-child" => read_counting(edit @input, :first, :all_siblings)
+    "nth-last-child" => read_counting(edit @input, :last, :all_siblings)
+    "first-of-type" => :position(at_end(:first, :same_name))
+    "last-of-type" => :position(at_end(:last, :same_name))
+    "only-of-type" => :only(:same_name)
+    "nth-of-type" => read_counting(edit @input, :first, :same_name)
+    "nth-last-of-type" => read_counting(edit @input, :last, :same_name)
+    else => fail error_at(@input, start, :unknown_pseudo_class(name))
+  }
+}
+
+fn Parser.read_negation(edit self, depth: Int) -> Test {
+  read_symbol(edit @input, "(")
+  var choices: List<Size> = [@read_chain(depth)]
+  while @input.eat(",") { choices.push(@read_chain(depth)) }
+  read_symbol(edit @input, ")")
+  :none_of(choices)
 }
 
 // Reads a relation and the spaces around it. Returns none if the selector ends here.
@@ -38,55 +95,13 @@ fn read_relation(edit input: Scanner) -> Relation? {
     '>' => :parent
     '+' => :previous_sibling
     '~' => :earlier_sibling
+    ',' | ')' => return none
     else => return if input.offset() > start { :ancestor } else { none }
   }
 
   _ = input.next()
   skip_spaces(edit input)
   relation
-}
-
-// Reads the tests of one node, such as button.primary#save.
-fn read_compound(edit input: Scanner, states: [Text]) -> List<Step> {
-  var steps = List<Step>()
-  while read_test(edit input, states, steps.is_empty()) is some(test) { steps.push(:test(test)) }
-  if steps.is_empty() { fail expected(input, "a selector") }
-  steps
-}
-
-// Returns none if no test starts here. A name or a * can only be a node's first test.
-fn read_test(edit input: Scanner, states: [Text], is_first: Bool) -> Test? {
-  if is_first and input.eat("*") { return :anything }
-  if is_first and is_at_name(input) { return :name(read_name(edit input, "a name")) }
-  if input.eat("#") { return :id(read_name(edit input, "an identifier")) }
-  if input.eat(".") { return :class(read_name(edit input, "a class")) }
-  if input.eat("[") { return read_attribute(edit input) }
-  if input.peek() == ':' { return read_pseudo_class(edit input, states) }
-  none
-}
-
-fn read_pseudo_class(edit input: Scanner, states: [Text]) -> Test {
-  start = input.offset()
-  read_symbol(edit input, ":")
-  name = read_name(edit input, "a pseudo-class")
-
-  // The caller's states come first, so that adding a pseudo-class here can't change their meaning.
-  if states.has(name) { return :state(name) }
-
-  match name.lower_ascii() {
-    "root" => :root
-    "first-child" => :position(at_end(:first, :all_siblings))
-    "last-child" => :position(at_end(:last, :all_siblings))
-    "only-child" => :only(:all_siblings)
-    "nth-child" => read_counting(edit input, :first, :all_siblings)
-    "nth-last-child" => read_counting(edit input, :last, :all_siblings)
-    "first-of-type" => :position(at_end(:first, :same_name))
-    "last-of-type" => :position(at_end(:last, :same_name))
-    "only-of-type" => :only(:same_name)
-    "nth-of-type" => read_counting(edit input, :first, :same_name)
-    "nth-last-of-type" => read_counting(edit input, :last, :same_name)
-    else => fail error_at(input, start, :unknown_pseudo_class(name))
-  }
 }
 
 fn read_counting(edit input: Scanner, from: End, among: Among) -> Test {

@@ -6,7 +6,7 @@ pub module
 import ./matcher
 import ./parse_error
 import ./parser
-import ./syntax { Chain }
+import ./syntax { Syntax }
 import ./tree as trees
 
 // The functions that you supply for reading your own nodes.
@@ -16,13 +16,13 @@ pub type Place = trees.Place
 pub type ParseError = parse_error.ParseError
 pub type Problem = parse_error.Problem
 
-pub type Selector { chain: Chain }
+pub type Selector { syntax: Syntax }
 
 // Parses one selector. `states` lists your own pseudo-classes, such as "hover", without the colon.
 pub fn parse(text: Str, states: [Text] = []) -> Selector fails ParseError {
-  Selector { chain: parser.parse(text, states) }
+  Selector { syntax: parser.parse(text, states) }
 }
 
 pub fn Selector.matches<T: Tree>(self, tree: T, node: T.Node) -> Bool {
-  matcher.search(tree, @chain, node)
+  matcher.matches(tree, @syntax, node)
 }

@@ -3,6 +3,10 @@
 import ./comparison { Comparison }
 import ./counting { Among, Counting }
 
+// Parsing and matching take a few stack frames for each :not inside another. This many fit on the
+// smallest stack that the package may run on, which is a browser's.
+pub const max_nesting = 32
+
 // Something that's asked of one node.
 pub type Test =
   | anything
@@ -15,6 +19,7 @@ pub type Test =
   | root
   | position(Counting)
   | only(Among)
+  | none_of(List<Size>)  // These are indexes of Syntax.chains.
 
 // The ways to get from one node to another. They're written as `>`, a space, `+` and `~`.
 pub type Relation = parent | ancestor | previous_sibling | earlier_sibling
@@ -24,3 +29,12 @@ pub type Step = test(Test) | follow(Relation)
 // A selector's steps, in the order that they're taken, which starts at the node that's asked about.
 // So `a.b > c.d` is c, .d, the parent, a and .b.
 pub data Chain { steps: List<Step> }
+
+// The selector itself is the last chain, and the others are inside its negations. Each comes before
+// the chain that negates it.
+pub data Syntax { chains: List<Chain> } where chains.size > 0
+
+// Whether the chain may have to try many candidates.
+pub fn Chain.has_search(self) -> Bool {
+  @steps.any(step => step is :follow(:ancestor | :earlier_sibling))
+}
