@@ -13,9 +13,25 @@ type Parser { input: Scanner, states: [Text], chains: List<Chain> = [] }
 
 pub fn parse(text: Str, states: [Text]) -> Syntax {
   var parser = Parser { input: scan.new(text), states }
-  _ = parser.read_chain(depth: 0)
+  syntax = parser.read_selector()
   if not parser.input.is_at_end() { fail expected(parser.input, "the end of the selector") }
-  Syntax { chains: take parser.chains }
+  syntax
+}
+
+pub fn parse_list(text: Str, states: [Text]) -> List<Syntax> {
+  var parser = Parser { input: scan.new(text), states }
+  var selectors: List<Syntax> = [parser.read_selector()]
+  while parser.input.eat(",") { selectors.push(parser.read_selector()) }
+  if not parser.input.is_at_end() {
+    fail expected(parser.input, "a comma or the end of the list")
+  }
+
+  selectors
+}
+
+fn Parser.read_selector(edit self) -> Syntax {
+  _ = @read_chain(depth: 0)
+  Syntax { chains: replace(edit @chains, []) }
 }
 
 // Reads one selector and the spaces around it, and returns its index in `chains`. `depth` is the
