@@ -4,18 +4,20 @@ import ./counting { at_end }
 import ./syntax { Chain, Syntax, Test }
 import ./tree { Tree }
 
-// A search that has taken the steps before `step`, and so has come to `node`.
-data Attempt<Node: Owned> { step: Size, node: Node }
+// A search that has got past the parts before `part`, and so has come to `node`.
+pub data Attempt<Node: Owned> { part: Size, node: Node }
 
 // Whether a negated chain fits a node, for each pair that one match has worked out so far.
 type Answers<Node: Key + Owned> = Map<(Size, Node), Bool>
 
-pub fn matches<T: Tree>(tree: T, syntax: Syntax, node: T.Node) -> Bool {
+// Returns none if the node matches. Otherwise it returns where the attempt that got farthest
+// failed, and of several that got as far, the first.
+pub fn find_failure<T: Tree>(tree: T, syntax: Syntax, node: T.Node) -> Attempt<T.Node>? {
   var answers = Answers<T.Node>()
-  search(tree, syntax.chains, syntax.chains.size - 1, node, edit answers)
+  search(tree, syntax.chains, syntax.main_index(), node, edit answers)
 }
 
-// Looks for nodes that fit a chain of steps.
+// Looks for nodes that fit a chain, and returns what `find_failure` does.
 //
 // Trying every combination of ancestors and siblings could take exponential time. But a nearer
 // candidate has all the ancestors, or all the earlier siblings, that a farther one has. So once
@@ -28,12 +30,13 @@ fn search<T: Tree>(
   index: Size,
   subject: T.Node,
   edit answers: Answers<T.Node>,
-) -> Bool {
-  chain = chains[index]
-  var now = Attempt { step: 0, node: subject }
+) -> Attempt<T.Node>? {
+  parts = chains[index].parts
+  var now = Attempt { part: 0, node: subject }
+  var farthest = now
   var next_ancestor: Attempt<T.Node>? = none, next_sibling: Attempt<T.Node>? = none
-  while now.step < chain.steps.size {
-    reached: T.Node? = match chain.steps[now.step] {
+  while now.part < parts.size {
+    reached: T.Node? = match parts[now.part].step {
       :test(test) => if passes(tree, chains, test, now.node, edit answers) {
         now.node
       } else {
@@ -44,24 +47,25 @@ fn search<T: Tree>(
     }
 
     if reached is some(node) {
-      match chain.steps[now.step] {
+      match parts[now.part].step {
         :follow(:ancestor) => {
-          next_ancestor = Attempt { step: now.step, node }
+          next_ancestor = Attempt { part: now.part, node }
           next_sibling = none
         }
         // The other siblings would only lead to this parent again.
         :follow(:parent) => next_sibling = none
-        :follow(:earlier_sibling) => next_sibling = Attempt { step: now.step, node }
+        :follow(:earlier_sibling) => next_sibling = Attempt { part: now.part, node }
         :follow(:previous_sibling) | :test(_) => {}
       }
 
-      now = Attempt { step: now.step + 1, node }
+      now = Attempt { part: now.part + 1, node }
     } else {
-      now = next_sibling.take() else next_ancestor.take() else return false
+      if now.part > farthest.part { farthest = now }
+      now = next_sibling.take() else next_ancestor.take() else return farthest
     }
   }
 
-  true
+  none
 }
 
 fn passes<T: Tree>(
@@ -104,7 +108,7 @@ fn search_once<T: Tree>(
   edit answers: Answers<T.Node>,
 ) -> Bool {
   if answers.get((index, node)) is some(answer) { return answer }
-  fits = search(tree, chains, index, node, edit answers)
+  fits = search(tree, chains, index, node, edit answers) is none
   if chains[index].has_search() { answers[(index, node)] = fits }
   fits
 }

@@ -4,7 +4,7 @@ import scan { Scanner }
 import ./comparison { Comparison, Operator }
 import ./counting { Among, Counting, End, at_end }
 import ./formula_parser { read_formula }
-import ./syntax { Chain, Relation, Step, Syntax, Test, max_nesting }
+import ./syntax { Chain, Part, Step, Syntax, Test, max_nesting }
 import ./tokens {
   eat_no_case, error_at, expected, is_at_name, read_name, read_symbol, read_value, skip_spaces,
 }
@@ -38,24 +38,30 @@ fn Parser.read_selector(edit self) -> Syntax {
 // number of negations that it's inside.
 fn Parser.read_chain(edit self, depth: Int) -> Size {
   skip_spaces(edit @input)
-  var groups: List<List<Step>> = [@read_compound(depth)]
+  var groups: List<List<Part>> = [@read_compound(depth)]
   while read_relation(edit @input) is some(relation) {
-    groups.push([:follow(relation)])
+    groups.push([relation])
+    skip_spaces(edit @input)
     groups.push(@read_compound(depth))
   }
 
-  var steps = List<Step>()
-  while groups.pop() is some(group) { steps.append(group) }
-  @chains.push(Chain { steps })
+  var parts = List<Part>()
+  while groups.pop() is some(group) { parts.append(group) }
+  @chains.push(Chain { parts })
   @chains.size - 1
 }
 
 // Reads the tests of one node, such as button.primary#save.
-fn Parser.read_compound(edit self, depth: Int) -> List<Step> {
-  var steps = List<Step>()
-  while @read_test(steps.is_empty(), depth) is some(test) { steps.push(:test(test)) }
-  if steps.is_empty() { fail expected(@input, "a selector") }
-  steps
+fn Parser.read_compound(edit self, depth: Int) -> List<Part> {
+  var parts = List<Part>()
+  loop {
+    start = @input.offset()
+    test = @read_test(parts.is_empty(), depth) else break
+    parts.push(part_since(@input, start, :test(test)))
+  }
+
+  if parts.is_empty() { fail expected(@input, "a selector") }
+  parts
 }
 
 // Returns none if no test starts here. A name or a * can only be a node's first test.
@@ -103,21 +109,20 @@ fn Parser.read_negation(edit self, depth: Int) -> Test {
   :none_of(choices)
 }
 
-// Reads a relation and the spaces around it. Returns none if the selector ends here.
-fn read_relation(edit input: Scanner) -> Relation? {
+// Skips spaces, and reads a relation unless the selector ends here.
+fn read_relation(edit input: Scanner) -> Part? {
+  spaces_start = input.offset()
+  skip_spaces(edit input)
   start = input.offset()
-  skip_spaces(edit input)
-  relation: Relation = match try input.peek() {
-    '>' => :parent
-    '+' => :previous_sibling
-    '~' => :earlier_sibling
-    ',' | ')' => return none
-    else => return if input.offset() > start { :ancestor } else { none }
-  }
+  if input.eat(">") { return part_since(input, start, :follow(:parent)) }
+  if input.eat("+") { return part_since(input, start, :follow(:previous_sibling)) }
+  if input.eat("~") { return part_since(input, start, :follow(:earlier_sibling)) }
+  if start == spaces_start or (try input.peek()) is ',' | ')' { return none }
+  part_since(input, spaces_start, :follow(:ancestor))
+}
 
-  _ = input.next()
-  skip_spaces(edit input)
-  relation
+fn part_since(input: Scanner, start: Size, take step: Step) -> Part {
+  Part { step, text: input.text_since(start), offset: start }
 }
 
 fn read_counting(edit input: Scanner, from: End, among: Among) -> Test {

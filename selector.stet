@@ -4,6 +4,7 @@
 pub module
 
 import ./matcher
+import ./mismatch
 import ./parse_error
 import ./parser
 import ./specificity
@@ -16,6 +17,8 @@ pub trait Tree = trees.Tree
 pub type Place = trees.Place
 pub type ParseError = parse_error.ParseError
 pub type Problem = parse_error.Problem
+pub type Mismatch<Node: Owned> = mismatch.Mismatch<Node>
+pub type Reason = mismatch.Reason
 pub type Specificity = specificity.Specificity
 
 pub type Selector { syntax: Syntax, pub readonly specificity: Specificity }
@@ -35,5 +38,14 @@ fn from_syntax(take syntax: Syntax) -> Selector {
 }
 
 pub fn Selector.matches<T: Tree>(self, tree: T, node: T.Node) -> Bool {
-  matcher.matches(tree, @syntax, node)
+  matcher.find_failure(tree, @syntax, node) is none
+}
+
+// Returns the part of the selector that failed, or none if the node matches.
+//
+// Parts are tried from the node outward, so `a.b > c.d` goes c, .d, >, a, .b. The part that's
+// returned is the first that no choice of ancestors and siblings gets past.
+pub fn Selector.mismatch<T: Tree>(self, tree: T, node: T.Node) -> Mismatch<T.Node>? {
+  failure = try matcher.find_failure(tree, @syntax, node)
+  mismatch.of(@syntax.chains[@syntax.main_index()].parts[failure.part], failure.node)
 }

@@ -20,12 +20,12 @@ pub proof fn higher_kinds_win(a: Specificity, b: Specificity) {
   claim if a.ids == b.ids and a.classes == b.classes { (a > b) == (a.names > b.names) }
 }
 
-pub fn of(syntax: Syntax) -> Specificity { of_chain(syntax.chains, syntax.chains.size - 1) }
+pub fn of(syntax: Syntax) -> Specificity { of_chain(syntax.chains, syntax.main_index()) }
 
 fn of_chain(chains: [Chain], index: Size) -> Specificity {
   var total = Specificity {}
-  for step in chains[index].steps {
-    added = of_step(chains, step)
+  for part in chains[index].parts {
+    added = of_step(chains, part.step)
     total.ids += added.ids
     total.classes += added.classes
     total.names += added.names

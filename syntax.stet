@@ -26,15 +26,20 @@ pub type Relation = parent | ancestor | previous_sibling | earlier_sibling
 
 pub type Step = test(Test) | follow(Relation)
 
-// A selector's steps, in the order that they're taken, which starts at the node that's asked about.
+// A step, with the text that it was written as and the byte where that starts.
+pub data Part { step: Step, text: Text, offset: Size }
+
+// A selector's parts, in the order that they're tried, which starts at the node that's asked about.
 // So `a.b > c.d` is c, .d, the parent, a and .b.
-pub data Chain { steps: List<Step> }
+pub data Chain { parts: List<Part> }
 
 // The selector itself is the last chain, and the others are inside its negations. Each comes before
 // the chain that negates it.
 pub data Syntax { chains: List<Chain> } where chains.size > 0
 
+pub fn Syntax.main_index(self) -> Size { @chains.size - 1 }
+
 // Whether the chain may have to try many candidates.
 pub fn Chain.has_search(self) -> Bool {
-  @steps.any(step => step is :follow(:ancestor | :earlier_sibling))
+  @parts.any(part => part.step is :follow(:ancestor | :earlier_sibling))
 }
