@@ -1,7 +1,7 @@
 // Tests a node's position among its siblings.
 
 import ./formula { Formula, Position }
-import ./tree { Tree }
+import ./selector { Tree }
 
 // The end that has position 1.
 pub type End = first | last

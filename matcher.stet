@@ -2,7 +2,7 @@
 
 import ./counting { at_end }
 import ./syntax { Chain, Syntax, Test }
-import ./tree { Tree }
+import ./selector { Tree }
 
 // A search that has got past the parts before `part`, and so has come to `node`.
 pub data Attempt<Node: Owned> { part: Size, node: Node }
