@@ -1,11 +1,9 @@
 // Decides whether a node matches a selector.
 
 import ./counting { at_end }
-import ./syntax { Chain, Syntax, Test }
+import ./progress { Attempt, Progress }
 import ./selector { Tree }
-
-// A search that has got past the parts before `part`, and so has come to `node`.
-pub data Attempt<Node: Owned> { part: Size, node: Node }
+import ./syntax { Step, Syntax, Test }
 
 // Whether a negated chain fits a node, for each pair that one match has worked out so far.
 type Answers<Node: Key + Owned> = Map<(Size, Node), Bool>
@@ -14,67 +12,74 @@ type Answers<Node: Key + Owned> = Map<(Size, Node), Bool>
 // failed, and of several that got as far, the first.
 pub fn find_failure<T: Tree>(tree: T, syntax: Syntax, node: T.Node) -> Attempt<T.Node>? {
   var answers = Answers<T.Node>()
-  search(tree, syntax.chains, syntax.main_index(), node, edit answers)
+  search(tree, syntax, syntax.main_index(), node, edit answers)
 }
 
 // Looks for nodes that fit a chain, and returns what `find_failure` does.
-//
-// Trying every combination of ancestors and siblings could take exponential time. But a nearer
-// candidate has all the ancestors, or all the earlier siblings, that a farther one has. So once
-// the next search of the same kind has begun, going back to an older one can't help, and only the
-// latest of each kind is kept. To resume one is to follow its relation again, from the candidate
-// that failed.
 fn search<T: Tree>(
   tree: T,
-  chains: [Chain],
+  syntax: Syntax,
   index: Size,
   subject: T.Node,
   edit answers: Answers<T.Node>,
 ) -> Attempt<T.Node>? {
-  parts = chains[index].parts
-  var now = Attempt { part: 0, node: subject }
-  var farthest = now
-  var next_ancestor: Attempt<T.Node>? = none, next_sibling: Attempt<T.Node>? = none
-  while now.part < parts.size {
-    reached: T.Node? = match parts[now.part].step {
-      :test(test) => if passes(tree, chains, test, now.node, edit answers) {
-        now.node
-      } else {
-        none
-      }
-      :follow(:parent | :ancestor) => tree.parent(now.node)
-      :follow(:previous_sibling | :earlier_sibling) => tree.previous_sibling(now.node)
-    }
+  parts = syntax.chains[index].parts
+  var progress = Progress { now: Attempt { part: 0, node: subject } }
+  var farthest = progress.now
+  while progress.now.part < parts.size {
+    now = progress.now
+    step = parts[now.part].step
 
-    if reached is some(node) {
-      match parts[now.part].step {
-        :follow(:ancestor) => {
-          next_ancestor = Attempt { part: now.part, node }
-          next_sibling = none
-        }
-        // The other siblings would only lead to this parent again.
-        :follow(:parent) => next_sibling = none
-        :follow(:earlier_sibling) => next_sibling = Attempt { part: now.part, node }
-        :follow(:previous_sibling) | :test(_) => {}
-      }
-
-      now = Attempt { part: now.part + 1, node }
+    // allow(may-not-terminate): it only recurses into a negation, and those have a limit.
+    if take_step(tree, syntax, step, now.node, edit answers) is some(node) {
+      progress = progress.advanced(step, node)
     } else {
       if now.part > farthest.part { farthest = now }
-      now = next_sibling.take() else next_ancestor.take() else return farthest
+      progress = progress.backtracked() else return farthest
     }
   }
 
   none
 }
 
-fn passes<T: Tree>(
+// Returns the node that a step leads to, which for a test is the same one, or none if it fails.
+fn take_step<T: Tree>(
   tree: T,
-  chains: [Chain],
-  test: Test,
+  syntax: Syntax,
+  step: Step,
+  node: T.Node,
+  edit answers: Answers<T.Node>,
+) -> T.Node? {
+  match step {
+    :test(test) => if passes(tree, test, node) { node } else { none }
+    :none_of(choices) => {
+      for index in choices {
+        if search_once(tree, syntax, index, node, edit answers) { return none }
+      }
+
+      node
+    }
+    :follow(:parent | :ancestor) => tree.parent(node)
+    :follow(:previous_sibling | :earlier_sibling) => tree.previous_sibling(node)
+  }
+}
+
+// Each candidate of one search would repeat the searches in its negations, so without these
+// answers the time would be exponential in how deeply they're nested.
+fn search_once<T: Tree>(
+  tree: T,
+  syntax: Syntax,
+  index: Size,
   node: T.Node,
   edit answers: Answers<T.Node>,
 ) -> Bool {
+  if answers.get((index, node)) is some(answer) { return answer }
+  fits = search(tree, syntax, index, node, edit answers) is none
+  if syntax.chains[index].has_search() { answers[(index, node)] = fits }
+  fits
+}
+
+fn passes<T: Tree>(tree: T, test: Test, node: T.Node) -> Bool {
   match test {
     :anything => true
     :name(name) => tree.name(node) == name
@@ -88,27 +93,5 @@ fn passes<T: Tree>(
     :position(counting) => counting.selects(tree, node)
     :only(among) =>
       at_end(:first, among).selects(tree, node) and at_end(:last, among).selects(tree, node)
-    :none_of(choices) => {
-      for index in choices {
-        if search_once(tree, chains, index, node, edit answers) { return false }
-      }
-
-      true
-    }
   }
-}
-
-// Each candidate of one search would repeat the searches in its negations, so without these
-// answers the time would be exponential in how deeply they're nested.
-fn search_once<T: Tree>(
-  tree: T,
-  chains: [Chain],
-  index: Size,
-  node: T.Node,
-  edit answers: Answers<T.Node>,
-) -> Bool {
-  if answers.get((index, node)) is some(answer) { return answer }
-  fits = search(tree, chains, index, node, edit answers) is none
-  if chains[index].has_search() { answers[(index, node)] = fits }
-  fits
 }

@@ -37,6 +37,7 @@ fn Parser.read_selector(edit self) -> Syntax {
 // Reads one selector and the spaces around it, and returns its index in `chains`. `depth` is the
 // number of negations that it's inside.
 fn Parser.read_chain(edit self, depth: Int) -> Size {
+  // allow(may-not-terminate): it only recurses into a negation, and `depth` limits those.
   skip_spaces(edit @input)
   var groups: List<List<Part>> = [@read_compound(depth)]
   while read_relation(edit @input) is some(relation) {
@@ -56,52 +57,40 @@ fn Parser.read_compound(edit self, depth: Int) -> List<Part> {
   var parts = List<Part>()
   loop {
     start = @input.offset()
-    test = @read_test(parts.is_empty(), depth) else break
-    parts.push(part_since(@input, start, :test(test)))
+    step = @read_step(parts.is_empty(), depth) else break
+    parts.push(part_since(@input, start, step))
   }
 
   if parts.is_empty() { fail expected(@input, "a selector") }
   parts
 }
 
-// Returns none if no test starts here. A name or a * can only be a node's first test.
-fn Parser.read_test(edit self, is_first: Bool, depth: Int) -> Test? {
-  if is_first and @input.eat("*") { return :anything }
-  if is_first and is_at_name(@input) { return :name(read_name(edit @input, "a name")) }
-  if @input.eat("#") { return :id(read_name(edit @input, "an identifier")) }
-  if @input.eat(".") { return :class(read_name(edit @input, "a class")) }
-  if @input.eat("[") { return read_attribute(edit @input) }
+// Returns none if no test starts here.
+fn Parser.read_step(edit self, is_first: Bool, depth: Int) -> Step? {
   if @input.peek() == ':' { return @read_pseudo_class(depth) }
-  none
+  :test(try read_simple_test(edit @input, is_first))
 }
 
-fn Parser.read_pseudo_class(edit self, depth: Int) -> Test {
+fn Parser.read_pseudo_class(edit self, depth: Int) -> Step {
   start = @input.offset()
   read_symbol(edit @input, ":")
   name = read_name(edit @input, "a pseudo-class")
 
-  // The caller's states come first, so that adding a pseudo-class here can't change their meaning.
-  if @states.has(name) { return :state(name) }
+  // The caller's states come first, so that adding a pseudo-class can't change their meaning.
+  if @states.has(name) { return :test(:state(name)) }
 
-  match name.lower_ascii() {
-    "not" if depth >= max_nesting => fail error_at(@input, start, :nested_too_deeply)
-    "not" => @read_negation(depth + 1)
-    "root" => :root
-    "first-child" => :position(at_end(:first, :all_siblings))
-    "last-child" => :position(at_end(:last, :all_siblings))
-    "only-child" => :only(:all_siblings)
-    "nth-child" => read_counting(edit @input, :first, :all_siblings)
-    "nth-last-child" => read_counting(edit @input, :last, :all_siblings)
-    "first-of-type" => :position(at_end(:first, :same_name))
-    "last-of-type" => :position(at_end(:last, :same_name))
-    "only-of-type" => :only(:same_name)
-    "nth-of-type" => read_counting(edit @input, :first, :same_name)
-    "nth-last-of-type" => read_counting(edit @input, :last, :same_name)
-    else => fail error_at(@input, start, :unknown_pseudo_class(name))
+  if name.equals_no_case_ascii("not") {
+    if depth >= max_nesting { fail error_at(@input, start, :nested_too_deeply) }
+    return @read_negation(depth + 1)
   }
+
+  test =
+    read_built_in(edit @input, name) else fail error_at(@input, start, :unknown_pseudo_class(name))
+
+  :test(test)
 }
 
-fn Parser.read_negation(edit self, depth: Int) -> Test {
+fn Parser.read_negation(edit self, depth: Int) -> Step {
   read_symbol(edit @input, "(")
   var choices: List<Size> = [@read_chain(depth)]
   while @input.eat(",") { choices.push(@read_chain(depth)) }
@@ -123,6 +112,34 @@ fn read_relation(edit input: Scanner) -> Part? {
 
 fn part_since(input: Scanner, start: Size, take step: Step) -> Part {
   Part { step, text: input.text_since(start), offset: start }
+}
+
+// A name or a * can only be a node's first test.
+fn read_simple_test(edit input: Scanner, is_first: Bool) -> Test? {
+  if is_first and input.eat("*") { return :anything }
+  if is_first and is_at_name(input) { return :name(read_name(edit input, "a name")) }
+  if input.eat("#") { return :id(read_name(edit input, "an identifier")) }
+  if input.eat(".") { return :class(read_name(edit input, "a class")) }
+  if input.eat("[") { return read_attribute(edit input) }
+  none
+}
+
+// Reads what follows a pseudo-class's name. Returns none if the name is unknown.
+fn read_built_in(edit input: Scanner, name: Str) -> Test? {
+  match name.lower_ascii() {
+    "root" => :root
+    "first-child" => :position(at_end(:first, :all_siblings))
+    "last-child" => :position(at_end(:last, :all_siblings))
+    "only-child" => :only(:all_siblings)
+    "nth-child" => read_counting(edit input, :first, :all_siblings)
+    "nth-last-child" => read_counting(edit input, :last, :all_siblings)
+    "first-of-type" => :position(at_end(:first, :same_name))
+    "last-of-type" => :position(at_end(:last, :same_name))
+    "only-of-type" => :only(:same_name)
+    "nth-of-type" => read_counting(edit input, :first, :same_name)
+    "nth-last-of-type" => read_counting(edit input, :last, :same_name)
+    else => none
+  }
 }
 
 fn read_counting(edit input: Scanner, from: End, among: Among) -> Test {

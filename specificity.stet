@@ -1,6 +1,6 @@
 // Ranks selectors that compete for a node.
 
-import ./syntax { Chain, Step, Syntax }
+import ./syntax { Chain, Syntax, Test }
 
 // Of two selectors, the one with the greater specificity wins. `classes` also counts attribute
 // tests and pseudo-classes.
@@ -20,12 +20,23 @@ pub proof fn higher_kinds_win(a: Specificity, b: Specificity) {
   claim if a.ids == b.ids and a.classes == b.classes { (a > b) == (a.names > b.names) }
 }
 
-pub fn of(syntax: Syntax) -> Specificity { of_chain(syntax.chains, syntax.main_index()) }
+pub fn of(syntax: Syntax) -> Specificity {
+  // A negated chain comes before the one that negates it, so its specificity is known by then.
+  var by_chain = List<Specificity>()
+  for chain in syntax.chains { by_chain.push(of_chain(chain, by_chain)) }
+  by_chain[syntax.main_index()]
+}
 
-fn of_chain(chains: [Chain], index: Size) -> Specificity {
+fn of_chain(chain: Chain, earlier: [Specificity]) -> Specificity {
   var total = Specificity {}
-  for part in chains[index].parts {
-    added = of_step(chains, part.step)
+  for part in chain.parts {
+    added = match part.step {
+      :test(test) => of_test(test)
+      :none_of(choices) =>
+        choices.map(index => earlier[index]).max() else panic("a negation is never empty")
+      :follow(_) => Specificity {}
+    }
+
     total.ids += added.ids
     total.classes += added.classes
     total.names += added.names
@@ -34,15 +45,12 @@ fn of_chain(chains: [Chain], index: Size) -> Specificity {
   total
 }
 
-fn of_step(chains: [Chain], step: Step) -> Specificity {
-  :test(test) = step else return Specificity {}
+fn of_test(test: Test) -> Specificity {
   match test {
     :anything => Specificity {}
     :id(_) => Specificity { ids: 1 }
     :class(_) | :has_attribute(_) | :attribute(_, _) => Specificity { classes: 1 }
     :state(_) | :root | :position(_) | :only(_) => Specificity { classes: 1 }
     :name(_) => Specificity { names: 1 }
-    :none_of(choices) =>
-      choices.map(index => of_chain(chains, index)).max() else panic("a negation is never empty")
   }
 }

@@ -19,12 +19,14 @@ pub type Test =
   | root
   | position(Counting)
   | only(Among)
-  | none_of(List<Size>)  // These are indexes of Syntax.chains.
 
 // The ways to get from one node to another. They're written as `>`, a space, `+` and `~`.
 pub type Relation = parent | ancestor | previous_sibling | earlier_sibling
 
-pub type Step = test(Test) | follow(Relation)
+pub type Step =
+  | test(Test)
+  | none_of(List<Size>)  // A negation, which holds indexes of Syntax.chains.
+  | follow(Relation)
 
 // A step, with the text that it was written as and the byte where that starts.
 pub data Part { step: Step, text: Text, offset: Size }
@@ -35,7 +37,12 @@ pub data Chain { parts: List<Part> }
 
 // The selector itself is the last chain, and the others are inside its negations. Each comes before
 // the chain that negates it.
-pub data Syntax { chains: List<Chain> } where chains.size > 0
+pub data Syntax { chains: List<Chain> }
+  where chains.size > 0 and every index, chain in chains { chain.only_negates_before(index) }
+
+pub fn Chain.only_negates_before(self, index: Int) -> Bool {
+  @parts.all(part => part.step is not :none_of(choices) or choices.all(choice => choice < index))
+}
 
 pub fn Syntax.main_index(self) -> Size { @chains.size - 1 }
 

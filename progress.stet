@@ -1,0 +1,40 @@
+// Where a search stands, and where it goes back to when a step fails.
+//
+// Trying every combination of ancestors and siblings could take exponential time. But a nearer
+// candidate has all the ancestors, or all the earlier siblings, that a farther one has. So once the
+// next search of the same kind has begun, going back to an older one can't help, and only the
+// latest of each kind is kept.
+
+import ./syntax { Step }
+
+// Has got past the parts of a chain before `part`, and so has come to `node`.
+pub data Attempt<Node: Owned> { part: Size, node: Node }
+
+// A search is resumed by following its relation again, from the candidate that failed.
+pub data Progress<Node: Owned + Copy> {
+  now: Attempt<Node>,
+  sibling_search: Attempt<Node>? = none,
+  ancestor_search: Attempt<Node>? = none,
+}
+
+// The current part's step has led to `node`.
+pub fn Progress.advanced(self, step: Step, node: Node) -> Progress<Node> {
+  now = Attempt { part: @now.part + 1, node }
+  match step {
+    :follow(:ancestor) => Progress { now, ancestor_search: Attempt { part: @now.part, node } }
+    // The other siblings would only lead to this parent again.
+    :follow(:parent) => Progress { now, ancestor_search: @ancestor_search }
+    :follow(:earlier_sibling) => Progress {
+      ..self,
+      now,
+      sibling_search: Attempt { part: @now.part, node },
+    }
+    :follow(:previous_sibling) | :test(_) | :none_of(_) => Progress { ..self, now }
+  }
+}
+
+// The current part's step has failed. Returns none if there's nothing left to try.
+pub fn Progress.backtracked(self) -> Progress<Node>? {
+  if @sibling_search is some(now) { return Progress { now, ancestor_search: @ancestor_search } }
+  Progress { now: try @ancestor_search }
+}
