@@ -1,16 +1,27 @@
 // Decides whether a node matches a selector.
 
-import ./counting { at_end }
+import ./proofs/links { is_tree }
+import ./meaning { fits, is_verdict }
+import ./node_tests { passes }
 import ./progress { Attempt, Progress }
+import ./proofs/search { finishing, is_first, is_on_track, starting, stepping }
 import ./selector { Tree }
-import ./syntax { Step, Syntax, Test }
+import ./syntax { Syntax }
 
 // Whether a negated chain fits a node, for each pair that one match has worked out so far.
 type Answers<Node: Key + Owned> = Map<(Size, Node), Bool>
 
+spec fn are_right<T: Tree>(tree: T, syntax: Syntax, answers: Answers<T.Node>) -> Bool {
+  every key, answer in answers { answer == fits(tree, syntax, key.0, key.1) }
+}
+
 // Returns none if the node matches. Otherwise it returns where the attempt that got farthest
 // failed, and of several that got as far, the first.
 pub fn find_failure<T: Tree>(tree: T, syntax: Syntax, node: T.Node) -> Attempt<T.Node>? {
+  claim if is_tree(tree) {
+    is_verdict(tree, syntax, syntax.main_index(), node, result?.part)
+  }
+
   var answers = Answers<T.Node>()
   search(tree, syntax, syntax.main_index(), node, edit answers)
 }
@@ -23,20 +34,41 @@ fn search<T: Tree>(
   subject: T.Node,
   edit answers: Answers<T.Node>,
 ) -> Attempt<T.Node>? {
+  require index < syntax.chains.size
+  spec is_sound = is_tree(tree) and are_right(tree, syntax, old answers)
+  claim if is_sound { are_right(tree, syntax, answers) }
+  claim if is_sound { is_verdict(tree, syntax, index, subject, result?.part) }
+
   parts = syntax.chains[index].parts
   var progress = Progress { now: Attempt { part: 0, node: subject } }
   var farthest = progress.now
+  proof starting(tree, syntax, index, subject)
   while progress.now.part < parts.size {
+    invariant farthest.part == 0 or farthest.part < parts.size
+    invariant if is_sound { are_right(tree, syntax, answers) }
+    invariant if is_sound {
+      is_on_track(tree, syntax, index, subject, progress, farthest.part)
+    }
+
     now = progress.now
     step = parts[now.part].step
 
     // allow(may-not-terminate): it only recurses into a negation, and those have a limit.
-    if take_step(tree, syntax, step, now.node, edit answers) is some(node) {
+    reached = take_step(tree, syntax, index, now, edit answers)
+    proof if is_sound {
+      stepping(tree, syntax, index, subject, progress, farthest.part, reached)
+    }
+
+    if reached is some(node) {
       progress = progress.advanced(step, node)
     } else {
       if now.part > farthest.part { farthest = now }
       progress = progress.backtracked() else return farthest
     }
+  }
+
+  proof if is_sound {
+    finishing(tree, syntax, index, subject, progress, farthest.part)
   }
 
   none
@@ -46,15 +78,28 @@ fn search<T: Tree>(
 fn take_step<T: Tree>(
   tree: T,
   syntax: Syntax,
-  step: Step,
-  node: T.Node,
+  index: Size,
+  now: Attempt<T.Node>,
   edit answers: Answers<T.Node>,
 ) -> T.Node? {
-  match step {
+  require index < syntax.chains.size, now.part < syntax.chains[index].parts.size
+  spec is_sound = is_tree(tree) and are_right(tree, syntax, old answers)
+  claim if is_sound { are_right(tree, syntax, answers) }
+  claim if is_sound {
+    is_first(tree, syntax, index, syntax.chains[index].parts[now.part].step, now.node, result)
+  }
+
+  node = now.node
+  match syntax.chains[index].parts[now.part].step {
     :test(test) => if passes(tree, test, node) { node } else { none }
     :none_of(choices) => {
-      for index in choices {
-        if search_once(tree, syntax, index, node, edit answers) { return none }
+      for done, choice in choices {
+        invariant if is_sound { are_right(tree, syntax, answers) }
+        invariant if is_sound {
+          every tried in choices[..done] { not fits(tree, syntax, tried, node) }
+        }
+
+        if search_once(tree, syntax, choice, node, edit answers) { return none }
       }
 
       node
@@ -73,25 +118,12 @@ fn search_once<T: Tree>(
   node: T.Node,
   edit answers: Answers<T.Node>,
 ) -> Bool {
-  if answers.get((index, node)) is some(answer) { return answer }
-  fits = search(tree, syntax, index, node, edit answers) is none
-  if syntax.chains[index].has_search() { answers[(index, node)] = fits }
-  fits
-}
-
-fn passes<T: Tree>(tree: T, test: Test, node: T.Node) -> Bool {
-  match test {
-    :anything => true
-    :name(name) => tree.name(node) == name
-    :id(id) => tree.id(node) is some(own) and own == id
-    :class(class) => tree.has_class(node, class)
-    :has_attribute(name) => tree.attribute(node, name) is not none
-    :attribute(name, comparison) =>
-      tree.attribute(node, name) is some(value) and comparison.accepts(value)
-    :state(state) => tree.has_state(node, state)
-    :root => tree.parent(node) is none
-    :position(counting) => counting.selects(tree, node)
-    :only(among) =>
-      at_end(:first, among).selects(tree, node) and at_end(:last, among).selects(tree, node)
+  claim if is_tree(tree) and are_right(tree, syntax, old answers) {
+    are_right(tree, syntax, answers) and result == fits(tree, syntax, index, node)
   }
+
+  if answers.get((index, node)) is some(answer) { return answer }
+  answer = search(tree, syntax, index, node, edit answers) is none
+  if syntax.chains[index].has_search() { answers[(index, node)] = answer }
+  answer
 }

@@ -31,14 +31,17 @@ pub fn parse_list(text: Str, states: [Text]) -> List<Syntax> {
 
 fn Parser.read_selector(edit self) -> Syntax {
   _ = @read_chain(depth: 0)
+
+  // allow(slow-guard): it looks at each part once.
   Syntax { chains: replace(edit @chains, []) }
 }
 
 // Reads one selector and the spaces around it, and returns its index in `chains`. `depth` is the
 // number of negations that it's inside.
 fn Parser.read_chain(edit self, depth: Int) -> Size {
-  // allow(may-not-terminate): it only recurses into a negation, and `depth` limits those.
   skip_spaces(edit @input)
+
+  // allow(may-not-terminate): it only recurses into a negation, and `depth` limits those.
   var groups: List<List<Part>> = [@read_compound(depth)]
   while read_relation(edit @input) is some(relation) {
     groups.push([relation])

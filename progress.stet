@@ -18,7 +18,7 @@ pub data Progress<Node: Owned + Copy> {
 }
 
 // The current part's step has led to `node`.
-pub fn Progress.advanced(self, step: Step, node: Node) -> Progress<Node> {
+pub fn Progress.advanced(take self, step: Step, node: Node) -> Progress<Node> {
   now = Attempt { part: @now.part + 1, node }
   match step {
     :follow(:ancestor) => Progress { now, ancestor_search: Attempt { part: @now.part, node } }
@@ -34,7 +34,7 @@ pub fn Progress.advanced(self, step: Step, node: Node) -> Progress<Node> {
 }
 
 // The current part's step has failed. Returns none if there's nothing left to try.
-pub fn Progress.backtracked(self) -> Progress<Node>? {
+pub fn Progress.backtracked(take self) -> Progress<Node>? {
   if @sibling_search is some(now) { return Progress { now, ancestor_search: @ancestor_search } }
   Progress { now: try @ancestor_search }
 }

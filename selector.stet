@@ -3,7 +3,9 @@
 
 pub module
 
+import ./proofs/links { is_tree }
 import ./matcher
+import ./meaning { fits, is_verdict }
 import ./mismatch
 import ./parse_error
 import ./parser
@@ -61,6 +63,8 @@ fn from_syntax(take syntax: Syntax) -> Selector {
 }
 
 pub fn Selector.matches<T: Tree>(self, tree: T, node: T.Node) -> Bool {
+  claim if is_tree(tree) { result == fits(tree, @syntax, @syntax.main_index(), node) }
+
   matcher.find_failure(tree, @syntax, node) is none
 }
 
@@ -69,6 +73,16 @@ pub fn Selector.matches<T: Tree>(self, tree: T, node: T.Node) -> Bool {
 // Parts are tried from the node outward, so `a.b > c.d` goes c, .d, >, a, .b. The part that's
 // returned is the first that no choice of ancestors and siblings gets past.
 pub fn Selector.mismatch<T: Tree>(self, tree: T, node: T.Node) -> Mismatch<T.Node>? {
+  spec index = @syntax.main_index()
+  claim if is_tree(tree) { (result is none) == fits(tree, @syntax, index, node) }
+  claim if is_tree(tree) and result is some(found) {
+    any at, part in @syntax.chains[index].parts {
+      is_verdict(tree, @syntax, index, node, at)
+        and found.part == part.text
+        and found.offset == part.offset
+    }
+  }
+
   failure = try matcher.find_failure(tree, @syntax, node)
   mismatch.of(@syntax.chains[@syntax.main_index()].parts[failure.part], failure.node)
 }

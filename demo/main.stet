@@ -63,7 +63,9 @@ fn print_verdicts(window: Widget, parsed: selector.Selector, path: Path) {
   title = "{"  ".repeat(path.size)}{widget.kind} {widget.label else ""}"
   verdict = if parsed.mismatch(window, path) is some(why) { "no: {why}" } else { "MATCHES" }
   Console.print("{title.pad_end(24)}{verdict}")
-  for index in 0..widget.children.size { print_verdicts(window, parsed, path + [index]) }
+
+  // allow(may-not-terminate): each call is one level deeper in the window.
+  for index in 0..widget.children.size { print_verdicts(window, parsed, copy path + [index]) }
 }
 
 fn main() -> u8 {

@@ -1,0 +1,82 @@
+// Defines for claims what it means for a node to match. Nothing here is compiled.
+
+import ./proofs/links { Direction, leads_to, too_far, walk }
+import ./node_tests { passes }
+import ./selector { Tree }
+import ./syntax { Relation, Step, Syntax }
+
+// Whether it's right to say that a node matches a chain, if `blamed` is none, or else that the part
+// at `blamed` is the first that no choice of nodes gets past.
+pub spec fn is_verdict<T: Tree>(
+  tree: T,
+  syntax: Syntax,
+  index: Int,
+  node: T.Node,
+  blamed: Int?,
+) -> Bool {
+  part = blamed else return fits(tree, syntax, index, node)
+  not fits(tree, syntax, index, node)
+    and fits_parts(tree, syntax, index, 0, part, node)
+    and not fits_parts(tree, syntax, index, 0, part + 1, node)
+}
+
+// Whether some nodes, starting at this one, fit all of a chain.
+pub spec fn fits<T: Tree>(tree: T, syntax: Syntax, index: Int, node: T.Node) -> Bool {
+  decreases (index, 2, 0)
+
+  0 <= index < syntax.chains.size
+    and fits_parts(tree, syntax, index, 0, syntax.chains[index].parts.size, node)
+}
+
+// The same, for just the parts from `start` up to `end`.
+pub spec fn fits_parts<T: Tree>(
+  tree: T,
+  syntax: Syntax,
+  index: Int,
+  start: Int,
+  end: Int,
+  node: T.Node,
+) -> Bool {
+  opaque
+
+  decreases (index, 1, end - start)
+
+  if start >= end { return true }
+  if not (0 <= index < syntax.chains.size and 0 <= start < syntax.chains[index].parts.size) {
+    return false
+  }
+
+  // This means "any next node". A recursive definition has to say where those are found.
+  step = syntax.chains[index].parts[start].step
+  any links in 0..too_far {
+    walk(tree, direction_of(step), node, links) is some(next)
+      and allows(tree, syntax, index, step, node, next)
+      and fits_parts(tree, syntax, index, start + 1, end, next)
+  }
+}
+
+pub spec fn direction_of(step: Step) -> Direction {
+  if step is :follow(:parent | :ancestor) { :up } else { :back }
+}
+
+// Whether a step of the chain at `index` may lead from one node to the next.
+pub spec fn allows<T: Tree>(
+  tree: T,
+  syntax: Syntax,
+  index: Int,
+  step: Step,
+  node: T.Node,
+  next: T.Node,
+) -> Bool {
+  decreases (index, 0, 0)
+
+  match step {
+    :test(test) => next == node and passes(tree, test, node)
+    :none_of(choices) => next == node
+      and every choice in choices { choice < index and not fits(tree, syntax, choice, node) }
+    :follow(:parent) => tree.parent(node) == some(next)
+    :follow(:ancestor) => leads_to(tree, :up, node, next)
+    :follow(:previous_sibling) => tree.previous_sibling(node) == some(next)
+    :follow(:earlier_sibling) => leads_to(tree, :back, node, next)
+  }
+}

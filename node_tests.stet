@@ -1,0 +1,22 @@
+// Decides whether one node passes one test.
+
+import ./counting { at_end }
+import ./selector { Tree }
+import ./syntax { Test }
+
+pub fn passes<T: Tree>(tree: T, test: Test, node: T.Node) -> Bool {
+  match test {
+    :anything => true
+    :name(name) => tree.name(node) == name
+    :id(id) => tree.id(node) is some(own) and own == id
+    :class(class) => tree.has_class(node, class)
+    :has_attribute(name) => tree.attribute(node, name) is not none
+    :attribute(name, comparison) =>
+      tree.attribute(node, name) is some(value) and comparison.accepts(value)
+    :state(state) => tree.has_state(node, state)
+    :root => tree.parent(node) is none
+    :position(counting) => counting.selects(tree, node)
+    :only(among) =>
+      at_end(:first, among).selects(tree, node) and at_end(:last, among).selects(tree, node)
+  }
+}

@@ -1,0 +1,470 @@
+// Shows that a search loses nothing by the candidates that it skips. Nothing here is compiled.
+
+import ./links { first_link, is_in_reach, is_tree, leads_on, leads_to, same_parent, too_far, walk }
+import ../meaning { allows, direction_of, fits_parts, is_verdict }
+import ../progress { Attempt, Progress }
+import ../selector { Tree }
+import ../syntax { Step, Syntax }
+
+// The question of whether the parts of one chain fit, up to `end`. Each `end` is a goal of its own,
+// which is how the search is shown to blame the right part.
+spec data Goal { syntax: Syntax, index: Int, end: Int }
+
+spec fn Goal.is_valid(self) -> Bool {
+  0 <= @index < @syntax.chains.size and @end <= @syntax.chains[@index].parts.size
+}
+
+spec fn is_step(goal: Goal, part: Int, step: Step) -> Bool {
+  goal.is_valid()
+    and 0 <= part < goal.end
+    and identical(goal.syntax.chains[goal.index].parts[part].step, step)
+}
+
+spec fn succeeds_from<T: Tree>(tree: T, goal: Goal, part: Int, node: T.Node) -> Bool {
+  fits_parts(tree, goal.syntax, goal.index, part, goal.end, node)
+}
+
+spec fn would_succeed<T: Tree>(tree: T, goal: Goal, attempt: Attempt<T.Node>?) -> Bool {
+  attempt is some(waiting) and succeeds_from(tree, goal, waiting.part, waiting.node)
+}
+
+// Whether `other` is nearer the top than `node`, and beside or among its ancestors.
+spec fn is_higher<T: Tree>(tree: T, node: T.Node, other: T.Node) -> Bool {
+  tree.parent(node) is some(parent)
+    and (tree.parent(other) is not some(above) or leads_to(tree, :up, parent, above))
+}
+
+spec fn succeeds_higher<T: Tree>(tree: T, goal: Goal, part: Int, node: T.Node) -> Bool {
+  any other: T.Node {
+    is_higher(tree, node, other) and succeeds_from(tree, goal, part, other)
+  }
+}
+
+spec fn succeeds_earlier<T: Tree>(tree: T, goal: Goal, part: Int, node: T.Node) -> Bool {
+  any other: T.Node {
+    leads_to(tree, :back, node, other) and succeeds_from(tree, goal, part, other)
+  }
+}
+
+// The search's invariant, for one goal. `farthest` is the farthest part that has failed.
+spec fn is_on_track_for<T: Tree>(
+  tree: T,
+  goal: Goal,
+  subject: T.Node,
+  progress: Progress<T.Node>,
+  farthest: Int,
+) -> Bool {
+  opaque
+
+  now = progress.now
+  by_sibling = would_succeed(tree, goal, progress.sibling_search)
+  by_ancestor = would_succeed(tree, goal, progress.ancestor_search)
+  is_left = succeeds_from(tree, goal, now.part, now.node) or by_sibling or by_ancestor
+
+  // The goal can be met exactly if it has been, or if what's left to try would meet it.
+  (succeeds_from(tree, goal, 0, subject) == (goal.end <= farthest or is_left))
+    // All that a search could still do is bring us to the same part, at a farther node.
+    and (now.part >= goal.end or not by_sibling or succeeds_earlier(tree, goal, now.part, now.node))
+    and (now.part >= goal.end or not by_ancestor or succeeds_higher(tree, goal, now.part, now.node))
+    and (progress.sibling_search is not some(resumed)
+      or resumed.part >= goal.end
+      or not by_ancestor
+      or succeeds_higher(tree, goal, resumed.part, resumed.node))
+}
+
+// Whether `next` is the first node that a step leads to, or none if it leads to no node.
+pub spec fn is_first<T: Tree>(
+  tree: T,
+  syntax: Syntax,
+  index: Int,
+  step: Step,
+  node: T.Node,
+  next: T.Node?,
+) -> Bool {
+  match step {
+    :follow(:parent | :ancestor) => next == tree.parent(node)
+    :follow(:previous_sibling | :earlier_sibling) => next == tree.previous_sibling(node)
+    :test(_) | :none_of(_) => next
+      == if allows(tree, syntax, index, step, node, node) { some(node) } else { none }
+  }
+}
+
+// The definition's limit on how far to look for the next node leaves none out.
+proof fn expand<T: Tree>(tree: T, goal: Goal, part: Int, step: Step, node: T.Node) {
+  require is_tree(tree), is_step(goal, part, step)
+  claim succeeds_from(tree, goal, part, node) == any next: T.Node {
+    allows(tree, goal.syntax, goal.index, step, node, next)
+      and succeeds_from(tree, goal, part + 1, next)
+  }
+
+  unfold fits_parts(tree, goal.syntax, goal.index, part, goal.end, node)
+  prove every next: T.Node {
+    if allows(tree, goal.syntax, goal.index, step, node, next) {
+      any links in 0..too_far { walk(tree, direction_of(step), node, links) == some(next) }
+    }
+  } by {
+    if step is :follow(:ancestor | :earlier_sibling) {
+      is_in_reach(tree, direction_of(step), node, next)
+    } else if step is :follow(_) {
+      prove walk(tree, direction_of(step), node, 1) == some(next)
+    } else {
+      prove walk(tree, direction_of(step), node, 0) == some(next)
+    }
+  }
+}
+
+// A step succeeds by its first candidate, or for a search, by resuming from that.
+proof fn one_step<T: Tree>(
+  tree: T,
+  goal: Goal,
+  part: Int,
+  step: Step,
+  node: T.Node,
+  first: T.Node?,
+) {
+  require is_tree(tree),
+    is_step(goal, part, step),
+    is_first(tree, goal.syntax, goal.index, step, node, first)
+  claim succeeds_from(tree, goal, part, node)
+    == (first is some(next)
+      and (succeeds_from(tree, goal, part + 1, next)
+        or (step is :follow(:ancestor | :earlier_sibling)
+          and succeeds_from(tree, goal, part, next))))
+
+  expand(tree, goal, part, step, node)
+  if first is some(next) {
+    expand(tree, goal, part, step, next)
+    first_link(tree, :up, node, next)
+    first_link(tree, :back, node, next)
+    prove allows(tree, goal.syntax, goal.index, step, node, next)
+  }
+
+  prove every other: T.Node {
+    allows(tree, goal.syntax, goal.index, step, node, other)
+      == (first is some(next)
+        and (other == next
+          or (step is :follow(:ancestor | :earlier_sibling)
+            and allows(tree, goal.syntax, goal.index, step, next, other))))
+  } by {
+    first_link(tree, :up, node, other)
+    first_link(tree, :back, node, other)
+  }
+}
+
+proof fn ancestor_is_higher<T: Tree>(tree: T, node: T.Node, ancestor: T.Node) {
+  require leads_to(tree, :up, node, ancestor)
+  claim is_higher(tree, node, ancestor)
+
+  first_link(tree, :up, node, ancestor)
+  if tree.parent(node) is some(parent) and tree.parent(ancestor) is some(above) {
+    first_link(tree, :up, ancestor, above)
+    if parent != ancestor { leads_on(tree, :up, parent, ancestor, above) }
+  }
+}
+
+// Follows a higher node through the step that takes the search from `node` to `next`.
+proof fn higher_goes_on<T: Tree>(
+  tree: T,
+  goal: Goal,
+  part: Int,
+  step: Step,
+  node: T.Node,
+  next: T.Node,
+) {
+  require is_tree(tree), is_step(goal, part, step)
+  require is_first(tree, goal.syntax, goal.index, step, node, next),
+    succeeds_higher(tree, goal, part, node)
+  claim if step is :follow(:ancestor) {
+    succeeds_from(tree, goal, part, next)
+  } else {
+    succeeds_higher(tree, goal, part + 1, next)
+  }
+
+  prove every other: T.Node {
+    if is_higher(tree, node, other) and succeeds_from(tree, goal, part, other) {
+      if step is :follow(:ancestor) {
+        succeeds_from(tree, goal, part, next)
+      } else {
+        succeeds_higher(tree, goal, part + 1, next)
+      }
+    }
+  } by {
+    expand(tree, goal, part, step, other)
+    expand(tree, goal, part, step, next)
+    prove every after: T.Node {
+      if allows(tree, goal.syntax, goal.index, step, other, after) {
+        if step is :follow(:ancestor) {
+          allows(tree, goal.syntax, goal.index, step, next, after)
+        } else {
+          is_higher(tree, next, after)
+        }
+      }
+    } by {
+      if step is :follow(:ancestor) and tree.parent(other) is some(above) and above != after {
+        first_link(tree, :up, other, after)
+        leads_on(tree, :up, next, above, after)
+      }
+
+      first_link(tree, :up, other, after)
+      if step is :follow(:parent) { ancestor_is_higher(tree, next, after) }
+      if step is :follow(:earlier_sibling) { same_parent(tree, other, after) }
+    }
+  }
+}
+
+// The same for an earlier sibling. A step upward makes it no better than `node` itself.
+proof fn earlier_goes_on<T: Tree>(
+  tree: T,
+  goal: Goal,
+  part: Int,
+  step: Step,
+  node: T.Node,
+  next: T.Node,
+) {
+  require is_tree(tree), is_step(goal, part, step)
+  require is_first(tree, goal.syntax, goal.index, step, node, next),
+    succeeds_earlier(tree, goal, part, node)
+  claim if step is :follow(:parent | :ancestor | :earlier_sibling) {
+    succeeds_from(tree, goal, part, node)
+  } else {
+    succeeds_earlier(tree, goal, part + 1, next)
+  }
+
+  prove every other: T.Node {
+    if leads_to(tree, :back, node, other) and succeeds_from(tree, goal, part, other) {
+      if step is :follow(:parent | :ancestor | :earlier_sibling) {
+        succeeds_from(tree, goal, part, node)
+      } else {
+        succeeds_earlier(tree, goal, part + 1, next)
+      }
+    }
+  } by {
+    expand(tree, goal, part, step, other)
+    expand(tree, goal, part, step, node)
+    same_parent(tree, node, other)
+    prove every after: T.Node {
+      if allows(tree, goal.syntax, goal.index, step, other, after) {
+        if step is :follow(:parent | :ancestor | :earlier_sibling) {
+          allows(tree, goal.syntax, goal.index, step, node, after)
+        } else {
+          leads_to(tree, :back, next, after)
+        }
+      }
+    } by {
+      first_link(tree, :up, other, after)
+      first_link(tree, :up, node, after)
+      first_link(tree, :back, other, after)
+      first_link(tree, :back, node, other)
+      if step is :follow(:earlier_sibling) { leads_on(tree, :back, node, other, after) }
+      if step is :follow(:previous_sibling) and next != other {
+        leads_on(tree, :back, next, other, after)
+      }
+    }
+  }
+}
+
+// A search that's resumed can only come to a farther node.
+proof fn resuming_goes_farther<T: Tree>(tree: T, goal: Goal, part: Int, step: Step, node: T.Node) {
+  require is_tree(tree), is_step(goal, part, step), succeeds_from(tree, goal, part, node)
+  claim if step is :follow(:ancestor) { succeeds_higher(tree, goal, part + 1, node) }
+  claim if step is :follow(:earlier_sibling) { succeeds_earlier(tree, goal, part + 1, node) }
+
+  expand(tree, goal, part, step, node)
+  prove every other: T.Node {
+    if leads_to(tree, :up, node, other) { is_higher(tree, node, other) }
+  } by {
+    ancestor_is_higher(tree, node, other)
+  }
+}
+
+proof fn starting_for<T: Tree>(tree: T, goal: Goal, subject: T.Node) {
+  claim is_on_track_for(
+    tree,
+    goal,
+    subject,
+    Progress { now: Attempt { part: 0, node: subject } },
+    0,
+  )
+
+  unfold fits_parts(tree, goal.syntax, goal.index, 0, goal.end, subject)
+}
+
+proof fn advancing<T: Tree>(
+  tree: T,
+  goal: Goal,
+  subject: T.Node,
+  progress: Progress<T.Node>,
+  farthest: Int,
+  step: Step,
+  next: T.Node,
+) {
+  require is_tree(tree), goal.is_valid(), is_on_track_for(tree, goal, subject, progress, farthest)
+  require progress.now.part < goal.syntax.chains[goal.index].parts.size
+  require identical(goal.syntax.chains[goal.index].parts[progress.now.part].step, step)
+  require is_first(tree, goal.syntax, goal.index, step, progress.now.node, next)
+  claim is_on_track_for(tree, goal, subject, progress.advanced(step, next), farthest)
+
+  part = progress.now.part
+  node = progress.now.node
+  unfold is_on_track_for(tree, goal, subject, progress, farthest)
+  unfold is_on_track_for(tree, goal, subject, progress.advanced(step, next), farthest)
+  if part < goal.end {
+    one_step(tree, goal, part, step, node, next)
+    if succeeds_from(tree, goal, part, next) { resuming_goes_farther(tree, goal, part, step, next) }
+    if succeeds_higher(tree, goal, part, node) {
+      higher_goes_on(tree, goal, part, step, node, next)
+      prove if step is :follow(:earlier_sibling) { succeeds_higher(tree, goal, part, next) }
+    }
+
+    if succeeds_earlier(tree, goal, part, node) {
+      earlier_goes_on(tree, goal, part, step, node, next)
+    }
+  } else {
+    prove succeeds_from(tree, goal, part, node)
+      and succeeds_from(tree, goal, part + 1, next)
+      and succeeds_from(tree, goal, part, next)
+  }
+}
+
+proof fn backtracking<T: Tree>(
+  tree: T,
+  goal: Goal,
+  subject: T.Node,
+  progress: Progress<T.Node>,
+  farthest: Int,
+  step: Step,
+) {
+  require is_tree(tree), goal.is_valid(), is_on_track_for(tree, goal, subject, progress, farthest)
+  require progress.now.part < goal.syntax.chains[goal.index].parts.size
+  require identical(goal.syntax.chains[goal.index].parts[progress.now.part].step, step)
+  require is_first(tree, goal.syntax, goal.index, step, progress.now.node, none)
+  claim if progress.backtracked() is some(resumed) {
+    is_on_track_for(tree, goal, subject, resumed, max(farthest, progress.now.part))
+  } else {
+    succeeds_from(tree, goal, 0, subject) == (goal.end <= max(farthest, progress.now.part))
+  }
+
+  unfold is_on_track_for(tree, goal, subject, progress, farthest)
+  if progress.now.part < goal.end {
+    one_step(tree, goal, progress.now.part, step, progress.now.node, none)
+  } else {
+    prove succeeds_from(tree, goal, progress.now.part, progress.now.node)
+  }
+}
+
+proof fn finishing_for<T: Tree>(
+  tree: T,
+  goal: Goal,
+  subject: T.Node,
+  progress: Progress<T.Node>,
+  farthest: Int,
+) {
+  require is_on_track_for(tree, goal, subject, progress, farthest), progress.now.part >= goal.end
+  claim succeeds_from(tree, goal, 0, subject)
+
+  unfold is_on_track_for(tree, goal, subject, progress, farthest)
+  prove succeeds_from(tree, goal, progress.now.part, progress.now.node)
+}
+
+// The search's invariant. The lemmas below are those that the search itself cites.
+pub spec fn is_on_track<T: Tree>(
+  tree: T,
+  syntax: Syntax,
+  index: Int,
+  subject: T.Node,
+  progress: Progress<T.Node>,
+  farthest: Int,
+) -> Bool {
+  0 <= index < syntax.chains.size and every end in 0..=syntax.chains[index].parts.size {
+    is_on_track_for(tree, Goal { syntax, index, end }, subject, progress, farthest)
+  }
+}
+
+pub proof fn starting<T: Tree>(tree: T, syntax: Syntax, index: Size, subject: T.Node) {
+  require index < syntax.chains.size
+
+  progress = Progress { now: Attempt { part: 0, node: subject } }
+  claim is_on_track(tree, syntax, index, subject, progress, 0)
+
+  prove every end in 0..=syntax.chains[index].parts.size {
+    is_on_track_for(tree, Goal { syntax, index, end }, subject, progress, 0)
+  } by {
+    starting_for(tree, Goal { syntax, index, end }, subject)
+  }
+}
+
+pub proof fn stepping<T: Tree>(
+  tree: T,
+  syntax: Syntax,
+  index: Size,
+  subject: T.Node,
+  progress: Progress<T.Node>,
+  farthest: Size,
+  reached: T.Node?,
+) {
+  require is_tree(tree), is_on_track(tree, syntax, index, subject, progress, farthest)
+
+  size = syntax.chains[index].parts.size
+
+  require progress.now.part < size, farthest < size
+
+  step = syntax.chains[index].parts[progress.now.part].step
+
+  require is_first(tree, syntax, index, step, progress.now.node, reached)
+
+  failed = max(farthest, progress.now.part)
+  claim if reached is some(next) {
+    is_on_track(tree, syntax, index, subject, progress.advanced(step, next), farthest)
+  } else if progress.backtracked() is some(resumed) {
+    is_on_track(tree, syntax, index, subject, resumed, failed)
+  } else {
+    is_verdict(tree, syntax, index, subject, failed)
+  }
+
+  if reached is some(next) {
+    prove every end in 0..=size {
+      is_on_track_for(
+        tree,
+        Goal { syntax, index, end },
+        subject,
+        progress.advanced(step, next),
+        farthest,
+      )
+    } by {
+      advancing(tree, Goal { syntax, index, end }, subject, progress, farthest, step, next)
+    }
+  } else if progress.backtracked() is some(resumed) {
+    prove every end in 0..=size {
+      is_on_track_for(tree, Goal { syntax, index, end }, subject, resumed, failed)
+    } by {
+      backtracking(tree, Goal { syntax, index, end }, subject, progress, farthest, step)
+    }
+  } else {
+    prove every end in 0..=size {
+      fits_parts(tree, syntax, index, 0, end, subject) == (end <= failed)
+    } by {
+      backtracking(tree, Goal { syntax, index, end }, subject, progress, farthest, step)
+    }
+  }
+}
+
+pub proof fn finishing<T: Tree>(
+  tree: T,
+  syntax: Syntax,
+  index: Size,
+  subject: T.Node,
+  progress: Progress<T.Node>,
+  farthest: Size,
+) {
+  require is_on_track(tree, syntax, index, subject, progress, farthest)
+  require progress.now.part >= syntax.chains[index].parts.size
+  claim is_verdict(tree, syntax, index, subject, none)
+
+  finishing_for(
+    tree,
+    Goal { syntax, index, end: syntax.chains[index].parts.size },
+    subject,
+    progress,
+    farthest,
+  )
+}
