@@ -8,6 +8,8 @@ const decimal_digits = ascii_set("0123456789")
 
 // Reads a formula such as odd, 3, 2n or -n + 3.
 pub fn read_formula(edit input: Scanner) -> Formula {
+  claim input.remaining() <= old input.remaining()
+
   if eat_no_case(edit input, "odd") { return Formula { step: 2, offset: 1 } }
   if eat_no_case(edit input, "even") { return Formula { step: 2, offset: 0 } }
 

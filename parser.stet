@@ -39,9 +39,12 @@ fn Parser.read_selector(edit self) -> Syntax {
 // Reads one selector and the spaces around it, and returns its index in `chains`. `depth` is the
 // number of negations that it's inside.
 fn Parser.read_chain(edit self, depth: Int) -> Size {
+  claim terminates
+  claim @input.remaining() <= old @input.remaining()
+
   skip_spaces(edit @input)
 
-  // allow(may-not-terminate): it only recurses into a negation, and `depth` limits those.
+  // allow(deep-input): it only recurses into a negation, and `depth` limits those.
   var groups: List<List<Part>> = [@read_compound(depth)]
   while read_relation(edit @input) is some(relation) {
     groups.push([relation])
@@ -57,6 +60,8 @@ fn Parser.read_chain(edit self, depth: Int) -> Size {
 
 // Reads the tests of one node, such as button.primary#save.
 fn Parser.read_compound(edit self, depth: Int) -> List<Part> {
+  claim @input.remaining() <= old @input.remaining()
+
   var parts = List<Part>()
   loop {
     start = @input.offset()
@@ -70,11 +75,17 @@ fn Parser.read_compound(edit self, depth: Int) -> List<Part> {
 
 // Returns none if no test starts here.
 fn Parser.read_step(edit self, is_first: Bool, depth: Int) -> Step? {
+  claim @input.remaining() <= old @input.remaining()
+  claim if succeeds and result is not none { @input.remaining() < old @input.remaining() }
+
   if @input.peek() == ':' { return @read_pseudo_class(depth) }
   :test(try read_simple_test(edit @input, is_first))
 }
 
 fn Parser.read_pseudo_class(edit self, depth: Int) -> Step {
+  claim @input.remaining() <= old @input.remaining()
+  claim if succeeds { @input.remaining() < old @input.remaining() }
+
   start = @input.offset()
   read_symbol(edit @input, ":")
   name = read_name(edit @input, "a pseudo-class")
@@ -94,6 +105,8 @@ fn Parser.read_pseudo_class(edit self, depth: Int) -> Step {
 }
 
 fn Parser.read_negation(edit self, depth: Int) -> Step {
+  claim @input.remaining() <= old @input.remaining()
+
   read_symbol(edit @input, "(")
   var choices: List<Size> = [@read_chain(depth)]
   while @input.eat(",") { choices.push(@read_chain(depth)) }
@@ -119,6 +132,9 @@ fn part_since(input: Scanner, start: Size, take step: Step) -> Part {
 
 // A name or a * can only be a node's first test.
 fn read_simple_test(edit input: Scanner, is_first: Bool) -> Test? {
+  claim input.remaining() <= old input.remaining()
+  claim if succeeds and result is not none { input.remaining() < old input.remaining() }
+
   if is_first and input.eat("*") { return :anything }
   if is_first and is_at_name(input) { return :name(read_name(edit input, "a name")) }
   if input.eat("#") { return :id(read_name(edit input, "an identifier")) }
@@ -129,6 +145,8 @@ fn read_simple_test(edit input: Scanner, is_first: Bool) -> Test? {
 
 // Reads what follows a pseudo-class's name. Returns none if the name is unknown.
 fn read_built_in(edit input: Scanner, name: Str) -> Test? {
+  claim input.remaining() <= old input.remaining()
+
   match name.lower_ascii() {
     "root" => :root
     "first-child" => :position(at_end(:first, :all_siblings))

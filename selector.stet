@@ -50,11 +50,15 @@ pub type Selector { syntax: Syntax, pub readonly specificity: Specificity }
 
 // Parses one selector. `states` lists your own pseudo-classes, such as "hover", without the colon.
 pub fn parse(text: Str, states: [Text] = []) -> Selector fails ParseError {
+  claim terminates
+
   from_syntax(parser.parse(text, states))
 }
 
 // Parses selectors that are separated by commas. If any of them is wrong, the whole list fails.
 pub fn parse_list(text: Str, states: [Text] = []) -> List<Selector> fails ParseError {
+  claim terminates
+
   parser.parse_list(text, states).map(syntax => from_syntax(syntax))
 }
 

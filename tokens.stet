@@ -37,18 +37,25 @@ pub fn is_at_name(input: Scanner) -> Bool {
 
 // Reads a name and resolves its escapes. `what` describes it, for the error if there isn't one.
 pub fn read_name(edit input: Scanner, what: Str) -> Text {
-  if not is_at_name(input) { fail expected(input, what) }
+  claim input.remaining() <= old input.remaining()
+  claim if succeeds { input.remaining() < old input.remaining() }
 
+  start = input.offset()
   var name = ""
   loop {
     name.add(input.eat_chars_while(is_name_char))
-    if input.peek() != '\\' { return name }
+    if input.peek() != '\\' { break }
     name.push_char(read_escape(edit input))
   }
+
+  if input.offset() == start { fail expected(input, what) }
+  name
 }
 
 // Reads a string in quotes, or a bare word. That may have dots, so that 0.5 needs no quotes.
 pub fn read_value(edit input: Scanner) -> Text {
+  claim input.remaining() <= old input.remaining()
+
   if input.peek() is some(quote) and quote is '"' | '\'' { return read_string(edit input, quote) }
 
   var value = ""
@@ -61,6 +68,8 @@ pub fn read_value(edit input: Scanner) -> Text {
 }
 
 fn read_string(edit input: Scanner, quote: Char) -> Text {
+  claim input.remaining() <= old input.remaining()
+
   start = input.offset()
   _ = input.next()
 
@@ -100,6 +109,9 @@ fn is_name_char(char: Char) -> Bool {
 
 // Reads a backslash, and then either a character or up to six hex digits and an optional space.
 fn read_escape(edit input: Scanner) -> Char {
+  claim input.remaining() <= old input.remaining()
+  claim if succeeds { input.remaining() < old input.remaining() }
+
   start = input.offset()
   _ = input.eat("\\")
 
