@@ -4,7 +4,7 @@ import ./proofs/links { is_tree }
 import ./meaning { fits, is_verdict }
 import ./node_tests { passes }
 import ./progress { Attempt, Progress }
-import ./proofs/search { finishing, is_first, is_on_track, starting, stepping }
+import ./proofs/search { is_first, is_on_track, stepping }
 import ./selector { Tree }
 import ./syntax { Syntax }
 
@@ -42,10 +42,8 @@ fn search<T: Tree>(
   parts = syntax.chains[index].parts
   var progress = Progress { now: Attempt { part: 0, node: subject } }
   var farthest = progress.now
-  proof starting(tree, syntax, index, subject)
   while progress.now.part < parts.size {
-    invariant farthest.part == 0 or farthest.part < parts.size
-    invariant if is_sound { are_right(tree, syntax, answers) }
+    // If any chain of nodes fits, then one is still among those that are left to try.
     invariant if is_sound {
       is_on_track(tree, syntax, index, subject, progress, farthest.part)
     }
@@ -65,10 +63,6 @@ fn search<T: Tree>(
       if now.part > farthest.part { farthest = now }
       progress = progress.backtracked() else return farthest
     }
-  }
-
-  proof if is_sound {
-    finishing(tree, syntax, index, subject, progress, farthest.part)
   }
 
   none

@@ -56,19 +56,11 @@ pub proof fn first_link<T: Tree>(tree: T, direction: Direction, start: T.Node, e
     == (link(tree, direction, start) is some(next)
       and (next == end or leads_to(tree, direction, next, end)))
 
-  unfold leads_to(tree, direction, start, end)
   if link(tree, direction, start) is some(next) {
-    unfold leads_to(tree, direction, next, end)
     prove is_at(tree, direction, start, Distance { links: 1 }, next)
     prove every distance: Distance {
       if is_at(tree, direction, next, distance, end) {
         is_at(tree, direction, start, Distance { links: distance.links + 1 }, end)
-      }
-    }
-
-    prove every distance: Distance {
-      if is_at(tree, direction, start, distance, end) {
-        next == end or is_at(tree, direction, next, Distance { links: distance.links - 1 }, end)
       }
     }
   }
@@ -84,7 +76,6 @@ pub proof fn leads_on<T: Tree>(
   require leads_to(tree, direction, start, middle), leads_to(tree, direction, middle, end)
   claim leads_to(tree, direction, start, end)
 
-  unfold leads_to(tree, direction, start, middle)
   prove every distance: Distance {
     if is_at(tree, direction, start, distance, middle) { leads_to(tree, direction, start, end) }
   } by {
@@ -115,7 +106,6 @@ pub proof fn same_parent<T: Tree>(tree: T, node: T.Node, sibling: T.Node) {
   require is_tree(tree), leads_to(tree, :back, node, sibling)
   claim tree.parent(sibling) == tree.parent(node)
 
-  unfold leads_to(tree, :back, node, sibling)
   prove every distance: Distance {
     if is_at(tree, :back, node, distance, sibling) { tree.parent(sibling) == tree.parent(node) }
   } by {
@@ -137,8 +127,6 @@ pub proof fn is_in_reach<T: Tree>(tree: T, direction: Direction, start: T.Node, 
   require is_tree(tree), leads_to(tree, direction, start, end)
   claim any links in 0..too_far { walk(tree, direction, start, links) == some(end) }
 
-  unfold leads_to(tree, direction, start, end)
-  prove walk(tree, direction, start, too_far) is none
   prove every distance: Distance {
     if is_at(tree, direction, start, distance, end) { distance.links < too_far }
   } by {

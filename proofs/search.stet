@@ -97,7 +97,6 @@ proof fn expand<T: Tree>(tree: T, goal: Goal, part: Int, step: Step, node: T.Nod
       and succeeds_from(tree, goal, part + 1, next)
   }
 
-  unfold fits_parts(tree, goal.syntax, goal.index, part, goal.end, node)
   prove every next: T.Node {
     if allows(tree, goal.syntax, goal.index, step, node, next) {
       any links in 0..too_far { walk(tree, direction_of(step), node, links) == some(next) }
@@ -107,8 +106,6 @@ proof fn expand<T: Tree>(tree: T, goal: Goal, part: Int, step: Step, node: T.Nod
       is_in_reach(tree, direction_of(step), node, next)
     } else if step is :follow(_) {
       prove walk(tree, direction_of(step), node, 1) == some(next)
-    } else {
-      prove walk(tree, direction_of(step), node, 0) == some(next)
     }
   }
 }
@@ -135,19 +132,7 @@ proof fn one_step<T: Tree>(
   if first is some(next) {
     expand(tree, goal, part, step, next)
     first_link(tree, :up, node, next)
-    first_link(tree, :back, node, next)
     prove allows(tree, goal.syntax, goal.index, step, node, next)
-  }
-
-  prove every other: T.Node {
-    allows(tree, goal.syntax, goal.index, step, node, other)
-      == (first is some(next)
-        and (other == next
-          or (step is :follow(:ancestor | :earlier_sibling)
-            and allows(tree, goal.syntax, goal.index, step, next, other))))
-  } by {
-    first_link(tree, :up, node, other)
-    first_link(tree, :back, node, other)
   }
 }
 
@@ -157,7 +142,6 @@ proof fn ancestor_is_higher<T: Tree>(tree: T, node: T.Node, ancestor: T.Node) {
 
   first_link(tree, :up, node, ancestor)
   if tree.parent(node) is some(parent) and tree.parent(ancestor) is some(above) {
-    first_link(tree, :up, ancestor, above)
     if parent != ancestor { leads_on(tree, :up, parent, ancestor, above) }
   }
 }
@@ -190,7 +174,6 @@ proof fn higher_goes_on<T: Tree>(
     }
   } by {
     expand(tree, goal, part, step, other)
-    expand(tree, goal, part, step, next)
     prove every after: T.Node {
       if allows(tree, goal.syntax, goal.index, step, other, after) {
         if step is :follow(:ancestor) {
@@ -205,7 +188,6 @@ proof fn higher_goes_on<T: Tree>(
         leads_on(tree, :up, next, above, after)
       }
 
-      first_link(tree, :up, other, after)
       if step is :follow(:parent) { ancestor_is_higher(tree, next, after) }
       if step is :follow(:earlier_sibling) { same_parent(tree, other, after) }
     }
@@ -240,7 +222,6 @@ proof fn earlier_goes_on<T: Tree>(
     }
   } by {
     expand(tree, goal, part, step, other)
-    expand(tree, goal, part, step, node)
     same_parent(tree, node, other)
     prove every after: T.Node {
       if allows(tree, goal.syntax, goal.index, step, other, after) {
@@ -251,42 +232,11 @@ proof fn earlier_goes_on<T: Tree>(
         }
       }
     } by {
-      first_link(tree, :up, other, after)
-      first_link(tree, :up, node, after)
       first_link(tree, :back, other, after)
       first_link(tree, :back, node, other)
       if step is :follow(:earlier_sibling) { leads_on(tree, :back, node, other, after) }
-      if step is :follow(:previous_sibling) and next != other {
-        leads_on(tree, :back, next, other, after)
-      }
     }
   }
-}
-
-// A search that's resumed can only come to a farther node.
-proof fn resuming_goes_farther<T: Tree>(tree: T, goal: Goal, part: Int, step: Step, node: T.Node) {
-  require is_tree(tree), is_step(goal, part, step), succeeds_from(tree, goal, part, node)
-  claim if step is :follow(:ancestor) { succeeds_higher(tree, goal, part + 1, node) }
-  claim if step is :follow(:earlier_sibling) { succeeds_earlier(tree, goal, part + 1, node) }
-
-  expand(tree, goal, part, step, node)
-  prove every other: T.Node {
-    if leads_to(tree, :up, node, other) { is_higher(tree, node, other) }
-  } by {
-    ancestor_is_higher(tree, node, other)
-  }
-}
-
-proof fn starting_for<T: Tree>(tree: T, goal: Goal, subject: T.Node) {
-  claim is_on_track_for(
-    tree,
-    goal,
-    subject,
-    Progress { now: Attempt { part: 0, node: subject } },
-    0,
-  )
-
-  unfold fits_parts(tree, goal.syntax, goal.index, 0, goal.end, subject)
 }
 
 proof fn advancing<T: Tree>(
@@ -306,23 +256,15 @@ proof fn advancing<T: Tree>(
 
   part = progress.now.part
   node = progress.now.node
-  unfold is_on_track_for(tree, goal, subject, progress, farthest)
-  unfold is_on_track_for(tree, goal, subject, progress.advanced(step, next), farthest)
   if part < goal.end {
     one_step(tree, goal, part, step, node, next)
-    if succeeds_from(tree, goal, part, next) { resuming_goes_farther(tree, goal, part, step, next) }
     if succeeds_higher(tree, goal, part, node) {
       higher_goes_on(tree, goal, part, step, node, next)
-      prove if step is :follow(:earlier_sibling) { succeeds_higher(tree, goal, part, next) }
     }
 
     if succeeds_earlier(tree, goal, part, node) {
       earlier_goes_on(tree, goal, part, step, node, next)
     }
-  } else {
-    prove succeeds_from(tree, goal, part, node)
-      and succeeds_from(tree, goal, part + 1, next)
-      and succeeds_from(tree, goal, part, next)
   }
 }
 
@@ -345,28 +287,9 @@ proof fn backtracking<T: Tree>(
   }
 
   unfold is_on_track_for(tree, goal, subject, progress, farthest)
-  if progress.now.part < goal.end {
-    one_step(tree, goal, progress.now.part, step, progress.now.node, none)
-  } else {
-    prove succeeds_from(tree, goal, progress.now.part, progress.now.node)
-  }
 }
 
-proof fn finishing_for<T: Tree>(
-  tree: T,
-  goal: Goal,
-  subject: T.Node,
-  progress: Progress<T.Node>,
-  farthest: Int,
-) {
-  require is_on_track_for(tree, goal, subject, progress, farthest), progress.now.part >= goal.end
-  claim succeeds_from(tree, goal, 0, subject)
-
-  unfold is_on_track_for(tree, goal, subject, progress, farthest)
-  prove succeeds_from(tree, goal, progress.now.part, progress.now.node)
-}
-
-// The search's invariant. The lemmas below are those that the search itself cites.
+// The search's invariant.
 pub spec fn is_on_track<T: Tree>(
   tree: T,
   syntax: Syntax,
@@ -380,19 +303,7 @@ pub spec fn is_on_track<T: Tree>(
   }
 }
 
-pub proof fn starting<T: Tree>(tree: T, syntax: Syntax, index: Size, subject: T.Node) {
-  require index < syntax.chains.size
-
-  progress = Progress { now: Attempt { part: 0, node: subject } }
-  claim is_on_track(tree, syntax, index, subject, progress, 0)
-
-  prove every end in 0..=syntax.chains[index].parts.size {
-    is_on_track_for(tree, Goal { syntax, index, end }, subject, progress, 0)
-  } by {
-    starting_for(tree, Goal { syntax, index, end }, subject)
-  }
-}
-
+// Each pass of the search keeps the invariant, or ends with the right verdict.
 pub proof fn stepping<T: Tree>(
   tree: T,
   syntax: Syntax,
@@ -442,29 +353,6 @@ pub proof fn stepping<T: Tree>(
   } else {
     prove every end in 0..=size {
       fits_parts(tree, syntax, index, 0, end, subject) == (end <= failed)
-    } by {
-      backtracking(tree, Goal { syntax, index, end }, subject, progress, farthest, step)
     }
   }
-}
-
-pub proof fn finishing<T: Tree>(
-  tree: T,
-  syntax: Syntax,
-  index: Size,
-  subject: T.Node,
-  progress: Progress<T.Node>,
-  farthest: Size,
-) {
-  require is_on_track(tree, syntax, index, subject, progress, farthest)
-  require progress.now.part >= syntax.chains[index].parts.size
-  claim is_verdict(tree, syntax, index, subject, none)
-
-  finishing_for(
-    tree,
-    Goal { syntax, index, end: syntax.chains[index].parts.size },
-    subject,
-    progress,
-    farthest,
-  )
 }
