@@ -2,8 +2,8 @@
 // node's level in the outline, and not from the links that the package follows.
 
 import random { Rng }
-import selector
-import ./outline { Item, nested }
+import selector { Mismatch, Place, Reason }
+import ./outline { Item, Outline, nested }
 
 data Row { level: Int, name: Text, is_marked: Bool }
 
@@ -69,21 +69,44 @@ fn fits(rows: [Row], node: Int, compounds: [Compound]) -> Bool {
     })
 }
 
-// Builds the selector up from the right, a part at a time, and returns the offset and the text of
-// the first part that stops it from matching.
-fn blame(rows: [Row], node: Int, compounds: [Compound]) -> (Int, Text)? {
+// Returns the node that the first compound stands for, in the chain that keeps nearest to `node`.
+fn nearest_start(rows: [Row], node: Int, compounds: [Compound]) -> Int {
+  if compounds.size == 1 { return node }
+  relation = compounds[compounds.size - 1].relation
+  before = compounds[..compounds.size - 1]
+  for left in reverse 0..node {
+    if is_related(rows, left, relation, node) and fits(rows, left, before) {
+      return nearest_start(rows, left, before)
+    }
+  }
+
+  panic("the compounds fit")
+}
+
+// Builds the selector up from the right, a part at a time, and blames the first part that stops it
+// from matching.
+fn blame(rows: [Row], node: Int, compounds: [Compound]) -> Mismatch<Int>? {
+  var passed = List<Compound>()
   for at, compound in reverse compounds {
     for count in 0..=compound.tests.size {
       var shorter = copy compounds[at..]
       shorter[0].tests.truncate(count)
-      if fits(rows, node, shorter) { continue }
+      if fits(rows, node, shorter) {
+        passed = shorter
+        continue
+      }
+
+      failed_on = nearest_start(rows, node, passed)
       if count == 0 {
-        return (write(compounds[..at + 1]).size, compounds[at + 1].relation)
+        part = compounds[at + 1].relation
+        reason: Reason = if part is " " | ">" { :no_parent } else { :no_earlier_sibling }
+        return Mismatch { part, offset: write(compounds[..at + 1]).size, node: failed_on, reason }
       }
 
       var written = copy compounds[..at + 1]
       written[at].tests.truncate(count - 1)
-      return (write(written).size, write_simple(compound.tests[count - 1]))
+      part = write_simple(compound.tests[count - 1])
+      return Mismatch { part, offset: write(written).size, node: failed_on, reason: :failed_test }
     }
   }
 
@@ -157,20 +180,35 @@ fn draw_simple(edit rng: Rng, nesting: Int) -> Simple {
   }
 }
 
-test "matches and mismatches agree with trying every chain" (seed: Int) {
-  var rng = random.new(seed)
-  rows = draw_rows(edit rng)
-  tree = nested(rows.map(row => {
+// A tree may know the places of all of its nodes, or some, or none.
+fn draw_tree(edit rng: Rng, rows: [Row]) -> Outline {
+  var tree = nested(rows.map(row => {
     (row.level, Item { name: row.name, classes: if row.is_marked { ["marked"] } else { [] } })
   }))
 
+  known = rng.below(3)
+  nodes = List.filled_by(rows.size, node => node)
+  for node in nodes {
+    if rng.below(2) >= known { continue }
+    tree.items[node].place = Place {
+      before: nodes.count(other => is_earlier_sibling(rows, other, node)),
+      after: nodes.count(other => is_earlier_sibling(rows, node, other)),
+    }
+  }
+
+  tree
+}
+
+test "matches and mismatches agree with trying every chain" (seed: Int) {
+  var rng = random.new(seed)
+  rows = draw_rows(edit rng)
+  tree = draw_tree(edit rng, rows)
   for _ in 0..30 {
     compounds = draw_complex(edit rng, nesting: 2).compounds
     parsed = selector.parse(write(compounds))
     for node in 0..rows.size {
       expect parsed.matches(tree, node) == fits(rows, node, compounds)
-      expect parsed.mismatch(tree, node).map(found => (Int(found.offset), found.part))
-        == blame(rows, node, compounds)
+      expect parsed.mismatch(tree, node) == blame(rows, node, compounds)
     }
   }
 }

@@ -1,6 +1,6 @@
 // A tree for the tests, which is written as an indented outline.
 
-import selector { Tree }
+import selector { Place, Tree }
 
 pub data Item {
   name: Text,
@@ -11,6 +11,7 @@ pub data Item {
   parent: Int? = none,
   previous: Int? = none,
   next: Int? = none,
+  place: Place? = none,
 }
 
 // A node is its item's index, so the nodes of an outline are its lines, counted from 0.
@@ -27,6 +28,7 @@ pub Outline is Tree {
   fn parent(self, node: Int) -> Int? { @items[node].parent }
   fn previous_sibling(self, node: Int) -> Int? { @items[node].previous }
   fn next_sibling(self, node: Int) -> Int? { @items[node].next }
+  fn place(self, node: Int) -> Place? { @items[node].place }
 }
 
 // Each line is a name, and then words such as #id, .class, :state and key=value. A level is two
