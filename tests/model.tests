@@ -2,18 +2,12 @@
 // node's level in the outline, and not from the links that the package follows.
 
 import random { Rng }
-import selector { Mismatch, Place, Reason }
+import selector { Mismatch, Place, Reason, Selector }
+import ./drawing {
+  Attribute, Complex, Compound, Counting, Meaning, Row, draw_complex, draw_rows, draw_simple, words,
+  write,
+}
 import ./outline { Item, Outline, nested }
-
-data Row { level: Int, name: Text, is_marked: Bool }
-
-type Simple = anything | name(Text) | marked | root | nth(Counting) | negation(List<Complex>)
-
-data Counting { step: Int, offset: Int, from_end: Bool, by_name: Bool }
-
-// `relation` is what's written before the tests, and is empty for a selector's first compound.
-data Compound { relation: Text, tests: List<Simple> }
-data Complex { compounds: List<Compound> }
 
 fn is_ancestor(rows: [Row], upper: Int, node: Int) -> Bool {
   upper < node and rows[upper + 1..node + 1].all(row => row.level > rows[upper].level)
@@ -49,13 +43,44 @@ fn is_counted(rows: [Row], node: Int, counting: Counting) -> Bool {
   any n in 0..40 { counting.step * n + counting.offset == position }
 }
 
-fn passes(rows: [Row], node: Int, simple: Simple) -> Bool {
-  match simple {
+// Tries each place where the wanted text could stand in the value.
+fn has_attribute(row: Row, attribute: Attribute) -> Bool {
+  own = row.attributes.get(attribute.name) else return false
+  value = if attribute.ignores_case { own.upper_ascii() } else { own }
+  wanted = if attribute.ignores_case { attribute.wanted.upper_ascii() } else { attribute.wanted }
+  if attribute.operator == "" { return true }
+
+  any start in 0..=value.size - wanted.size {
+    end = start + wanted.size
+    value.bytes[start..end] == wanted.bytes and match attribute.operator {
+      "=" => start == 0 and end == value.size
+      "|=" => start == 0 and (end == value.size or value[end] == '-')
+      "^=" => start < end and start == 0
+      "$=" => start < end and end == value.size
+      "*=" => start < end
+      else => start < end
+        and not wanted.bytes.any(byte => byte is ' ' | '\t')
+        and (start == 0 or value[start - 1] is ' ' | '\t')
+        and (end == value.size or value[end] is ' ' | '\t')
+    }
+  }
+}
+
+fn passes(rows: [Row], node: Int, meaning: Meaning) -> Bool {
+  row = rows[node]
+  match meaning {
     :anything => true
-    :name(name) => rows[node].name == name
-    :marked => rows[node].is_marked
-    :root => rows[node].level == 0
+    :name(name) => row.name == name
+    :id(id) => row.id == id
+    :class(class) => row.classes.has(class)
+    :state(state) => row.states.has(state)
+    :attribute(attribute) => has_attribute(row, attribute)
+    :root => row.level == 0
     :nth(counting) => is_counted(rows, node, counting)
+    :only(by_name) => not any other in 0..rows.size {
+      is_earlier_sibling(rows, min(node, other), max(node, other))
+        and (not by_name or rows[other].name == row.name)
+    }
     :negation(choices) => not choices.any(choice => fits(rows, node, choice.compounds))
   }
 }
@@ -63,7 +88,7 @@ fn passes(rows: [Row], node: Int, simple: Simple) -> Bool {
 fn fits(rows: [Row], node: Int, compounds: [Compound]) -> Bool {
   last = compounds.last() else return true
   before = compounds[..compounds.size - 1]
-  last.tests.all(simple => passes(rows, node, simple))
+  last.tests.all(simple => passes(rows, node, simple.meaning))
     and (before.is_empty() or any left in 0..node {
       is_related(rows, left, last.relation, node) and fits(rows, left, before)
     })
@@ -105,7 +130,7 @@ fn blame(rows: [Row], node: Int, compounds: [Compound]) -> Mismatch<Int>? {
 
       var written = copy compounds[..at + 1]
       written[at].tests.truncate(count - 1)
-      part = write_simple(compound.tests[count - 1])
+      part = compound.tests[count - 1].text
       return Mismatch { part, offset: write(written).size, node: failed_on, reason: :failed_test }
     }
   }
@@ -113,77 +138,29 @@ fn blame(rows: [Row], node: Int, compounds: [Compound]) -> Mismatch<Int>? {
   none
 }
 
-fn write(compounds: [Compound]) -> Text {
-  compounds.map(compound => compound.relation + compound.tests.map(write_simple).join("")).join("")
-}
-
-fn write_simple(simple: Simple) -> Text {
-  match simple {
-    :anything => "*"
-    :name(name) => name
-    :marked => ".marked"
-    :root => ":root"
-    :nth(counting) => {
-      end = if counting.from_end { "last-" } else { "" }
-      among = if counting.by_name { "of-type" } else { "child" }
-      sign = if counting.offset < 0 { "" } else { "+" }
-      ":nth-{end}{among}({counting.step}n{sign}{counting.offset})"
+// Counts identifiers, classes and names.
+fn specificity(complex: Complex) -> (Int, Int, Int) {
+  var total = (0, 0, 0)
+  for simple in complex.compounds.flat_map(compound => compound.tests) {
+    added = match simple.meaning {
+      :anything => (0, 0, 0)
+      :id(_) => (1, 0, 0)
+      :name(_) => (0, 0, 1)
+      :negation(choices) => choices.map(specificity).sorted()[choices.size - 1]
+      else => (0, 1, 0)
     }
-    :negation(choices) => ":not({choices.map(choice => write(choice.compounds)).join(",")})"
-  }
-}
 
-fn draw_name(edit rng: Rng) -> Text {
-  if rng.below(3) == 0 { "b" } else { "a" }
-}
-
-fn draw_rows(edit rng: Rng) -> List<Row> {
-  var rows = List<Row>(), level = 0
-  for _ in 0..1 + rng.below(24) {
-    rows.push(Row { level, name: draw_name(edit rng), is_marked: rng.below(2) == 0 })
-    level = max(0, level + [1, 1, 1, 0, 0, 0, 0, -1, -2][rng.below(9)])
+    total = (total.0 + added.0, total.1 + added.1, total.2 + added.2)
   }
 
-  rows
-}
-
-// Most tests are easy to pass, so that a search gets far enough to have to go back.
-fn draw_complex(edit rng: Rng, nesting: Int) -> Complex {
-  var compounds = List<Compound>()
-  for at in 0..1 + rng.below(2 + 2 * nesting) {
-    var tests: List<Simple> = [
-      if rng.below(3) == 0 { :anything } else { :name(draw_name(edit rng)) },
-    ]
-    while rng.below(4) == 0 { tests.push(draw_simple(edit rng, nesting)) }
-    relation = if at == 0 { "" } else { [" ", ">", "+", "~"][rng.below(4)] }
-    compounds.push(Compound { relation, tests })
-  }
-
-  Complex { compounds }
-}
-
-fn draw_simple(edit rng: Rng, nesting: Int) -> Simple {
-  match rng.below(8) {
-    0 => :root
-    1..=2 => :nth(Counting {
-      step: rng.below(7) - 3,
-      offset: rng.below(9) - 3,
-      from_end: rng.below(2) == 0,
-      by_name: rng.below(2) == 0,
-    })
-    3..=6 if nesting > 0 => {
-      var choices = List<Complex>()
-      for _ in 0..1 + rng.below(2) { choices.push(draw_complex(edit rng, nesting - 1)) }
-      :negation(choices)
-    }
-    else => :marked
-  }
+  total
 }
 
 // A tree may know the places of all of its nodes, or some, or none.
 fn draw_tree(edit rng: Rng, rows: [Row]) -> Outline {
   var tree = nested(rows.map(row => {
-    (row.level, Item { name: row.name, classes: if row.is_marked { ["marked"] } else { [] } })
+    Row { level, name, id, classes, states, attributes } = row
+    (level, Item { name, id, classes, states, attributes })
   }))
 
   known = rng.below(3)
@@ -199,16 +176,33 @@ fn draw_tree(edit rng: Rng, rows: [Row]) -> Outline {
   tree
 }
 
+fn expect_agreement(parsed: Selector, complex: Complex, tree: Outline, rows: [Row]) {
+  counted = parsed.specificity
+  expect (counted.ids, counted.classes, counted.names) == specificity(complex)
+  for node in 0..rows.size {
+    expect parsed.matches(tree, node) == fits(rows, node, complex.compounds)
+    expect parsed.mismatch(tree, node) == blame(rows, node, complex.compounds)
+  }
+}
+
 test "matches and mismatches agree with trying every chain" (seed: Int) {
   var rng = random.new(seed)
   rows = draw_rows(edit rng)
   tree = draw_tree(edit rng, rows)
   for _ in 0..30 {
-    compounds = draw_complex(edit rng, nesting: 2).compounds
-    parsed = selector.parse(write(compounds))
-    for node in 0..rows.size {
-      expect parsed.matches(tree, node) == fits(rows, node, compounds)
-      expect parsed.mismatch(tree, node) == blame(rows, node, compounds)
-    }
+    complex = draw_complex(edit rng, nesting: 2)
+    expect_agreement(selector.parse(write(complex.compounds), words), complex, tree, rows)
+  }
+}
+
+// In a long selector, most tests are never reached.
+test "each test agrees with the model by itself" (seed: Int) {
+  var rng = random.new(seed)
+  rows = draw_rows(edit rng)
+  tree = draw_tree(edit rng, rows)
+  for _ in 0..30 {
+    simple = draw_simple(edit rng, nesting: 0)
+    complex = Complex { compounds: [Compound { relation: "", tests: [simple] }] }
+    expect_agreement(selector.parse(simple.text, words), complex, tree, rows)
   }
 }

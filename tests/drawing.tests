@@ -1,0 +1,159 @@
+// Draws random trees and selectors. A selector has both its meaning and its text, so that a test
+// needn't parse it to know what it asks.
+
+import random { Rng }
+
+// One line of an outline.
+pub data Row {
+  level: Int,
+  name: Text,
+  id: Text?,
+  classes: List<Text>,
+  states: List<Text>,
+  attributes: Map<Text, Text>,
+}
+
+pub type Meaning =
+  | anything
+  | name(Text)
+  | id(Text)
+  | class(Text)
+  | state(Text)
+  | attribute(Attribute)
+  | root
+  | nth(Counting)
+  | only(Bool)  // Whether it only counts siblings of the same name.
+  | negation(List<Complex>)
+
+// `operator` is empty if the attribute only has to be there.
+pub data Attribute { name: Text, operator: Text, wanted: Text, ignores_case: Bool }
+pub data Counting { step: Int, offset: Int, from_end: Bool, by_name: Bool }
+pub data Simple { meaning: Meaning, text: Text }
+
+// `relation` is what's written before the tests, and is empty for a selector's first compound.
+pub data Compound { relation: Text, tests: List<Simple> }
+pub data Complex { compounds: List<Compound> }
+
+// Identifiers, classes, states and attributes all use these, so that mixing them up would show.
+pub const words: List<Text> = ["a", "b", "A"]
+
+pub fn write(compounds: [Compound]) -> Text {
+  compounds.map(each => each.relation + each.tests.map(simple => simple.text).join("")).join("")
+}
+
+fn pick(edit rng: Rng, choices: [Text]) -> Text { choices[rng.below(choices.size)] }
+
+fn draw_name(edit rng: Rng) -> Text {
+  if rng.below(3) == 0 { "b" } else { "a" }
+}
+
+fn draw_words(edit rng: Rng) -> List<Text> {
+  var drawn = List<Text>()
+  for word in words {
+    if rng.below(2) == 0 { drawn.push(word) }
+  }
+
+  drawn
+}
+
+fn draw_value(edit rng: Rng, most_pieces: Int) -> Text {
+  var value = ""
+  for _ in 0..rng.below(most_pieces + 1) {
+    value.add(pick(edit rng, ["a", "a", "a", "A", "b", "-", " ", "\t", "é", "É"]))
+  }
+
+  value
+}
+
+pub fn draw_rows(edit rng: Rng) -> List<Row> {
+  var rows = List<Row>(), level = 0
+  for _ in 0..1 + rng.below(24) {
+    var attributes = Map<Text, Text>()
+    for name in draw_words(edit rng) { attributes[name] = draw_value(edit rng, 4) }
+    rows.push(Row {
+      level,
+      name: draw_name(edit rng),
+      id: draw_words(edit rng).first(),
+      classes: draw_words(edit rng),
+      states: draw_words(edit rng),
+      attributes,
+    })
+
+    level = max(0, level + [1, 1, 1, 0, 0, 0, 0, -1, -2][rng.below(9)])
+  }
+
+  rows
+}
+
+// Most tests are easy to pass, so that a search gets far enough to have to go back.
+pub fn draw_complex(edit rng: Rng, nesting: Int) -> Complex {
+  var compounds = List<Compound>()
+  for at in 0..1 + rng.below(2 + 2 * nesting) {
+    var tests = List<Simple>()
+    if rng.below(3) > 0 {
+      name = draw_name(edit rng)
+      tests.push(Simple { meaning: :name(name), text: name })
+    } else if rng.below(4) > 0 {
+      tests.push(Simple { meaning: :anything, text: "*" })
+    }
+
+    while tests.is_empty() or rng.below(4) == 0 { tests.push(draw_simple(edit rng, nesting)) }
+    relation = if at == 0 { "" } else { pick(edit rng, [" ", ">", "+", "~"]) }
+    compounds.push(Compound { relation, tests })
+  }
+
+  Complex { compounds }
+}
+
+// Draws any test but a name or a *.
+pub fn draw_simple(edit rng: Rng, nesting: Int) -> Simple {
+  if nesting > 0 and rng.below(2) == 0 { return draw_negation(edit rng, nesting - 1) }
+
+  word = pick(edit rng, words)
+  match rng.below(10) {
+    0 => Simple { meaning: :root, text: ":root" }
+    1 => Simple { meaning: :id(word), text: "#{word}" }
+    2 => Simple { meaning: :class(word), text: ".{word}" }
+    3 => Simple { meaning: :state(word), text: ":{word}" }
+    4..=6 => draw_attribute(edit rng, word)
+    else => draw_counting(edit rng)
+  }
+}
+
+fn draw_negation(edit rng: Rng, nesting: Int) -> Simple {
+  var choices = List<Complex>()
+  for _ in 0..1 + rng.below(3) { choices.push(draw_complex(edit rng, nesting)) }
+  text = ":not({choices.map(choice => write(choice.compounds)).join(",")})"
+  Simple { meaning: :negation(choices), text }
+}
+
+fn draw_attribute(edit rng: Rng, name: Str) -> Simple {
+  operator = pick(edit rng, ["", "=", "~=", "|=", "^=", "$=", "*="])
+  wanted = draw_value(edit rng, 2)
+  flag = pick(edit rng, ["", "i", "s"])
+  text = if operator == "" { "[{name}]" } else { "[{name}{operator}'{wanted}'{flag}]" }
+  meaning = Meaning.attribute(Attribute { name, operator, wanted, ignores_case: flag == "i" })
+  Simple { meaning, text }
+}
+
+fn draw_counting(edit rng: Rng) -> Simple {
+  from_end = rng.below(2) == 0
+  by_name = rng.below(2) == 0
+  among = if by_name { "of-type" } else { "child" }
+  match rng.below(6) {
+    0 => Simple { meaning: :only(by_name), text: ":only-{among}" }
+    1 => Simple {
+      meaning: :nth(Counting { step: 0, offset: 1, from_end, by_name }),
+      text: ":{if from_end { "last" } else { "first" }}-{among}",
+    }
+    else => {
+      step = rng.between(-3, 3)
+      offset = rng.between(-3, 5)
+      formula = "{step}n{if offset < 0 { "" } else { "+" }}{offset}"
+      Simple {
+        meaning: :nth(Counting { step, offset, from_end, by_name }),
+        text: ":nth-{if from_end { "last-" } else { "" }}{among}({formula})",
+      }
+    }
+  }
+}
