@@ -2,6 +2,9 @@
 // needn't parse it to know what it asks.
 
 import random { Rng }
+import ./spelling {
+  any_case, optional_spaces, padded, pick, spaces, spell_formula, spell_name, spell_value,
+}
 
 // One line of an outline.
 pub data Row {
@@ -30,18 +33,30 @@ pub data Attribute { name: Text, operator: Text, wanted: Text, ignores_case: Boo
 pub data Counting { step: Int, offset: Int, from_end: Bool, by_name: Bool }
 pub data Simple { meaning: Meaning, text: Text }
 
-// `relation` is what's written before the tests, and is empty for a selector's first compound.
+// `relation` is what's written before the tests, with its spaces. It's empty for a selector's first
+// compound.
 pub data Compound { relation: Text, tests: List<Simple> }
 pub data Complex { compounds: List<Compound> }
 
 // Identifiers, classes, states and attributes all use these, so that mixing them up would show.
-pub const words: List<Text> = ["a", "b", "A"]
+pub const words: List<Text> = ["a", "é:1", "A"]
 
 pub fn write(compounds: [Compound]) -> Text {
   compounds.map(each => each.relation + each.tests.map(simple => simple.text).join("")).join("")
 }
 
-fn pick(edit rng: Rng, choices: [Text]) -> Text { choices[rng.below(choices.size)] }
+// Writes selectors with commas between them, and returns the offset of each as well.
+pub fn write_list(edit rng: Rng, list: [Complex]) -> (Text, List<Int>) {
+  var text = "", offsets = List<Int>()
+  for at, complex in list {
+    if at > 0 { text.add(",") }
+    text.add(optional_spaces(edit rng))
+    offsets.push(text.size)
+    text.add(write(complex.compounds) + optional_spaces(edit rng))
+  }
+
+  (text, offsets)
+}
 
 fn draw_name(edit rng: Rng) -> Text {
   if rng.below(3) == 0 { "b" } else { "a" }
@@ -59,7 +74,7 @@ fn draw_words(edit rng: Rng) -> List<Text> {
 fn draw_value(edit rng: Rng, most_pieces: Int) -> Text {
   var value = ""
   for _ in 0..rng.below(most_pieces + 1) {
-    value.add(pick(edit rng, ["a", "a", "a", "A", "b", "-", " ", "\t", "é", "É"]))
+    value.add(pick(edit rng, ["a", "a", "a", "a", "A", "b", "-", "-", " ", "\t", "é", "É", `'"\]`]))
   }
 
   value
@@ -92,17 +107,22 @@ pub fn draw_complex(edit rng: Rng, nesting: Int) -> Complex {
     var tests = List<Simple>()
     if rng.below(3) > 0 {
       name = draw_name(edit rng)
-      tests.push(Simple { meaning: :name(name), text: name })
+      tests.push(Simple { meaning: :name(name), text: spell_name(edit rng, name) })
     } else if rng.below(4) > 0 {
       tests.push(Simple { meaning: :anything, text: "*" })
     }
 
     while tests.is_empty() or rng.below(4) == 0 { tests.push(draw_simple(edit rng, nesting)) }
-    relation = if at == 0 { "" } else { pick(edit rng, [" ", ">", "+", "~"]) }
+    relation = if at == 0 { "" } else { draw_relation(edit rng) }
     compounds.push(Compound { relation, tests })
   }
 
   Complex { compounds }
+}
+
+fn draw_relation(edit rng: Rng) -> Text {
+  symbol = pick(edit rng, ["", ">", "+", "~"])
+  if symbol == "" { spaces(edit rng) } else { padded(edit rng, symbol) }
 }
 
 // Draws any test but a name or a *.
@@ -111,19 +131,24 @@ pub fn draw_simple(edit rng: Rng, nesting: Int) -> Simple {
 
   word = pick(edit rng, words)
   match rng.below(10) {
-    0 => Simple { meaning: :root, text: ":root" }
-    1 => Simple { meaning: :id(word), text: "#{word}" }
-    2 => Simple { meaning: :class(word), text: ".{word}" }
-    3 => Simple { meaning: :state(word), text: ":{word}" }
+    0 => Simple { meaning: :root, text: built_in(edit rng, "root") }
+    1 => Simple { meaning: :id(word), text: "#{spell_name(edit rng, word)}" }
+    2 => Simple { meaning: :class(word), text: ".{spell_name(edit rng, word)}" }
+    3 => Simple { meaning: :state(word), text: ":{spell_name(edit rng, word)}" }
     4..=6 => draw_attribute(edit rng, word)
     else => draw_counting(edit rng)
   }
 }
 
+fn built_in(edit rng: Rng, name: Str) -> Text {
+  cased = any_case(edit rng, name)
+  ":{spell_name(edit rng, cased)}"
+}
+
 fn draw_negation(edit rng: Rng, nesting: Int) -> Simple {
   var choices = List<Complex>()
   for _ in 0..1 + rng.below(3) { choices.push(draw_complex(edit rng, nesting)) }
-  text = ":not({choices.map(choice => write(choice.compounds)).join(",")})"
+  text = "{built_in(edit rng, "not")}({write_list(edit rng, choices).0})"
   Simple { meaning: :negation(choices), text }
 }
 
@@ -131,9 +156,15 @@ fn draw_attribute(edit rng: Rng, name: Str) -> Simple {
   operator = pick(edit rng, ["", "=", "~=", "|=", "^=", "$=", "*="])
   wanted = draw_value(edit rng, 2)
   flag = pick(edit rng, ["", "i", "s"])
-  text = if operator == "" { "[{name}]" } else { "[{name}{operator}'{wanted}'{flag}]" }
+  var pieces: List<Text> = [spell_name(edit rng, name)]
+  if operator != "" {
+    pieces += [operator, spell_value(edit rng, wanted), any_case(edit rng, flag)]
+  }
+
+  var text = "["
+  for piece in pieces { text.add(padded(edit rng, piece)) }
   meaning = Meaning.attribute(Attribute { name, operator, wanted, ignores_case: flag == "i" })
-  Simple { meaning, text }
+  Simple { meaning, text: text + "]" }
 }
 
 fn draw_counting(edit rng: Rng) -> Simple {
@@ -141,18 +172,19 @@ fn draw_counting(edit rng: Rng) -> Simple {
   by_name = rng.below(2) == 0
   among = if by_name { "of-type" } else { "child" }
   match rng.below(6) {
-    0 => Simple { meaning: :only(by_name), text: ":only-{among}" }
+    0 => Simple { meaning: :only(by_name), text: built_in(edit rng, "only-{among}") }
     1 => Simple {
       meaning: :nth(Counting { step: 0, offset: 1, from_end, by_name }),
-      text: ":{if from_end { "last" } else { "first" }}-{among}",
+      text: built_in(edit rng, "{if from_end { "last" } else { "first" }}-{among}"),
     }
     else => {
       step = rng.between(-3, 3)
       offset = rng.between(-3, 5)
-      formula = "{step}n{if offset < 0 { "" } else { "+" }}{offset}"
+      name = built_in(edit rng, "nth-{if from_end { "last-" } else { "" }}{among}")
+      formula = spell_formula(edit rng, step, offset)
       Simple {
         meaning: :nth(Counting { step, offset, from_end, by_name }),
-        text: ":nth-{if from_end { "last-" } else { "" }}{among}({formula})",
+        text: "{name}({padded(edit rng, formula)})",
       }
     }
   }

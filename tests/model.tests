@@ -5,7 +5,7 @@ import random { Rng }
 import selector { Mismatch, Place, Reason, Selector }
 import ./drawing {
   Attribute, Complex, Compound, Counting, Meaning, Row, draw_complex, draw_rows, draw_simple, words,
-  write,
+  write, write_list,
 }
 import ./outline { Item, Outline, nested }
 
@@ -21,8 +21,8 @@ fn is_earlier_sibling(rows: [Row], earlier: Int, node: Int) -> Bool {
 }
 
 fn is_related(rows: [Row], left: Int, relation: Str, right: Int) -> Bool {
-  match relation {
-    " " => is_ancestor(rows, left, right)
+  match relation.trim() {
+    "" => is_ancestor(rows, left, right)
     ">" => is_ancestor(rows, left, right) and rows[left].level + 1 == rows[right].level
     "~" => is_earlier_sibling(rows, left, right)
     else => is_earlier_sibling(rows, left, right)
@@ -109,8 +109,8 @@ fn nearest_start(rows: [Row], node: Int, compounds: [Compound]) -> Int {
 }
 
 // Builds the selector up from the right, a part at a time, and blames the first part that stops it
-// from matching.
-fn blame(rows: [Row], node: Int, compounds: [Compound]) -> Mismatch<Int>? {
+// from matching. `start` is the selector's offset in the text.
+fn blame(rows: [Row], node: Int, compounds: [Compound], start: Int) -> Mismatch<Int>? {
   var passed = List<Compound>()
   for at, compound in reverse compounds {
     for count in 0..=compound.tests.size {
@@ -123,15 +123,19 @@ fn blame(rows: [Row], node: Int, compounds: [Compound]) -> Mismatch<Int>? {
 
       failed_on = nearest_start(rows, node, passed)
       if count == 0 {
-        part = compounds[at + 1].relation
-        reason: Reason = if part is " " | ">" { :no_parent } else { :no_earlier_sibling }
-        return Mismatch { part, offset: write(compounds[..at + 1]).size, node: failed_on, reason }
+        relation = compounds[at + 1].relation
+        symbol = relation.trim()
+        part = if symbol == "" { relation } else { symbol }
+        offset = start + write(compounds[..at + 1]).size + (relation.find_bytes(part) else 0)
+        reason: Reason = if symbol is "" | ">" { :no_parent } else { :no_earlier_sibling }
+        return Mismatch { part, offset, node: failed_on, reason }
       }
 
       var written = copy compounds[..at + 1]
       written[at].tests.truncate(count - 1)
       part = compound.tests[count - 1].text
-      return Mismatch { part, offset: write(written).size, node: failed_on, reason: :failed_test }
+      offset = start + write(written).size
+      return Mismatch { part, offset, node: failed_on, reason: :failed_test }
     }
   }
 
@@ -176,12 +180,18 @@ fn draw_tree(edit rng: Rng, rows: [Row]) -> Outline {
   tree
 }
 
-fn expect_agreement(parsed: Selector, complex: Complex, tree: Outline, rows: [Row]) {
+fn expect_agreement(
+  parsed: Selector,
+  complex: Complex,
+  tree: Outline,
+  rows: [Row],
+  start: Int = 0,
+) {
   counted = parsed.specificity
   expect (counted.ids, counted.classes, counted.names) == specificity(complex)
   for node in 0..rows.size {
     expect parsed.matches(tree, node) == fits(rows, node, complex.compounds)
-    expect parsed.mismatch(tree, node) == blame(rows, node, complex.compounds)
+    expect parsed.mismatch(tree, node) == blame(rows, node, complex.compounds, start)
   }
 }
 
@@ -204,5 +214,20 @@ test "each test agrees with the model by itself" (seed: Int) {
     simple = draw_simple(edit rng, nesting: 0)
     complex = Complex { compounds: [Compound { relation: "", tests: [simple] }] }
     expect_agreement(selector.parse(simple.text, words), complex, tree, rows)
+  }
+}
+
+test "each selector in a list agrees with the model" (seed: Int) {
+  var rng = random.new(seed)
+  rows = draw_rows(edit rng)
+  tree = draw_tree(edit rng, rows)
+  var list = List<Complex>()
+  for _ in 0..rng.between(1, 5) { list.push(draw_complex(edit rng, nesting: 2)) }
+
+  (text, starts) = write_list(edit rng, list)
+  parsed = selector.parse_list(text, words)
+  expect parsed.size == list.size
+  for at, complex in list {
+    expect_agreement(parsed[at], complex, tree, rows, starts[at])
   }
 }
