@@ -17,7 +17,6 @@ pub fn padded(edit rng: Rng, text: Str) -> Text {
   before + text + optional_spaces(edit rng)
 }
 
-// `word` is ASCII.
 pub fn any_case(edit rng: Rng, word: Str) -> Text {
   var text = ""
   for char in word.chars {
