@@ -1,10 +1,10 @@
 // Decides whether a node matches a selector.
 
-import ./proofs/links { is_tree }
+import ./proofs/links { is_in_tree, links_stay_in_tree }
 import ./meaning { fits, is_verdict }
 import ./node_tests { passes }
 import ./progress { Attempt, Progress }
-import ./proofs/search { is_first, is_on_track, stepping }
+import ./proofs/search { is_first, is_inside, is_on_track, stepping }
 import ./selector { Tree }
 import ./syntax { Syntax }
 
@@ -18,7 +18,7 @@ spec fn are_right<T: Tree>(tree: T, syntax: Syntax, answers: Answers<T.Node>) ->
 // Returns none if the node matches. Otherwise it returns where the attempt that got farthest
 // failed, and of several that got as far, the first.
 pub fn find_failure<T: Tree>(tree: T, syntax: Syntax, node: T.Node) -> Attempt<T.Node>? {
-  claim if is_tree(tree) {
+  claim if is_in_tree(tree, node) {
     is_verdict(tree, syntax, syntax.main_index(), node, result?.part)
   }
 
@@ -35,7 +35,7 @@ fn search<T: Tree>(
   edit answers: Answers<T.Node>,
 ) -> Attempt<T.Node>? {
   require index < syntax.chains.size
-  spec is_sound = is_tree(tree) and are_right(tree, syntax, old answers)
+  spec is_sound = is_in_tree(tree, subject) and are_right(tree, syntax, old answers)
   claim if is_sound { are_right(tree, syntax, answers) }
   claim if is_sound { is_verdict(tree, syntax, index, subject, result?.part) }
 
@@ -43,6 +43,8 @@ fn search<T: Tree>(
   var progress = Progress { now: Attempt { part: 0, node: subject } }
   var farthest = progress.now
   while progress.now.part < parts.size {
+    invariant if is_sound { is_inside(tree, progress) }
+
     // If any chain of nodes fits, then one is still among those that are left to try.
     invariant if is_sound {
       is_on_track(tree, syntax, index, subject, progress, farthest.part)
@@ -54,6 +56,7 @@ fn search<T: Tree>(
     // allow(may-not-terminate): it only recurses into a negation, and those have a limit.
     reached = take_step(tree, syntax, index, now, edit answers)
     proof if is_sound {
+      links_stay_in_tree(tree, now.node)
       stepping(tree, syntax, index, subject, progress, farthest.part, reached)
     }
 
@@ -77,7 +80,7 @@ fn take_step<T: Tree>(
   edit answers: Answers<T.Node>,
 ) -> T.Node? {
   require index < syntax.chains.size, now.part < syntax.chains[index].parts.size
-  spec is_sound = is_tree(tree) and are_right(tree, syntax, old answers)
+  spec is_sound = is_in_tree(tree, now.node) and are_right(tree, syntax, old answers)
   claim if is_sound { are_right(tree, syntax, answers) }
   claim if is_sound {
     is_first(tree, syntax, index, syntax.chains[index].parts[now.part].step, now.node, result)
@@ -112,7 +115,7 @@ fn search_once<T: Tree>(
   node: T.Node,
   edit answers: Answers<T.Node>,
 ) -> Bool {
-  claim if is_tree(tree) and are_right(tree, syntax, old answers) {
+  claim if is_in_tree(tree, node) and are_right(tree, syntax, old answers) {
     are_right(tree, syntax, answers) and result == fits(tree, syntax, index, node)
   }
 

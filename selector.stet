@@ -3,7 +3,7 @@
 
 pub module
 
-import ./proofs/links { is_tree }
+import ./proofs/links { is_in_tree }
 import ./matcher
 import ./meaning { fits, is_verdict }
 import ./mismatch
@@ -67,7 +67,7 @@ fn from_syntax(take syntax: Syntax) -> Selector {
 }
 
 pub fn Selector.matches<T: Tree>(self, tree: T, node: T.Node) -> Bool {
-  claim if is_tree(tree) { result == fits(tree, @syntax, @syntax.main_index(), node) }
+  claim if is_in_tree(tree, node) { result == fits(tree, @syntax, @syntax.main_index(), node) }
 
   matcher.find_failure(tree, @syntax, node) is none
 }
@@ -78,8 +78,8 @@ pub fn Selector.matches<T: Tree>(self, tree: T, node: T.Node) -> Bool {
 // returned is the first that no choice of ancestors and siblings gets past.
 pub fn Selector.mismatch<T: Tree>(self, tree: T, node: T.Node) -> Mismatch<T.Node>? {
   spec index = @syntax.main_index()
-  claim if is_tree(tree) { (result is none) == fits(tree, @syntax, index, node) }
-  claim if is_tree(tree) and result is some(found) {
+  claim if is_in_tree(tree, node) { (result is none) == fits(tree, @syntax, index, node) }
+  claim if is_in_tree(tree, node) and result is some(found) {
     any at, part in @syntax.chains[index].parts {
       is_verdict(tree, @syntax, index, node, at)
         and found.part == part.text

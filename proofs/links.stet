@@ -42,13 +42,60 @@ pub spec fn leads_to<T: Tree>(tree: T, direction: Direction, start: T.Node, end:
   any distance: Distance { is_at(tree, direction, start, distance, end) }
 }
 
-// This is all that the proofs ask of a tree: siblings have the same parent, and links end.
-pub spec fn is_tree<T: Tree>(tree: T) -> Bool {
-  every node: T.Node {
-    (tree.previous_sibling(node) is not some(sibling) or tree.parent(sibling) == tree.parent(node))
-      and walk(tree, :up, node, too_far) is none
-      and walk(tree, :back, node, too_far) is none
+// This is all that the proofs ask of a tree: that from this node, links end and siblings have the
+// same parent. It only reads the nodes that links lead to, so the tree's functions may do anything
+// with other values, such as an index that's out of range.
+pub spec fn is_in_tree<T: Tree>(tree: T, node: T.Node) -> Bool {
+  opaque
+  reaches_top(tree, node, too_far)
+}
+
+pub spec fn reaches_top<T: Tree>(tree: T, node: T.Node, limit: Int) -> Bool {
+  limit > 0
+    and reaches_first(tree, node, too_far)
+    and (tree.parent(node) is not some(parent) or reaches_top(tree, parent, limit - 1))
+}
+
+pub spec fn reaches_first<T: Tree>(tree: T, node: T.Node, limit: Int) -> Bool {
+  limit > 0
+    and is_readable(tree, node)
+    and (tree.previous_sibling(node) is not some(sibling)
+      or (reaches_first(tree, sibling, limit - 1) and tree.parent(sibling) == tree.parent(node)))
+}
+
+// A value that stands for no node may well make these panic, and then it isn't in the tree.
+pub spec fn is_readable<T: Tree>(tree: T, node: T.Node) -> Bool {
+  tree.name(node) returns _
+    and tree.parent(node) returns _
+    and tree.previous_sibling(node) returns _
+}
+
+proof fn top_is_reached<T: Tree>(tree: T, node: T.Node, limit: Int) {
+  require reaches_top(tree, node, limit)
+  decreases limit
+  claim reaches_top(tree, node, limit + 1) and walk(tree, :up, node, limit) is none
+
+  if tree.parent(node) is some(parent) { top_is_reached(tree, parent, limit - 1) }
+}
+
+proof fn first_is_reached<T: Tree>(tree: T, node: T.Node, limit: Int) {
+  require reaches_first(tree, node, limit)
+  decreases limit
+  claim reaches_first(tree, node, limit + 1) and walk(tree, :back, node, limit) is none
+
+  if tree.previous_sibling(node) is some(sibling) { first_is_reached(tree, sibling, limit - 1) }
+}
+
+pub proof fn links_stay_in_tree<T: Tree>(tree: T, node: T.Node) {
+  require is_in_tree(tree, node)
+  claim if tree.parent(node) is some(parent) { is_in_tree(tree, parent) }
+  claim if tree.previous_sibling(node) is some(sibling) {
+    is_in_tree(tree, sibling) and tree.parent(sibling) == tree.parent(node)
   }
+
+  unfold is_in_tree(tree, node)
+  if tree.parent(node) is some(parent) { top_is_reached(tree, parent, too_far - 1) }
+  if tree.previous_sibling(node) is some(sibling) { first_is_reached(tree, sibling, too_far - 1) }
 }
 
 pub proof fn first_link<T: Tree>(tree: T, direction: Direction, start: T.Node, end: T.Node) {
@@ -102,31 +149,43 @@ proof fn walk_leads_on<T: Tree>(
   }
 }
 
-pub proof fn same_parent<T: Tree>(tree: T, node: T.Node, sibling: T.Node) {
-  require is_tree(tree), leads_to(tree, :back, node, sibling)
-  claim tree.parent(sibling) == tree.parent(node)
+pub proof fn stays_in_tree<T: Tree>(tree: T, direction: Direction, start: T.Node, end: T.Node) {
+  require is_in_tree(tree, start), leads_to(tree, direction, start, end)
+  claim is_in_tree(tree, end) and (direction is :up or tree.parent(end) == tree.parent(start))
 
   prove every distance: Distance {
-    if is_at(tree, :back, node, distance, sibling) { tree.parent(sibling) == tree.parent(node) }
+    if is_at(tree, direction, start, distance, end) {
+      is_in_tree(tree, end) and (direction is :up or tree.parent(end) == tree.parent(start))
+    }
   } by {
-    walk_keeps_parent(tree, node, distance.links, sibling)
+    walk_stays_in_tree(tree, direction, start, distance.links, end)
   }
 }
 
-proof fn walk_keeps_parent<T: Tree>(tree: T, node: T.Node, links: Int, sibling: T.Node) {
-  require is_tree(tree), walk(tree, :back, node, links) == some(sibling)
+proof fn walk_stays_in_tree<T: Tree>(
+  tree: T,
+  direction: Direction,
+  start: T.Node,
+  links: Int,
+  end: T.Node,
+) {
+  require is_in_tree(tree, start), walk(tree, direction, start, links) == some(end)
   decreases links
-  claim tree.parent(sibling) == tree.parent(node)
+  claim is_in_tree(tree, end) and (direction is :up or tree.parent(end) == tree.parent(start))
 
-  if links > 0 and tree.previous_sibling(node) is some(next) {
-    walk_keeps_parent(tree, next, links - 1, sibling)
+  if links > 0 and link(tree, direction, start) is some(next) {
+    links_stay_in_tree(tree, start)
+    walk_stays_in_tree(tree, direction, next, links - 1, end)
   }
 }
 
 pub proof fn is_in_reach<T: Tree>(tree: T, direction: Direction, start: T.Node, end: T.Node) {
-  require is_tree(tree), leads_to(tree, direction, start, end)
+  require is_in_tree(tree, start), leads_to(tree, direction, start, end)
   claim any links in 0..too_far { walk(tree, direction, start, links) == some(end) }
 
+  unfold is_in_tree(tree, start)
+  top_is_reached(tree, start, too_far)
+  first_is_reached(tree, start, too_far)
   prove every distance: Distance {
     if is_at(tree, direction, start, distance, end) { distance.links < too_far }
   } by {

@@ -1,6 +1,9 @@
 // Shows that a search loses nothing by the candidates that it skips. Nothing here is compiled.
 
-import ./links { first_link, is_in_reach, is_tree, leads_on, leads_to, same_parent, too_far, walk }
+import ./links {
+  first_link, is_in_reach, is_in_tree, leads_on, leads_to, links_stay_in_tree, stays_in_tree,
+  too_far, walk,
+}
 import ../meaning { allows, direction_of, fits_parts, is_verdict }
 import ../progress { Attempt, Progress }
 import ../selector { Tree }
@@ -28,10 +31,14 @@ spec fn would_succeed<T: Tree>(tree: T, goal: Goal, attempt: Attempt<T.Node>?) -
   attempt is some(waiting) and succeeds_from(tree, goal, waiting.part, waiting.node)
 }
 
-// Whether `other` is nearer the top than `node`, and beside or among its ancestors.
+// Whether `other` is an ancestor of `node`, or an earlier sibling of one.
 spec fn is_higher<T: Tree>(tree: T, node: T.Node, other: T.Node) -> Bool {
-  tree.parent(node) is some(parent)
-    and (tree.parent(other) is not some(above) or leads_to(tree, :up, parent, above))
+  any ancestor: T.Node { is_by_ancestor(tree, node, ancestor, other) }
+}
+
+spec fn is_by_ancestor<T: Tree>(tree: T, node: T.Node, ancestor: T.Node, other: T.Node) -> Bool {
+  leads_to(tree, :up, node, ancestor)
+    and (other == ancestor or leads_to(tree, :back, ancestor, other))
 }
 
 spec fn succeeds_higher<T: Tree>(tree: T, goal: Goal, part: Int, node: T.Node) -> Bool {
@@ -91,7 +98,7 @@ pub spec fn is_first<T: Tree>(
 
 // The definition's limit on how far to look for the next node leaves none out.
 proof fn expand<T: Tree>(tree: T, goal: Goal, part: Int, step: Step, node: T.Node) {
-  require is_tree(tree), is_step(goal, part, step)
+  require is_in_tree(tree, node), is_step(goal, part, step)
   claim succeeds_from(tree, goal, part, node) == any next: T.Node {
     allows(tree, goal.syntax, goal.index, step, node, next)
       and succeeds_from(tree, goal, part + 1, next)
@@ -119,7 +126,7 @@ proof fn one_step<T: Tree>(
   node: T.Node,
   first: T.Node?,
 ) {
-  require is_tree(tree),
+  require is_in_tree(tree, node),
     is_step(goal, part, step),
     is_first(tree, goal.syntax, goal.index, step, node, first)
   claim succeeds_from(tree, goal, part, node)
@@ -129,6 +136,7 @@ proof fn one_step<T: Tree>(
           and succeeds_from(tree, goal, part, next))))
 
   expand(tree, goal, part, step, node)
+  links_stay_in_tree(tree, node)
   if first is some(next) {
     expand(tree, goal, part, step, next)
     first_link(tree, :up, node, next)
@@ -136,13 +144,50 @@ proof fn one_step<T: Tree>(
   }
 }
 
-proof fn ancestor_is_higher<T: Tree>(tree: T, node: T.Node, ancestor: T.Node) {
-  require leads_to(tree, :up, node, ancestor)
-  claim is_higher(tree, node, ancestor)
+// Whatever is above a higher node is above the parent of `node` too.
+proof fn above_higher<T: Tree>(tree: T, node: T.Node, other: T.Node) {
+  require is_in_tree(tree, node), is_higher(tree, node, other)
+  claim is_in_tree(tree, other)
+    and tree.parent(node) is some(parent)
+    and (tree.parent(other) is not some(above) or leads_to(tree, :up, parent, above))
 
-  first_link(tree, :up, node, ancestor)
-  if tree.parent(node) is some(parent) and tree.parent(ancestor) is some(above) {
-    if parent != ancestor { leads_on(tree, :up, parent, ancestor, above) }
+  prove every ancestor: T.Node {
+    if is_by_ancestor(tree, node, ancestor, other) {
+      is_in_tree(tree, other)
+        and tree.parent(node) is some(parent)
+        and (tree.parent(other) is not some(above) or leads_to(tree, :up, parent, above))
+    }
+  } by {
+    stays_in_tree(tree, :up, node, ancestor)
+    if other != ancestor { stays_in_tree(tree, :back, ancestor, other) }
+    first_link(tree, :up, node, ancestor)
+    if tree.parent(node) is some(parent) and tree.parent(ancestor) is some(above) {
+      first_link(tree, :up, ancestor, above)
+      if parent != ancestor { leads_on(tree, :up, parent, ancestor, above) }
+    }
+  }
+}
+
+// Moving either node back among its siblings leaves the second one higher.
+proof fn stays_higher<T: Tree>(
+  tree: T,
+  node: T.Node,
+  other: T.Node,
+  sibling: T.Node,
+  earlier: T.Node,
+) {
+  require is_higher(tree, node, other), tree.parent(sibling) == tree.parent(node)
+  require earlier == other or leads_to(tree, :back, other, earlier)
+  claim is_higher(tree, sibling, earlier)
+
+  prove every ancestor: T.Node {
+    if is_by_ancestor(tree, node, ancestor, other) {
+      is_by_ancestor(tree, sibling, ancestor, earlier)
+    }
+  } by {
+    first_link(tree, :up, node, ancestor)
+    first_link(tree, :up, sibling, ancestor)
+    if other != ancestor and earlier != other { leads_on(tree, :back, ancestor, other, earlier) }
   }
 }
 
@@ -155,7 +200,7 @@ proof fn higher_goes_on<T: Tree>(
   node: T.Node,
   next: T.Node,
 ) {
-  require is_tree(tree), is_step(goal, part, step)
+  require is_in_tree(tree, node), is_step(goal, part, step)
   require is_first(tree, goal.syntax, goal.index, step, node, next),
     succeeds_higher(tree, goal, part, node)
   claim if step is :follow(:ancestor) {
@@ -173,6 +218,8 @@ proof fn higher_goes_on<T: Tree>(
       }
     }
   } by {
+    above_higher(tree, node, other)
+    links_stay_in_tree(tree, node)
     expand(tree, goal, part, step, other)
     prove every after: T.Node {
       if allows(tree, goal.syntax, goal.index, step, other, after) {
@@ -188,9 +235,14 @@ proof fn higher_goes_on<T: Tree>(
         leads_on(tree, :up, next, above, after)
       }
 
-      if step is :follow(:parent) { ancestor_is_higher(tree, next, after) }
-      if step is :follow(:earlier_sibling) { same_parent(tree, other, after) }
+      if step is :follow(:parent) { prove is_by_ancestor(tree, next, after, after) }
+      if step is not :follow(:parent | :ancestor) {
+        first_link(tree, :back, other, after)
+        stays_higher(tree, node, other, next, after)
+      }
     }
+
+    if step is :follow(:ancestor) { expand(tree, goal, part, step, next) }
   }
 }
 
@@ -203,7 +255,7 @@ proof fn earlier_goes_on<T: Tree>(
   node: T.Node,
   next: T.Node,
 ) {
-  require is_tree(tree), is_step(goal, part, step)
+  require is_in_tree(tree, node), is_step(goal, part, step)
   require is_first(tree, goal.syntax, goal.index, step, node, next),
     succeeds_earlier(tree, goal, part, node)
   claim if step is :follow(:parent | :ancestor | :earlier_sibling) {
@@ -221,8 +273,8 @@ proof fn earlier_goes_on<T: Tree>(
       }
     }
   } by {
+    stays_in_tree(tree, :back, node, other)
     expand(tree, goal, part, step, other)
-    same_parent(tree, node, other)
     prove every after: T.Node {
       if allows(tree, goal.syntax, goal.index, step, other, after) {
         if step is :follow(:parent | :ancestor | :earlier_sibling) {
@@ -248,7 +300,9 @@ proof fn advancing<T: Tree>(
   step: Step,
   next: T.Node,
 ) {
-  require is_tree(tree), goal.is_valid(), is_on_track_for(tree, goal, subject, progress, farthest)
+  require is_in_tree(tree, progress.now.node),
+    goal.is_valid(),
+    is_on_track_for(tree, goal, subject, progress, farthest)
   require progress.now.part < goal.syntax.chains[goal.index].parts.size
   require identical(goal.syntax.chains[goal.index].parts[progress.now.part].step, step)
   require is_first(tree, goal.syntax, goal.index, step, progress.now.node, next)
@@ -265,6 +319,14 @@ proof fn advancing<T: Tree>(
     if succeeds_earlier(tree, goal, part, node) {
       earlier_goes_on(tree, goal, part, step, node, next)
     }
+
+    if step is :follow(:ancestor) and succeeds_from(tree, goal, part, next) {
+      links_stay_in_tree(tree, node)
+      expand(tree, goal, part, step, next)
+      prove every above: T.Node {
+        if leads_to(tree, :up, next, above) { is_by_ancestor(tree, next, above, above) }
+      }
+    }
   }
 }
 
@@ -276,7 +338,9 @@ proof fn backtracking<T: Tree>(
   farthest: Int,
   step: Step,
 ) {
-  require is_tree(tree), goal.is_valid(), is_on_track_for(tree, goal, subject, progress, farthest)
+  require is_in_tree(tree, progress.now.node),
+    goal.is_valid(),
+    is_on_track_for(tree, goal, subject, progress, farthest)
   require progress.now.part < goal.syntax.chains[goal.index].parts.size
   require identical(goal.syntax.chains[goal.index].parts[progress.now.part].step, step)
   require is_first(tree, goal.syntax, goal.index, step, progress.now.node, none)
@@ -287,6 +351,13 @@ proof fn backtracking<T: Tree>(
   }
 
   unfold is_on_track_for(tree, goal, subject, progress, farthest)
+}
+
+// Whether all the nodes that the search may go on from are in the tree.
+pub spec fn is_inside<T: Tree>(tree: T, progress: Progress<T.Node>) -> Bool {
+  is_in_tree(tree, progress.now.node)
+    and (progress.sibling_search is not some(search) or is_in_tree(tree, search.node))
+    and (progress.ancestor_search is not some(search) or is_in_tree(tree, search.node))
 }
 
 // The search's invariant.
@@ -313,7 +384,8 @@ pub proof fn stepping<T: Tree>(
   farthest: Size,
   reached: T.Node?,
 ) {
-  require is_tree(tree), is_on_track(tree, syntax, index, subject, progress, farthest)
+  require is_in_tree(tree, progress.now.node),
+    is_on_track(tree, syntax, index, subject, progress, farthest)
 
   size = syntax.chains[index].parts.size
 
