@@ -1,6 +1,8 @@
 // Tests a node's position among its siblings.
 
 import ./formula { Formula, Position }
+import ./position { is_countable, peers_are_never_negative, peers_beyond, position_of, reaches_end }
+import ./proofs/links { too_far }
 import ./selector { Tree }
 
 // The end that has position 1.
@@ -17,12 +19,34 @@ pub fn at_end(from: End, among: Among) -> Counting {
 }
 
 pub fn Counting.selects<T: Tree>(self, tree: T, node: T.Node) -> Bool {
+  spec is_sound = is_countable(tree, node)
+  claim if is_sound {
+    result == @formula.describes(position_of(tree, @from, @among, node))
+  }
+
   if @among == :all_siblings and tree.place(node) is some(place) {
     return @formula.selects(1 + if @from == :first { place.before } else { place.after })
   }
 
   var position: Position = 1, current = node
+  spec var links_left = too_far
   while neighbor(tree, current, @from) is some(sibling) {
+    // Each pass uses up a link, so the loop ends.
+    invariant if is_sound {
+      links_left > 0 and reaches_end(tree, @from, current, links_left)
+    }
+
+    invariant if is_sound {
+      position + peers_beyond(tree, @from, @among, node, current, links_left)
+        == position_of(tree, @from, @among, node)
+    }
+
+    proof if is_sound {
+      peers_are_never_negative(tree, @from, @among, node, current, links_left)
+    }
+
+    spec links_left -= 1
+
     // This is what keeps :first-child from walking a long list.
     if @formula.ends_before(position) { return false }
 

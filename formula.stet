@@ -7,7 +7,7 @@ pub type Position = Int where it >= 1
 
 pub fn Formula.selects(self, position: Position) -> Bool {
   claim never panics
-  claim result == any n: Natural { @gives(n, position) }
+  claim result == @describes(position)
 
   // An offset may be any Int, so this doesn't always fit in one.
   distance = i128(position) - @offset
@@ -26,7 +26,15 @@ pub fn Formula.ends_before(self, position: Position) -> Bool {
     if result and later >= position { not @selects(later) }
   }
 
+  claim every n: Natural {
+    if result and n.value >= 0 { @step * n.value + @offset < position }
+  }
+
   @step <= 0 and @offset < position
+}
+
+pub spec fn Formula.describes(self, position: Int) -> Bool {
+  any n: Natural { @gives(n, position) }
 }
 
 // Unlike an Int, this has no limit.

@@ -87,6 +87,7 @@ fn take_step<T: Tree>(
   }
 
   node = now.node
+  proof if is_sound { links_stay_in_tree(tree, node) }
   match syntax.chains[index].parts[now.part].step {
     :test(test) => if passes(tree, test, node) { node } else { none }
     :none_of(choices) => {

@@ -1,9 +1,9 @@
 // Defines for claims what it means for a node to match. Nothing here is compiled.
 
 import ./proofs/links { Direction, leads_to, too_far, walk }
-import ./node_tests { passes }
+import ./position { position_of }
 import ./selector { Tree }
-import ./syntax { Relation, Step, Syntax }
+import ./syntax { Relation, Step, Syntax, Test }
 
 // Whether it's right to say that a node matches a chain, if `blamed` is none, or else that the part
 // at `blamed` is the first that no choice of nodes gets past.
@@ -71,12 +71,32 @@ pub spec fn allows<T: Tree>(
   decreases (index, 0, 0)
 
   match step {
-    :test(test) => next == node and passes(tree, test, node)
+    :test(test) => next == node and satisfies(tree, test, node)
     :none_of(choices) => next == node
       and every choice in choices { choice < index and not fits(tree, syntax, choice, node) }
     :follow(:parent) => tree.parent(node) == some(next)
     :follow(:ancestor) => leads_to(tree, :up, node, next)
     :follow(:previous_sibling) => tree.previous_sibling(node) == some(next)
     :follow(:earlier_sibling) => leads_to(tree, :back, node, next)
+  }
+}
+
+pub spec fn satisfies<T: Tree>(tree: T, test: Test, node: T.Node) -> Bool {
+  opaque
+
+  match test {
+    :anything => true
+    :name(name) => tree.name(node) == name
+    :id(id) => tree.id(node) is some(own) and own == id
+    :class(class) => tree.has_class(node, class)
+    :has_attribute(name) => tree.attribute(node, name) is not none
+    :attribute(name, comparison) =>
+      tree.attribute(node, name) is some(value) and comparison.accepts(value)
+    :state(state) => tree.has_state(node, state)
+    :root => tree.parent(node) is none
+    :position(counting) =>
+      counting.formula.describes(position_of(tree, counting.from, counting.among, node))
+    :only(among) =>
+      position_of(tree, :first, among, node) == 1 and position_of(tree, :last, among, node) == 1
   }
 }

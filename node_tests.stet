@@ -1,10 +1,14 @@
 // Decides whether one node passes one test.
 
 import ./counting { at_end }
+import ./meaning { satisfies }
+import ./position { is_countable }
 import ./selector { Tree }
 import ./syntax { Test }
 
 pub fn passes<T: Tree>(tree: T, test: Test, node: T.Node) -> Bool {
+  claim if is_countable(tree, node) { result == satisfies(tree, test, node) }
+
   match test {
     :anything => true
     :name(name) => tree.name(node) == name

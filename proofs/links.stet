@@ -1,6 +1,7 @@
 // Defines ancestors and earlier siblings for claims, in terms of the links that a tree gives.
 // Nothing here is compiled.
 
+import ../position { is_countable }
 import ../selector { Tree }
 
 pub type Direction = up | back
@@ -42,9 +43,9 @@ pub spec fn leads_to<T: Tree>(tree: T, direction: Direction, start: T.Node, end:
   any distance: Distance { is_at(tree, direction, start, distance, end) }
 }
 
-// This is all that the proofs ask of a tree: that from this node, links end and siblings have the
-// same parent. It only reads the nodes that links lead to, so the tree's functions may do anything
-// with other values, such as an index that's out of range.
+// This is all that the proofs ask of a tree: that from this node, links end, siblings have the same
+// parent, and places are right. It only reads the nodes that links lead to, so the tree's functions
+// may do anything with other values, such as an index that's out of range.
 pub spec fn is_in_tree<T: Tree>(tree: T, node: T.Node) -> Bool {
   opaque
   reaches_top(tree, node, too_far)
@@ -58,16 +59,9 @@ pub spec fn reaches_top<T: Tree>(tree: T, node: T.Node, limit: Int) -> Bool {
 
 pub spec fn reaches_first<T: Tree>(tree: T, node: T.Node, limit: Int) -> Bool {
   limit > 0
-    and is_readable(tree, node)
+    and is_countable(tree, node)
     and (tree.previous_sibling(node) is not some(sibling)
       or (reaches_first(tree, sibling, limit - 1) and tree.parent(sibling) == tree.parent(node)))
-}
-
-// A value that stands for no node may well make these panic, and then it isn't in the tree.
-pub spec fn is_readable<T: Tree>(tree: T, node: T.Node) -> Bool {
-  tree.name(node) returns _
-    and tree.parent(node) returns _
-    and tree.previous_sibling(node) returns _
 }
 
 proof fn top_is_reached<T: Tree>(tree: T, node: T.Node, limit: Int) {
@@ -88,6 +82,7 @@ proof fn first_is_reached<T: Tree>(tree: T, node: T.Node, limit: Int) {
 
 pub proof fn links_stay_in_tree<T: Tree>(tree: T, node: T.Node) {
   require is_in_tree(tree, node)
+  claim is_countable(tree, node)
   claim if tree.parent(node) is some(parent) { is_in_tree(tree, parent) }
   claim if tree.previous_sibling(node) is some(sibling) {
     is_in_tree(tree, sibling) and tree.parent(sibling) == tree.parent(node)

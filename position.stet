@@ -1,0 +1,70 @@
+// Defines for claims a node's position among its siblings. It shares no code with counting.stet, so
+// that a slip there can't change both. Nothing here is compiled.
+
+import ./counting { Among, End }
+import ./proofs/links { too_far }
+import ./selector { Tree }
+
+pub spec fn position_of<T: Tree>(tree: T, from: End, among: Among, node: T.Node) -> Int {
+  1 + peers_beyond(tree, from, among, node, node, too_far)
+}
+
+// Counts the siblings between `start` and one end. They may have to have the name that `node` has.
+pub spec fn peers_beyond<T: Tree>(
+  tree: T,
+  end: End,
+  among: Among,
+  node: T.Node,
+  start: T.Node,
+  limit: Int,
+) -> Int {
+  if limit <= 0 { return 0 }
+  sibling = beside(tree, end, start) else return 0
+  is_peer = among is :all_siblings or tree.name(sibling) == tree.name(node)
+  peers_beyond(tree, end, among, node, sibling, limit - 1) + if is_peer { 1 } else { 0 }
+}
+
+spec fn beside<T: Tree>(tree: T, end: End, node: T.Node) -> T.Node? {
+  if end is :first { tree.previous_sibling(node) } else { tree.next_sibling(node) }
+}
+
+// What counting asks of a tree: that the siblings end on both sides, and that `place` is right.
+pub spec fn is_countable<T: Tree>(tree: T, node: T.Node) -> Bool {
+  reaches_end(tree, :first, node, too_far)
+    and reaches_end(tree, :last, node, too_far)
+    and tree.place(node) returns _
+    and (tree.place(node) is not some(place)
+      or (place.before + 1 == position_of(tree, :first, :all_siblings, node)
+        and place.after + 1 == position_of(tree, :last, :all_siblings, node)))
+}
+
+pub spec fn reaches_end<T: Tree>(tree: T, end: End, node: T.Node, limit: Int) -> Bool {
+  limit > 0
+    and is_readable(tree, node)
+    and (beside(tree, end, node) is not some(sibling) or reaches_end(tree, end, sibling, limit - 1))
+}
+
+// A value that stands for no node may well make these panic, and then it isn't in the tree.
+spec fn is_readable<T: Tree>(tree: T, node: T.Node) -> Bool {
+  tree.name(node) returns _
+    and tree.parent(node) returns _
+    and tree.previous_sibling(node) returns _
+    and tree.next_sibling(node) returns _
+}
+
+pub proof fn peers_are_never_negative<T: Tree>(
+  tree: T,
+  end: End,
+  among: Among,
+  node: T.Node,
+  start: T.Node,
+  limit: Int,
+) {
+  require is_readable(tree, node), reaches_end(tree, end, start, limit)
+  decreases limit
+  claim peers_beyond(tree, end, among, node, start, limit) >= 0
+
+  if limit > 0 and beside(tree, end, start) is some(sibling) {
+    peers_are_never_negative(tree, end, among, node, sibling, limit - 1)
+  }
+}
