@@ -78,7 +78,7 @@ Case matters, except in built-in pseudo-classes, formulas and flags. Escapes are
 
 ## What's proved
 - A formula selects exactly the positions that it describes, for any step and offset. So does each pseudo-class that counts siblings, from either end, by name or through `place`. Reading a formula from text is only tested.
-- A parsed selector matches exactly when some chain of ancestors and siblings fits it, through any negations. This supposes that siblings share a parent, that links end, that `place` is right, and that your functions return, but only for the node and those that its links lead to. The tests of one node, such as a class or an attribute, are only tested.
+- A parsed selector matches exactly when some chain of ancestors and siblings fits it, through any negations. This supposes that siblings share a parent, that links end and that `place` is right, but only for the node and those that its links lead to. The tests of one node, such as a class or an attribute, are only tested.
 - On the same terms, there's a mismatch exactly when the node doesn't match, and its part is the first that no chain gets past. Its node and its reason are only tested.
 - In comparing specificities, no number of classes makes up for an identifier, and no number of names for a class. Counting them is only tested.
 - Parsing always ends.

@@ -41,10 +41,7 @@ pub fn Counting.selects<T: Tree>(self, tree: T, node: T.Node) -> Bool {
         == position_of(tree, @from, @among, node)
     }
 
-    proof if is_sound {
-      peers_are_never_negative(tree, @from, @among, node, current, links_left)
-    }
-
+    proof peers_are_never_negative(tree, @from, @among, node, current, links_left)
     spec links_left -= 1
 
     // This is what keeps :first-child from walking a long list.

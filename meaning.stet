@@ -2,6 +2,7 @@
 
 import ./proofs/links { Direction, leads_to, too_far, walk }
 import ./position { position_of }
+import ./reading { attribute_of, id_of, is_in_class, is_in_state, name_of, parent_of, previous_of }
 import ./selector { Tree }
 import ./syntax { Relation, Step, Syntax, Test }
 
@@ -74,9 +75,9 @@ pub spec fn allows<T: Tree>(
     :test(test) => next == node and satisfies(tree, test, node)
     :none_of(choices) => next == node
       and every choice in choices { choice < index and not fits(tree, syntax, choice, node) }
-    :follow(:parent) => tree.parent(node) == some(next)
+    :follow(:parent) => parent_of(tree, node) == some(next)
     :follow(:ancestor) => leads_to(tree, :up, node, next)
-    :follow(:previous_sibling) => tree.previous_sibling(node) == some(next)
+    :follow(:previous_sibling) => previous_of(tree, node) == some(next)
     :follow(:earlier_sibling) => leads_to(tree, :back, node, next)
   }
 }
@@ -86,14 +87,14 @@ pub spec fn satisfies<T: Tree>(tree: T, test: Test, node: T.Node) -> Bool {
 
   match test {
     :anything => true
-    :name(name) => tree.name(node) == name
-    :id(id) => tree.id(node) is some(own) and own == id
-    :class(class) => tree.has_class(node, class)
-    :has_attribute(name) => tree.attribute(node, name) is not none
+    :name(name) => name_of(tree, node) is some(own) and own == name
+    :id(id) => id_of(tree, node) is some(own) and own == id
+    :class(class) => is_in_class(tree, node, class)
+    :has_attribute(name) => attribute_of(tree, node, name) is not none
     :attribute(name, comparison) =>
-      tree.attribute(node, name) is some(value) and comparison.accepts(value)
-    :state(state) => tree.has_state(node, state)
-    :root => tree.parent(node) is none
+      attribute_of(tree, node, name) is some(value) and comparison.accepts(value)
+    :state(state) => is_in_state(tree, node, state)
+    :root => parent_of(tree, node) is none
     :position(counting) =>
       counting.formula.describes(position_of(tree, counting.from, counting.among, node))
     :only(among) =>

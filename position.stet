@@ -3,6 +3,7 @@
 
 import ./counting { Among, End }
 import ./proofs/links { too_far }
+import ./reading { name_of, next_of, place_of, previous_of }
 import ./selector { Tree }
 
 pub spec fn position_of<T: Tree>(tree: T, from: End, among: Among, node: T.Node) -> Int {
@@ -20,36 +21,26 @@ pub spec fn peers_beyond<T: Tree>(
 ) -> Int {
   if limit <= 0 { return 0 }
   sibling = beside(tree, end, start) else return 0
-  is_peer = among is :all_siblings or tree.name(sibling) == tree.name(node)
+  is_peer = among is :all_siblings or name_of(tree, sibling) == name_of(tree, node)
   peers_beyond(tree, end, among, node, sibling, limit - 1) + if is_peer { 1 } else { 0 }
 }
 
 spec fn beside<T: Tree>(tree: T, end: End, node: T.Node) -> T.Node? {
-  if end is :first { tree.previous_sibling(node) } else { tree.next_sibling(node) }
+  if end is :first { previous_of(tree, node) } else { next_of(tree, node) }
 }
 
 // What counting asks of a tree: that the siblings end on both sides, and that `place` is right.
 pub spec fn is_countable<T: Tree>(tree: T, node: T.Node) -> Bool {
   reaches_end(tree, :first, node, too_far)
     and reaches_end(tree, :last, node, too_far)
-    and tree.place(node) returns _
-    and (tree.place(node) is not some(place)
+    and (place_of(tree, node) is not some(place)
       or (place.before + 1 == position_of(tree, :first, :all_siblings, node)
         and place.after + 1 == position_of(tree, :last, :all_siblings, node)))
 }
 
 pub spec fn reaches_end<T: Tree>(tree: T, end: End, node: T.Node, limit: Int) -> Bool {
   limit > 0
-    and is_readable(tree, node)
     and (beside(tree, end, node) is not some(sibling) or reaches_end(tree, end, sibling, limit - 1))
-}
-
-// A value that stands for no node may well make these panic, and then it isn't in the tree.
-spec fn is_readable<T: Tree>(tree: T, node: T.Node) -> Bool {
-  tree.name(node) returns _
-    and tree.parent(node) returns _
-    and tree.previous_sibling(node) returns _
-    and tree.next_sibling(node) returns _
 }
 
 pub proof fn peers_are_never_negative<T: Tree>(
@@ -60,7 +51,6 @@ pub proof fn peers_are_never_negative<T: Tree>(
   start: T.Node,
   limit: Int,
 ) {
-  require is_readable(tree, node), reaches_end(tree, end, start, limit)
   decreases limit
   claim peers_beyond(tree, end, among, node, start, limit) >= 0
 

@@ -1,4 +1,5 @@
 import system { FakeEnv, FakeLog, FakeStdout }
+import ../proofs/links { is_in_tree }
 
 test "with no arguments, only the first button of the panel matches" {
   var stdout = FakeStdout.new()
@@ -28,4 +29,20 @@ test "a bad selector ends the program with 1" {
   }
 
   expect code == 1 and stdout.out.is_empty()
+}
+
+fn Widget.has(self, path: [Int]) -> Bool {
+  [index, ..] = path else return true
+  @children.get(index) is some(child) and child.has(path[1..])
+}
+
+fn is_covered(window: Widget, path: Path) -> Bool {
+  tested claim if result { is_in_tree(window, path) }
+
+  window.has(path)
+}
+
+test "the matching claims cover every widget, though other paths make the functions panic" {
+  window = sample_window()
+  expect is_covered(window, each<Path>([], [0], [1], [1, 0], [1, 0, 0], [1, 0, 1], [1, 0, 2]))
 }

@@ -2,6 +2,7 @@
 // Nothing here is compiled.
 
 import ../position { is_countable }
+import ../reading { parent_of, previous_of }
 import ../selector { Tree }
 
 pub type Direction = up | back
@@ -11,8 +12,8 @@ spec data Distance { links: Int }
 
 pub spec fn link<T: Tree>(tree: T, direction: Direction, node: T.Node) -> T.Node? {
   match direction {
-    :up => tree.parent(node)
-    :back => tree.previous_sibling(node)
+    :up => parent_of(tree, node)
+    :back => previous_of(tree, node)
   }
 }
 
@@ -54,14 +55,15 @@ pub spec fn is_in_tree<T: Tree>(tree: T, node: T.Node) -> Bool {
 pub spec fn reaches_top<T: Tree>(tree: T, node: T.Node, limit: Int) -> Bool {
   limit > 0
     and reaches_first(tree, node, too_far)
-    and (tree.parent(node) is not some(parent) or reaches_top(tree, parent, limit - 1))
+    and (parent_of(tree, node) is not some(parent) or reaches_top(tree, parent, limit - 1))
 }
 
 pub spec fn reaches_first<T: Tree>(tree: T, node: T.Node, limit: Int) -> Bool {
   limit > 0
     and is_countable(tree, node)
-    and (tree.previous_sibling(node) is not some(sibling)
-      or (reaches_first(tree, sibling, limit - 1) and tree.parent(sibling) == tree.parent(node)))
+    and (previous_of(tree, node) is not some(sibling)
+      or (reaches_first(tree, sibling, limit - 1)
+        and parent_of(tree, sibling) == parent_of(tree, node)))
 }
 
 proof fn top_is_reached<T: Tree>(tree: T, node: T.Node, limit: Int) {
@@ -69,7 +71,7 @@ proof fn top_is_reached<T: Tree>(tree: T, node: T.Node, limit: Int) {
   decreases limit
   claim reaches_top(tree, node, limit + 1) and walk(tree, :up, node, limit) is none
 
-  if tree.parent(node) is some(parent) { top_is_reached(tree, parent, limit - 1) }
+  if parent_of(tree, node) is some(parent) { top_is_reached(tree, parent, limit - 1) }
 }
 
 proof fn first_is_reached<T: Tree>(tree: T, node: T.Node, limit: Int) {
@@ -77,20 +79,20 @@ proof fn first_is_reached<T: Tree>(tree: T, node: T.Node, limit: Int) {
   decreases limit
   claim reaches_first(tree, node, limit + 1) and walk(tree, :back, node, limit) is none
 
-  if tree.previous_sibling(node) is some(sibling) { first_is_reached(tree, sibling, limit - 1) }
+  if previous_of(tree, node) is some(sibling) { first_is_reached(tree, sibling, limit - 1) }
 }
 
 pub proof fn links_stay_in_tree<T: Tree>(tree: T, node: T.Node) {
   require is_in_tree(tree, node)
   claim is_countable(tree, node)
-  claim if tree.parent(node) is some(parent) { is_in_tree(tree, parent) }
-  claim if tree.previous_sibling(node) is some(sibling) {
-    is_in_tree(tree, sibling) and tree.parent(sibling) == tree.parent(node)
+  claim if parent_of(tree, node) is some(parent) { is_in_tree(tree, parent) }
+  claim if previous_of(tree, node) is some(sibling) {
+    is_in_tree(tree, sibling) and parent_of(tree, sibling) == parent_of(tree, node)
   }
 
   unfold is_in_tree(tree, node)
-  if tree.parent(node) is some(parent) { top_is_reached(tree, parent, too_far - 1) }
-  if tree.previous_sibling(node) is some(sibling) { first_is_reached(tree, sibling, too_far - 1) }
+  if parent_of(tree, node) is some(parent) { top_is_reached(tree, parent, too_far - 1) }
+  if previous_of(tree, node) is some(sibling) { first_is_reached(tree, sibling, too_far - 1) }
 }
 
 pub proof fn first_link<T: Tree>(tree: T, direction: Direction, start: T.Node, end: T.Node) {
@@ -146,11 +148,12 @@ proof fn walk_leads_on<T: Tree>(
 
 pub proof fn stays_in_tree<T: Tree>(tree: T, direction: Direction, start: T.Node, end: T.Node) {
   require is_in_tree(tree, start), leads_to(tree, direction, start, end)
-  claim is_in_tree(tree, end) and (direction is :up or tree.parent(end) == tree.parent(start))
+  claim is_in_tree(tree, end)
+    and (direction is :up or parent_of(tree, end) == parent_of(tree, start))
 
   prove every distance: Distance {
     if is_at(tree, direction, start, distance, end) {
-      is_in_tree(tree, end) and (direction is :up or tree.parent(end) == tree.parent(start))
+      is_in_tree(tree, end) and (direction is :up or parent_of(tree, end) == parent_of(tree, start))
     }
   } by {
     walk_stays_in_tree(tree, direction, start, distance.links, end)
@@ -166,7 +169,8 @@ proof fn walk_stays_in_tree<T: Tree>(
 ) {
   require is_in_tree(tree, start), walk(tree, direction, start, links) == some(end)
   decreases links
-  claim is_in_tree(tree, end) and (direction is :up or tree.parent(end) == tree.parent(start))
+  claim is_in_tree(tree, end)
+    and (direction is :up or parent_of(tree, end) == parent_of(tree, start))
 
   if links > 0 and link(tree, direction, start) is some(next) {
     links_stay_in_tree(tree, start)

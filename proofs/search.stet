@@ -6,6 +6,7 @@ import ./links {
 }
 import ../meaning { allows, direction_of, fits_parts, is_verdict }
 import ../progress { Attempt, Progress }
+import ../reading { parent_of, previous_of }
 import ../selector { Tree }
 import ../syntax { Step, Syntax }
 
@@ -89,8 +90,8 @@ pub spec fn is_first<T: Tree>(
   next: T.Node?,
 ) -> Bool {
   match step {
-    :follow(:parent | :ancestor) => next == tree.parent(node)
-    :follow(:previous_sibling | :earlier_sibling) => next == tree.previous_sibling(node)
+    :follow(:parent | :ancestor) => next == parent_of(tree, node)
+    :follow(:previous_sibling | :earlier_sibling) => next == previous_of(tree, node)
     :test(_) | :none_of(_) => next
       == if allows(tree, syntax, index, step, node, node) { some(node) } else { none }
   }
@@ -148,20 +149,20 @@ proof fn one_step<T: Tree>(
 proof fn above_higher<T: Tree>(tree: T, node: T.Node, other: T.Node) {
   require is_in_tree(tree, node), is_higher(tree, node, other)
   claim is_in_tree(tree, other)
-    and tree.parent(node) is some(parent)
-    and (tree.parent(other) is not some(above) or leads_to(tree, :up, parent, above))
+    and parent_of(tree, node) is some(parent)
+    and (parent_of(tree, other) is not some(above) or leads_to(tree, :up, parent, above))
 
   prove every ancestor: T.Node {
     if is_by_ancestor(tree, node, ancestor, other) {
       is_in_tree(tree, other)
-        and tree.parent(node) is some(parent)
-        and (tree.parent(other) is not some(above) or leads_to(tree, :up, parent, above))
+        and parent_of(tree, node) is some(parent)
+        and (parent_of(tree, other) is not some(above) or leads_to(tree, :up, parent, above))
     }
   } by {
     stays_in_tree(tree, :up, node, ancestor)
     if other != ancestor { stays_in_tree(tree, :back, ancestor, other) }
     first_link(tree, :up, node, ancestor)
-    if tree.parent(node) is some(parent) and tree.parent(ancestor) is some(above) {
+    if parent_of(tree, node) is some(parent) and parent_of(tree, ancestor) is some(above) {
       first_link(tree, :up, ancestor, above)
       if parent != ancestor { leads_on(tree, :up, parent, ancestor, above) }
     }
@@ -176,7 +177,7 @@ proof fn stays_higher<T: Tree>(
   sibling: T.Node,
   earlier: T.Node,
 ) {
-  require is_higher(tree, node, other), tree.parent(sibling) == tree.parent(node)
+  require is_higher(tree, node, other), parent_of(tree, sibling) == parent_of(tree, node)
   require earlier == other or leads_to(tree, :back, other, earlier)
   claim is_higher(tree, sibling, earlier)
 
@@ -230,7 +231,7 @@ proof fn higher_goes_on<T: Tree>(
         }
       }
     } by {
-      if step is :follow(:ancestor) and tree.parent(other) is some(above) and above != after {
+      if step is :follow(:ancestor) and parent_of(tree, other) is some(above) and above != after {
         first_link(tree, :up, other, after)
         leads_on(tree, :up, next, above, after)
       }

@@ -3,6 +3,7 @@
 
 import random { Rng }
 import selector { Mismatch, Place, Reason, Selector }
+import ../proofs/links { is_in_tree }
 import ./drawing {
   Attribute, Complex, Compound, Counting, Meaning, Row, draw_complex, draw_rows, draw_simple, words,
   write, write_list,
@@ -229,5 +230,19 @@ test "each selector in a list agrees with the model" (seed: Int) {
   expect parsed.size == list.size
   for at, complex in list {
     expect_agreement(parsed[at], complex, tree, rows, starts[at])
+  }
+}
+
+fn draw_node(seed: Int) -> (Outline, Int) {
+  tested claim is_in_tree(result.0, result.1)
+
+  var rng = random.new(seed)
+  rows = draw_rows(edit rng)
+  (draw_tree(edit rng, rows), rng.below(rows.size))
+}
+
+test "the matching claims cover these trees, with their places" {
+  for seed in 0..20 {
+    expect draw_node(seed) is (tree, node) and node < tree.items.size
   }
 }

@@ -1,0 +1,84 @@
+// The matching claims only speak of a node that `is_in_tree`. This shows that they hold, and
+// aren't empty, for the README's tree, whose functions panic on an index that's out of range.
+
+import ./counting { End }
+import ./position { reaches_end }
+import ./proofs/links { is_in_tree, reaches_first, reaches_top, too_far }
+import ./selector { Selector, Tree }
+
+pub data Widget { kind: Text, classes: List<Text>, parent: Int?, previous: Int?, next: Int? }
+pub data Window { widgets: List<Widget> }
+
+Window is Tree {
+  Node = Int
+
+  fn name(self, node: Int) -> Str { @widgets[node].kind }
+  fn id(self, _node: Int) -> Str? { none }
+  fn has_class(self, node: Int, class: Str) -> Bool { @widgets[node].classes.has(class) }
+  fn has_state(self, _node: Int, _state: Str) -> Bool { false }
+  fn attribute(self, _node: Int, _name: Str) -> Text? { none }
+  fn parent(self, node: Int) -> Int? { @widgets[node].parent }
+  fn previous_sibling(self, node: Int) -> Int? { @widgets[node].previous }
+  fn next_sibling(self, node: Int) -> Int? { @widgets[node].next }
+}
+
+// Whether the widgets are listed as in an outline, with each after its parent and earlier siblings.
+pub spec fn Window.is_in_order(self) -> Bool {
+  every node, widget in @widgets {
+    (widget.parent is not some(parent) or 0 <= parent < node)
+      and (widget.next is not some(next) or node < next < @widgets.size)
+      and (widget.previous is not some(previous)
+        or (0 <= previous < node and @widgets[previous].parent == widget.parent))
+  }
+}
+
+pub proof fn every_widget_is_in_tree(window: Window, node: Int) {
+  require window.is_in_order(), 0 <= node < window.widgets.size
+  claim is_in_tree(window, node)
+
+  parents_end(window, node, too_far)
+}
+
+// Having a claim that calls them also has the package's claims proved for this type of tree.
+pub proof fn explains_exactly_the_misses(parsed: Selector, window: Window, node: Int) {
+  require window.is_in_order(), 0 <= node < window.widgets.size
+  claim if parsed.matches(window, node) returns is_match
+      and parsed.mismatch(window, node) returns why {
+    is_match == (why is none)
+  }
+
+  every_widget_is_in_tree(window, node)
+}
+
+proof fn parents_end(window: Window, node: Int, limit: Int) {
+  require window.is_in_order(), 0 <= node < window.widgets.size, node < limit
+  decreases node
+  claim reaches_top(window, node, limit)
+
+  earlier_siblings_end(window, node, too_far)
+  if window.widgets[node].parent is some(parent) { parents_end(window, parent, limit - 1) }
+}
+
+proof fn earlier_siblings_end(window: Window, node: Int, limit: Int) {
+  require window.is_in_order(), 0 <= node < window.widgets.size, node < limit
+  decreases node
+  claim reaches_first(window, node, limit)
+
+  row_ends(window, :first, node, too_far)
+  row_ends(window, :last, node, too_far)
+  if window.widgets[node].previous is some(previous) {
+    earlier_siblings_end(window, previous, limit - 1)
+  }
+}
+
+proof fn row_ends(window: Window, end: End, node: Int, limit: Int) {
+  require window.is_in_order(), 0 <= node < window.widgets.size
+  require limit >= if end is :first { node + 1 } else { window.widgets.size - node }
+  decreases limit
+  claim reaches_end(window, end, node, limit)
+
+  widget = window.widgets[node]
+  if (if end is :first { widget.previous } else { widget.next }) is some(sibling) {
+    row_ends(window, end, sibling, limit - 1)
+  }
+}
