@@ -1,5 +1,6 @@
 // Decides whether a node matches a selector.
 
+import ./proofs/ending { is_on_time, most_passes, reach, starts_on_time, stays_on_time }
 import ./proofs/links { is_in_tree, links_stay_in_tree }
 import ./meaning { fits, is_verdict }
 import ./node_tests { passes }
@@ -35,6 +36,7 @@ fn search<T: Tree>(
   edit answers: Answers<T.Node>,
 ) -> Attempt<T.Node>? {
   require index < syntax.chains.size
+  decreases (index, 1)
   spec is_sound = is_in_tree(tree, subject) and are_right(tree, syntax, old answers)
   claim if is_sound { are_right(tree, syntax, answers) }
   claim if is_sound { is_verdict(tree, syntax, index, subject, result?.part) }
@@ -42,7 +44,12 @@ fn search<T: Tree>(
   parts = syntax.chains[index].parts
   var progress = Progress { now: Attempt { part: 0, node: subject } }
   var farthest = progress.now
+  spec var passes = 0
+  proof starts_on_time(tree, parts.size, subject)
   while progress.now.part < parts.size {
+    // The search ends, and doesn't take exponential time.
+    invariant if is_sound { passes <= most_passes(parts.size, reach(tree, subject)) }
+    invariant if is_sound { is_on_time(tree, parts.size, subject, progress, passes) }
     invariant if is_sound { is_inside(tree, progress) }
 
     // If any chain of nodes fits, then one is still among those that are left to try.
@@ -50,13 +57,15 @@ fn search<T: Tree>(
       is_on_track(tree, syntax, index, subject, progress, farthest.part)
     }
 
+    spec passes += 1
     now = progress.now
     step = parts[now.part].step
 
-    // allow(may-not-terminate): it only recurses into a negation, and those have a limit.
+    // allow(deep-input): it only recurses into a negation, and the parser limits their depth.
     reached = take_step(tree, syntax, index, now, edit answers)
     proof if is_sound {
       links_stay_in_tree(tree, now.node)
+      stays_on_time(tree, syntax, index, subject, progress, passes - 1, reached)
       stepping(tree, syntax, index, subject, progress, farthest.part, reached)
     }
 
@@ -80,6 +89,7 @@ fn take_step<T: Tree>(
   edit answers: Answers<T.Node>,
 ) -> T.Node? {
   require index < syntax.chains.size, now.part < syntax.chains[index].parts.size
+  decreases (index, 0)
   spec is_sound = is_in_tree(tree, now.node) and are_right(tree, syntax, old answers)
   claim if is_sound { are_right(tree, syntax, answers) }
   claim if is_sound {
@@ -116,6 +126,8 @@ fn search_once<T: Tree>(
   node: T.Node,
   edit answers: Answers<T.Node>,
 ) -> Bool {
+  require index < syntax.chains.size
+  decreases (index, 2)
   claim if is_in_tree(tree, node) and are_right(tree, syntax, old answers) {
     are_right(tree, syntax, answers) and result == fits(tree, syntax, index, node)
   }
