@@ -2,7 +2,7 @@
 
 import ./proofs/ending { is_on_time, most_passes, reach, starts_on_time, stays_on_time }
 import ./proofs/links { is_in_tree, links_stay_in_tree }
-import ./meaning { fits, is_verdict }
+import ./meaning { fails_on, fits, is_verdict }
 import ./node_tests { passes }
 import ./progress { Attempt, Progress }
 import ./proofs/search { is_first, is_inside, is_on_track, stepping }
@@ -23,6 +23,12 @@ pub fn find_failure<T: Tree>(tree: T, syntax: Syntax, node: T.Node) -> Attempt<T
     is_verdict(tree, syntax, syntax.main_index(), node, result?.part)
   }
 
+  claim if is_in_tree(tree, node) and result is some(failure) {
+    fails_on(tree, syntax, syntax.main_index(), failure.part, failure.node)
+  }
+
+  claim if result is some(failure) { failure.part < syntax.chains[syntax.main_index()].parts.size }
+
   var answers = Answers<T.Node>()
   search(tree, syntax, syntax.main_index(), node, edit answers)
 }
@@ -40,6 +46,11 @@ fn search<T: Tree>(
   spec is_sound = is_in_tree(tree, subject) and are_right(tree, syntax, old answers)
   claim if is_sound { are_right(tree, syntax, answers) }
   claim if is_sound { is_verdict(tree, syntax, index, subject, result?.part) }
+  claim if is_sound and result is some(failure) {
+    fails_on(tree, syntax, index, failure.part, failure.node)
+  }
+
+  claim if result is some(failure) { failure.part < syntax.chains[index].parts.size }
 
   parts = syntax.chains[index].parts
   var progress = Progress { now: Attempt { part: 0, node: subject } }
@@ -55,6 +66,12 @@ fn search<T: Tree>(
     // If any chain of nodes fits, then one is still among those that are left to try.
     invariant if is_sound {
       is_on_track(tree, syntax, index, subject, progress, farthest.part)
+    }
+
+    // Until a step has failed, `farthest` is just where the search began.
+    invariant if is_sound {
+      fails_on(tree, syntax, index, farthest.part, farthest.node)
+        or (farthest.part == 0 and (progress.now.part > 0 or identical(progress.now, farthest)))
     }
 
     spec passes += 1

@@ -1,6 +1,7 @@
 // Defines for claims what it means for a node to match. Nothing here is compiled.
 
-import ./proofs/links { Direction, leads_to, too_far, walk }
+import ./proofs/links { Direction, leads_to, link, too_far, walk }
+import ./mismatch { Reason }
 import ./position { position_of }
 import ./reading { attribute_of, id_of, is_in_class, is_in_state, name_of, parent_of, previous_of }
 import ./selector { Tree }
@@ -19,6 +20,28 @@ pub spec fn is_verdict<T: Tree>(
   not fits(tree, syntax, index, node)
     and fits_parts(tree, syntax, index, 0, part, node)
     and not fits_parts(tree, syntax, index, 0, part + 1, node)
+}
+
+// Whether a part is a test that this node doesn't pass, or a relation that leads nowhere from it.
+pub spec fn fails_on<T: Tree>(
+  tree: T,
+  syntax: Syntax,
+  index: Int,
+  part: Int,
+  node: T.Node,
+) -> Bool {
+  chain = syntax.chains.get(index) else return false
+  blamed = chain.parts.get(part) else return false
+  if blamed.step is :follow(_) { return link(tree, direction_of(blamed.step), node) is none }
+  not allows(tree, syntax, index, blamed.step, node, node)
+}
+
+pub spec fn is_reason(reason: Reason, step: Step) -> Bool {
+  match reason {
+    :failed_test => step is not :follow(_)
+    :no_parent => step is :follow(_) and direction_of(step) is :up
+    :no_earlier_sibling => step is :follow(_) and direction_of(step) is :back
+  }
 }
 
 // Whether some nodes, starting at this one, fit all of a chain.

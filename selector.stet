@@ -5,7 +5,7 @@ pub module
 
 import ./proofs/links { is_in_tree }
 import ./matcher
-import ./meaning { fits, is_verdict }
+import ./meaning { fails_on, fits, is_reason, is_verdict }
 import ./mismatch
 import ./parse_error
 import ./parser
@@ -84,6 +84,8 @@ pub fn Selector.mismatch<T: Tree>(self, tree: T, node: T.Node) -> Mismatch<T.Nod
       is_verdict(tree, @syntax, index, node, at)
         and found.part == part.text
         and found.offset == part.offset
+        and fails_on(tree, @syntax, index, at, found.node)
+        and is_reason(found.reason, part.step)
     }
   }
 
