@@ -9,6 +9,7 @@ import ./meaning { fails_on, fits, is_reason, is_verdict }
 import ./mismatch
 import ./parse_error
 import ./parser
+import ./ranking { rank }
 import ./specificity
 import ./syntax { Syntax }
 
@@ -47,6 +48,7 @@ pub type Reason = mismatch.Reason
 pub type Specificity = specificity.Specificity
 
 pub type Selector { syntax: Syntax, pub readonly specificity: Specificity }
+  claim rank(@syntax.chains, @syntax.chains.size - 1).equals_counted(@specificity)
 
 // Parses one selector. `states` lists your own pseudo-classes, such as "hover", without the colon.
 pub fn parse(text: Str, states: [Text] = []) -> Selector fails ParseError {

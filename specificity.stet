@@ -1,6 +1,7 @@
 // Ranks selectors that compete for a node.
 
-import ./syntax { Chain, Syntax, Test }
+import ./ranking { highest_is_a_maximum, rank, rank_of_first, rank_of_step }
+import ./syntax { Syntax, Test }
 
 // Of two selectors, the one with the greater specificity wins. `classes` also counts attribute
 // tests and pseudo-classes.
@@ -21,20 +22,47 @@ pub proof fn higher_kinds_win(a: Specificity, b: Specificity) {
 }
 
 pub fn of(syntax: Syntax) -> Specificity {
+  claim rank(syntax.chains, syntax.chains.size - 1).equals_counted(result)
+
   // A negated chain comes before the one that negates it, so its specificity is known by then.
   var by_chain = List<Specificity>()
-  for chain in syntax.chains { by_chain.push(of_chain(chain, by_chain)) }
+  for index in 0..syntax.chains.size {
+    invariant by_chain.size == index and are_right(syntax, by_chain)
+
+    by_chain.push(of_next_chain(syntax, by_chain))
+  }
+
   by_chain[syntax.main_index()]
 }
 
-fn of_chain(chain: Chain, earlier: [Specificity]) -> Specificity {
+spec fn are_right(syntax: Syntax, by_chain: [Specificity]) -> Bool {
+  every index, counted in by_chain { rank(syntax.chains, index).equals_counted(counted) }
+}
+
+fn of_next_chain(syntax: Syntax, earlier: [Specificity]) -> Specificity {
+  require earlier.size < syntax.chains.size
+  spec is_sound = are_right(syntax, earlier)
+  claim if is_sound { rank(syntax.chains, earlier.size).equals_counted(result) }
+
   var total = Specificity {}
-  for part in chain.parts {
+  for done, part in syntax.chains[earlier.size].parts {
+    invariant if is_sound {
+      rank_of_first(syntax.chains, earlier.size, done).equals_counted(total)
+    }
+
     added = match part.step {
       :test(test) => of_test(test)
       :none_of(choices) =>
         choices.map(index => earlier[index]).max() else panic("a negation is never empty")
       :follow(_) => Specificity {}
+    }
+
+    prove if is_sound {
+      rank_of_step(syntax.chains, earlier.size, part.step).equals_counted(added)
+    } by {
+      if part.step is :none_of(choices) {
+        highest_is_a_maximum(syntax.chains, earlier.size, choices)
+      }
     }
 
     total.ids += added.ids
