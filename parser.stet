@@ -4,12 +4,20 @@ import scan { Scanner }
 import ./comparison { Comparison, Operator }
 import ./counting { Among, Counting, End, at_end }
 import ./formula_parser { read_formula }
+import ./pseudo_classes { has_read_only_known, is_built_in_test, reports_any_unknown }
 import ./syntax { Chain, Part, Step, Syntax, Test, max_nesting }
 import ./tokens {
   eat_no_case, error_at, expected, is_at_name, read_name, read_symbol, read_value, skip_spaces,
 }
 
 type Parser { input: Scanner, states: [Text], chains: List<Chain> = [] }
+  claim every method { @states == old @states }
+  claim every method {
+    if succeeds { has_read_only_known(old @states) }
+  }
+  claim every method {
+    if fails error { reports_any_unknown(error, old @states) }
+  }
 
 pub fn parse(text: Str, states: [Text]) -> Syntax {
   var parser = Parser { input: scan.new(text), states }
@@ -86,9 +94,7 @@ fn Parser.read_pseudo_class(edit self, depth: Int) -> Step {
   claim @input.remaining() <= old @input.remaining()
   claim if succeeds { @input.remaining() < old @input.remaining() }
 
-  start = @input.offset()
-  read_symbol(edit @input, ":")
-  name = read_name(edit @input, "a pseudo-class")
+  PseudoName { name, offset: start } = read_pseudo_name(edit @input)
 
   // The caller's states come first, so that adding a pseudo-class can't change their meaning.
   if @states.has(name) { return :test(:state(name)) }
@@ -102,6 +108,20 @@ fn Parser.read_pseudo_class(edit self, depth: Int) -> Step {
     read_built_in(edit @input, name) else fail error_at(@input, start, :unknown_pseudo_class(name))
 
   :test(test)
+}
+
+pub data PseudoName { name: Text, offset: Size }
+
+pub fn read_pseudo_name(edit input: Scanner) -> PseudoName {
+  claim input.remaining() <= old input.remaining()
+  claim if succeeds { input.remaining() < old input.remaining() }
+  claim if succeeds {
+    result.offset == old input.offset() and (old input.rest).starts_with(":")
+  }
+
+  offset = input.offset()
+  read_symbol(edit input, ":")
+  PseudoName { name: read_name(edit input, "a pseudo-class"), offset }
 }
 
 fn Parser.read_negation(edit self, depth: Int) -> Step {
@@ -145,6 +165,7 @@ fn read_simple_test(edit input: Scanner, is_first: Bool) -> Test? {
 
 // Reads what follows a pseudo-class's name. Returns none if the name is unknown.
 fn read_built_in(edit input: Scanner, name: Str) -> Test? {
+  claim is_built_in_test(name) == (fails or result is not none)
   claim input.remaining() <= old input.remaining()
 
   match name.lower_ascii() {

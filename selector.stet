@@ -9,6 +9,7 @@ import ./meaning { fails_on, fits, is_reason, is_verdict }
 import ./mismatch
 import ./parse_error
 import ./parser
+import ./pseudo_classes { has_read_only_known, reports_any_unknown }
 import ./ranking { rank }
 import ./specificity
 import ./syntax { Syntax }
@@ -53,6 +54,8 @@ pub type Selector { syntax: Syntax, pub readonly specificity: Specificity }
 // Parses one selector. `states` lists your own pseudo-classes, such as "hover", without the colon.
 pub fn parse(text: Str, states: [Text] = []) -> Selector fails ParseError {
   claim terminates
+  claim if succeeds { has_read_only_known(states) }
+  claim if fails error { reports_any_unknown(error, states) }
 
   from_syntax(parser.parse(text, states))
 }
@@ -60,6 +63,8 @@ pub fn parse(text: Str, states: [Text] = []) -> Selector fails ParseError {
 // Parses selectors that are separated by commas. If any of them is wrong, the whole list fails.
 pub fn parse_list(text: Str, states: [Text] = []) -> List<Selector> fails ParseError {
   claim terminates
+  claim if succeeds { has_read_only_known(states) }
+  claim if fails error { reports_any_unknown(error, states) }
 
   parser.parse_list(text, states).map(syntax => from_syntax(syntax))
 }

@@ -1,0 +1,27 @@
+// Defines for claims which pseudo-classes are known, and how the others are refused. Nothing here
+// is compiled.
+
+import ./parse_error { ParseError }
+import ./parser
+
+pub spec fn is_known(name: Str, states: [Text]) -> Bool {
+  states.has(name) or name.equals_no_case_ascii("not") or is_built_in_test(name)
+}
+
+pub spec fn is_built_in_test(name: Str) -> Bool {
+  name.lower_ascii() is "root" | "first-child" | "last-child" | "only-child" | "nth-child"
+    | "nth-last-child" | "first-of-type" | "last-of-type" | "only-of-type" | "nth-of-type"
+    | "nth-last-of-type"
+}
+
+pub spec fn has_read_only_known(states: [Text]) -> Bool {
+  every parser.read_pseudo_name returned found { is_known(found.name, states) }
+}
+
+// Whether an error points at any unknown pseudo-class that's been read.
+pub spec fn reports_any_unknown(error: ParseError, states: [Text]) -> Bool {
+  every parser.read_pseudo_name returned found {
+    is_known(found.name, states)
+      or (error.problem == :unknown_pseudo_class(found.name) and error.offset == found.offset)
+  }
+}
