@@ -2,13 +2,13 @@
 
 import scan { Scanner }
 import ./formula { Formula }
-import ./tokens { eat_no_case, error_at, expected, skip_spaces }
+import ./tokens { eat_no_case, error_at, expected, skip_spaces, stays_aligned }
 
 const decimal_digits = ascii_set("0123456789")
 
 // Reads a formula such as odd, 3, 2n or -n + 3.
 pub fn read_formula(edit input: Scanner) -> Formula {
-  claim input.remaining() <= old input.remaining()
+  claim input.remaining() <= old input.remaining() and stays_aligned(old input, input)
 
   if eat_no_case(edit input, "odd") { return Formula { step: 2, offset: 1 } }
   if eat_no_case(edit input, "even") { return Formula { step: 2, offset: 0 } }

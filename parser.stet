@@ -4,19 +4,24 @@ import scan { Scanner }
 import ./comparison { Comparison, Operator }
 import ./counting { Among, Counting, End, at_end }
 import ./formula_parser { read_formula }
-import ./pseudo_classes { has_read_only_known, is_built_in_test, reports_any_unknown }
+import ./parse_error { ParseError }
+import ./pseudo_classes { has_read_only_known, is_built_in_test, is_fair, reports_any_unknown }
 import ./syntax { Chain, Part, Step, Syntax, Test, max_nesting }
 import ./tokens {
-  eat_no_case, error_at, expected, is_at_name, read_name, read_symbol, read_value, skip_spaces,
+  eat_no_case, error_at, expected, is_aligned, is_at_name, read_name, read_symbol, read_value,
+  skip_spaces, stays_aligned,
 }
 
 type Parser { input: Scanner, states: [Text], chains: List<Chain> = [] }
-  claim every method { @states == old @states }
+  claim is_aligned(@input)
+  claim every method { @states == old @states and @input.text == old @input.text }
   claim every method {
     if succeeds { has_read_only_known(old @states) }
   }
   claim every method {
-    if fails error { reports_any_unknown(error, old @states) }
+    if fails error {
+      reports_any_unknown(error, old @states) and is_fair(error, old @input.text, old @states)
+    }
   }
 
 pub fn parse(text: Str, states: [Text]) -> Syntax {
@@ -27,6 +32,11 @@ pub fn parse(text: Str, states: [Text]) -> Syntax {
 }
 
 pub fn parse_list(text: Str, states: [Text]) -> List<Syntax> {
+  claim if succeeds { has_read_only_known(states) }
+  claim if fails error {
+    reports_any_unknown(error, states) and is_fair(error, text, states)
+  }
+
   var parser = Parser { input: scan.new(text), states }
   var selectors: List<Syntax> = [parser.read_selector()]
   while parser.input.eat(",") { selectors.push(parser.read_selector()) }
@@ -113,7 +123,7 @@ fn Parser.read_pseudo_class(edit self, depth: Int) -> Step {
 pub data PseudoName { name: Text, offset: Size }
 
 pub fn read_pseudo_name(edit input: Scanner) -> PseudoName {
-  claim input.remaining() <= old input.remaining()
+  claim input.remaining() <= old input.remaining() and stays_aligned(old input, input)
   claim if succeeds { input.remaining() < old input.remaining() }
   claim if succeeds {
     result.offset == old input.offset() and (old input.rest).starts_with(":")
@@ -152,7 +162,8 @@ fn part_since(input: Scanner, start: Size, take step: Step) -> Part {
 
 // A name or a * can only be a node's first test.
 fn read_simple_test(edit input: Scanner, is_first: Bool) -> Test? {
-  claim input.remaining() <= old input.remaining()
+  claim never fails ParseError { problem: :unknown_pseudo_class(_), .. }
+  claim input.remaining() <= old input.remaining() and stays_aligned(old input, input)
   claim if succeeds and result is not none { input.remaining() < old input.remaining() }
 
   if is_first and input.eat("*") { return :anything }
@@ -166,7 +177,7 @@ fn read_simple_test(edit input: Scanner, is_first: Bool) -> Test? {
 // Reads what follows a pseudo-class's name. Returns none if the name is unknown.
 fn read_built_in(edit input: Scanner, name: Str) -> Test? {
   claim is_built_in_test(name) == (fails or result is not none)
-  claim input.remaining() <= old input.remaining()
+  claim input.remaining() <= old input.remaining() and stays_aligned(old input, input)
 
   match name.lower_ascii() {
     "root" => :root

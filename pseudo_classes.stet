@@ -1,6 +1,7 @@
 // Defines for claims which pseudo-classes are known, and how the others are refused. Nothing here
 // is compiled.
 
+import scan
 import ./parse_error { ParseError }
 import ./parser
 
@@ -24,4 +25,13 @@ pub spec fn reports_any_unknown(error: ParseError, states: [Text]) -> Bool {
     is_known(found.name, states)
       or (error.problem == :unknown_pseudo_class(found.name) and error.offset == found.offset)
   }
+}
+
+// An error that calls a pseudo-class unknown has to be right, and to point at its colon.
+pub spec fn is_fair(error: ParseError, text: Str, states: [Text]) -> Bool {
+  error.problem is not :unknown_pseudo_class(name)
+    or (not is_known(name, states)
+      and text.bytes.get(error.offset) == ':'
+      and scan.position(text, error.offset)
+        == scan.Position { line: error.line, column: error.column })
 }

@@ -9,7 +9,7 @@ import ./meaning { fails_on, fits, is_reason, is_verdict }
 import ./mismatch
 import ./parse_error
 import ./parser
-import ./pseudo_classes { has_read_only_known, reports_any_unknown }
+import ./pseudo_classes { has_read_only_known, is_fair, reports_any_unknown }
 import ./ranking { rank }
 import ./specificity
 import ./syntax { Syntax }
@@ -55,7 +55,9 @@ pub type Selector { syntax: Syntax, pub readonly specificity: Specificity }
 pub fn parse(text: Str, states: [Text] = []) -> Selector fails ParseError {
   claim terminates
   claim if succeeds { has_read_only_known(states) }
-  claim if fails error { reports_any_unknown(error, states) }
+  claim if fails error {
+    reports_any_unknown(error, states) and is_fair(error, text, states)
+  }
 
   from_syntax(parser.parse(text, states))
 }
@@ -64,7 +66,9 @@ pub fn parse(text: Str, states: [Text] = []) -> Selector fails ParseError {
 pub fn parse_list(text: Str, states: [Text] = []) -> List<Selector> fails ParseError {
   claim terminates
   claim if succeeds { has_read_only_known(states) }
-  claim if fails error { reports_any_unknown(error, states) }
+  claim if fails error {
+    reports_any_unknown(error, states) and is_fair(error, text, states)
+  }
 
   parser.parse_list(text, states).map(syntax => from_syntax(syntax))
 }

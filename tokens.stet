@@ -5,6 +5,15 @@ import ./parse_error { ParseError, Problem }
 
 const spaces = ascii_set(" \t\n\r\u{c}")
 
+// Whether what's left to read is the end of the text, so that offsets mean what they should.
+pub spec fn is_aligned(input: Scanner) -> Bool {
+  input.text.bytes[input.offset()..] == input.rest.bytes
+}
+
+pub spec fn stays_aligned(before: Scanner, after: Scanner) -> Bool {
+  after.text == before.text and (not is_aligned(before) or is_aligned(after))
+}
+
 pub fn error_at(input: Scanner, offset: Size, take problem: Problem) -> ParseError {
   position = scan.position(input.text, offset)
   ParseError { problem, offset, line: position.line, column: position.column }
@@ -15,7 +24,7 @@ pub fn expected(input: Scanner, what: Str) -> ParseError {
 }
 
 pub fn skip_spaces(edit input: Scanner) {
-  claim input.remaining() <= old input.remaining()
+  claim input.remaining() <= old input.remaining() and stays_aligned(old input, input)
 
   input.skip_while(spaces)
 }
@@ -37,7 +46,7 @@ pub fn is_at_name(input: Scanner) -> Bool {
 
 // Reads a name and resolves its escapes. `what` describes it, for the error if there isn't one.
 pub fn read_name(edit input: Scanner, what: Str) -> Text {
-  claim input.remaining() <= old input.remaining()
+  claim input.remaining() <= old input.remaining() and stays_aligned(old input, input)
   claim if succeeds { input.remaining() < old input.remaining() }
 
   start = input.offset()
@@ -54,7 +63,7 @@ pub fn read_name(edit input: Scanner, what: Str) -> Text {
 
 // Reads a string in quotes, or a bare word. That may have dots, so that 0.5 needs no quotes.
 pub fn read_value(edit input: Scanner) -> Text {
-  claim input.remaining() <= old input.remaining()
+  claim input.remaining() <= old input.remaining() and stays_aligned(old input, input)
 
   if input.peek() is some(quote) and quote is '"' | '\'' { return read_string(edit input, quote) }
 
@@ -68,7 +77,7 @@ pub fn read_value(edit input: Scanner) -> Text {
 }
 
 fn read_string(edit input: Scanner, quote: Char) -> Text {
-  claim input.remaining() <= old input.remaining()
+  claim input.remaining() <= old input.remaining() and stays_aligned(old input, input)
 
   start = input.offset()
   _ = input.next()
@@ -109,7 +118,7 @@ fn is_name_char(char: Char) -> Bool {
 
 // Reads a backslash, and then either a character or up to six hex digits and an optional space.
 fn read_escape(edit input: Scanner) -> Char {
-  claim input.remaining() <= old input.remaining()
+  claim input.remaining() <= old input.remaining() and stays_aligned(old input, input)
   claim if succeeds { input.remaining() < old input.remaining() }
 
   start = input.offset()
