@@ -32,6 +32,7 @@ pub fn parse(text: Str, states: [Text]) -> Syntax {
 }
 
 pub fn parse_list(text: Str, states: [Text]) -> List<Syntax> {
+  claim terminates
   claim if succeeds { has_read_only_known(states) }
   claim if fails error {
     reports_any_unknown(error, states) and is_fair(error, text, states)
@@ -78,6 +79,7 @@ fn Parser.read_chain(edit self, depth: Int) -> Size {
 
 // Reads the tests of one node, such as button.primary#save.
 fn Parser.read_compound(edit self, depth: Int) -> List<Part> {
+  claim terminates
   claim @input.remaining() <= old @input.remaining()
 
   var parts = List<Part>()
@@ -135,6 +137,7 @@ pub fn read_pseudo_name(edit input: Scanner) -> PseudoName {
 }
 
 fn Parser.read_negation(edit self, depth: Int) -> Step {
+  claim terminates
   claim @input.remaining() <= old @input.remaining()
 
   read_symbol(edit @input, "(")

@@ -52,8 +52,7 @@ fn of_next_chain(syntax: Syntax, earlier: [Specificity]) -> Specificity {
 
     added = match part.step {
       :test(test) => of_test(test)
-      :none_of(choices) =>
-        choices.map(index => earlier[index]).max() else panic("a negation is never empty")
+      :none_of(choices) => choices.map(index => earlier[index]).max() else never
       :follow(_) => Specificity {}
     }
 

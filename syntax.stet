@@ -23,10 +23,10 @@ pub type Test =
 // The ways to get from one node to another. They're written as `>`, a space, `+` and `~`.
 pub type Relation = parent | ancestor | previous_sibling | earlier_sibling
 
-pub type Step =
-  | test(Test)
-  | none_of(List<Size>)  // A negation, which holds indexes of Syntax.chains.
-  | follow(Relation)
+// What a negation holds, as indexes of Syntax.chains.
+pub type Choices = List<Size> where it.size > 0
+
+pub type Step = test(Test) | none_of(Choices) | follow(Relation)
 
 // A step, with the text that it was written as and the byte where that starts.
 pub data Part { step: Step, text: Text, offset: Size }

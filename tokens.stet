@@ -46,6 +46,7 @@ pub fn is_at_name(input: Scanner) -> Bool {
 
 // Reads a name and resolves its escapes. `what` describes it, for the error if there isn't one.
 pub fn read_name(edit input: Scanner, what: Str) -> Text {
+  claim terminates
   claim input.remaining() <= old input.remaining() and stays_aligned(old input, input)
   claim if succeeds { input.remaining() < old input.remaining() }
 
@@ -63,6 +64,7 @@ pub fn read_name(edit input: Scanner, what: Str) -> Text {
 
 // Reads a string in quotes, or a bare word. That may have dots, so that 0.5 needs no quotes.
 pub fn read_value(edit input: Scanner) -> Text {
+  claim terminates
   claim input.remaining() <= old input.remaining() and stays_aligned(old input, input)
 
   if input.peek() is some(quote) and quote is '"' | '\'' { return read_string(edit input, quote) }
@@ -77,6 +79,7 @@ pub fn read_value(edit input: Scanner) -> Text {
 }
 
 fn read_string(edit input: Scanner, quote: Char) -> Text {
+  claim terminates
   claim input.remaining() <= old input.remaining() and stays_aligned(old input, input)
 
   start = input.offset()
@@ -126,6 +129,8 @@ fn read_escape(edit input: Scanner) -> Char {
 
   var code: u32 = 0, digits = 0
   while digits < 6 and input.peek()?.to_digit(16) is some(digit) {
+    invariant digits >= 0 and code < 1 << (4 * digits)
+
     _ = input.next()
     code = code * 16 + u32(digit)
     digits += 1
