@@ -5,6 +5,7 @@ import ./comparison { Comparison, Operator }
 import ./counting { Among, Counting, End, at_end }
 import ./formula_parser { read_formula }
 import ./parse_error { ParseError }
+import ./proofs/widths { are_parsed, are_wide_enough, fit_in, width }
 import ./pseudo_classes { has_read_only_known, is_built_in_test, is_fair, reports_any_unknown }
 import ./syntax { Chain, Part, Step, Syntax, Test, max_nesting }
 import ./tokens {
@@ -12,8 +13,12 @@ import ./tokens {
   skip_spaces, stays_aligned,
 }
 
+// The number of negations that a selector is inside.
+type Depth = Int where 0 <= it <= max_nesting
+
 type Parser { input: Scanner, states: [Text], chains: List<Chain> = [] }
-  claim is_aligned(@input)
+  claim is_aligned(@input) and are_parsed(@chains)
+  claim every method except [read_selector] { (old @chains).is_prefix_of(@chains) }
   claim every method { @states == old @states and @input.text == old @input.text }
   claim every method {
     if succeeds { has_read_only_known(old @states) }
@@ -32,6 +37,10 @@ pub fn parse(text: Str, states: [Text]) -> Syntax {
 }
 
 pub fn parse_list(text: Str, states: [Text]) -> List<Syntax> {
+  claim if succeeds {
+    every syntax in result { are_parsed(syntax.chains) }
+  }
+
   claim terminates
   claim if succeeds { has_read_only_known(states) }
   claim if fails error {
@@ -49,41 +58,68 @@ pub fn parse_list(text: Str, states: [Text]) -> List<Syntax> {
 }
 
 fn Parser.read_selector(edit self) -> Syntax {
+  claim never panics except ["deep recursion"]
+  claim if succeeds { are_parsed(result.chains) }
+
   _ = @read_chain(depth: 0)
 
   // allow(slow-guard): it looks at each part once.
   Syntax { chains: replace(edit @chains, []) }
 }
 
-// Reads one selector and the spaces around it, and returns its index in `chains`. `depth` is the
-// number of negations that it's inside.
-fn Parser.read_chain(edit self, depth: Int) -> Size {
+// Reads one selector and the spaces around it, and returns its index in `chains`.
+fn Parser.read_chain(edit self, depth: Depth) -> Size {
+  decreases 5 * (max_nesting - depth) + 3
+  claim if succeeds {
+    result == @chains.size - 1
+      and width(@chains[result].parts) <= old @input.remaining() - @input.remaining()
+  }
+
   claim terminates
   claim @input.remaining() <= old @input.remaining()
 
   skip_spaces(edit @input)
 
-  // allow(deep-input): it only recurses into a negation, and `depth` limits those.
   var groups: List<List<Part>> = [@read_compound(depth)]
   while read_relation(edit @input) is some(relation) {
+    invariant every group in groups { are_wide_enough(group, @chains) }
+    invariant groups.sum(group => width(group)) <= old @input.remaining() - @input.remaining()
+
     groups.push([relation])
     skip_spaces(edit @input)
     groups.push(@read_compound(depth))
   }
 
   var parts = List<Part>()
-  while groups.pop() is some(group) { parts.append(group) }
+  while groups.pop() is some(group) {
+    invariant are_wide_enough(parts, @chains)
+    invariant every rest in groups { are_wide_enough(rest, @chains) }
+    invariant width(parts) + groups.sum(rest => width(rest))
+      <= old @input.remaining() - @input.remaining()
+
+    parts.append(group)
+  }
+
   @chains.push(Chain { parts })
   @chains.size - 1
 }
 
 // Reads the tests of one node, such as button.primary#save.
-fn Parser.read_compound(edit self, depth: Int) -> List<Part> {
+fn Parser.read_compound(edit self, depth: Depth) -> List<Part> {
+  decreases 5 * (max_nesting - depth) + 2
+  claim if succeeds {
+    are_wide_enough(result, @chains)
+      and width(result) <= old @input.remaining() - @input.remaining()
+  }
+
   claim terminates
   claim @input.remaining() <= old @input.remaining()
 
   var parts = List<Part>()
   loop {
+    invariant are_wide_enough(parts, @chains)
+    invariant width(parts) <= old @input.remaining() - @input.remaining()
+
     start = @input.offset()
     step = @read_step(parts.is_empty(), depth) else break
     parts.push(part_since(@input, start, step))
@@ -94,7 +130,12 @@ fn Parser.read_compound(edit self, depth: Int) -> List<Part> {
 }
 
 // Returns none if no test starts here.
-fn Parser.read_step(edit self, is_first: Bool, depth: Int) -> Step? {
+fn Parser.read_step(edit self, is_first: Bool, depth: Depth) -> Step? {
+  decreases 5 * (max_nesting - depth) + 1
+  claim if succeeds and result is some(:none_of(choices)) {
+    fit_in(choices, @chains, old @input.remaining() - @input.remaining())
+  }
+
   claim @input.remaining() <= old @input.remaining()
   claim if succeeds and result is not none { @input.remaining() < old @input.remaining() }
 
@@ -102,7 +143,12 @@ fn Parser.read_step(edit self, is_first: Bool, depth: Int) -> Step? {
   :test(try read_simple_test(edit @input, is_first))
 }
 
-fn Parser.read_pseudo_class(edit self, depth: Int) -> Step {
+fn Parser.read_pseudo_class(edit self, depth: Depth) -> Step {
+  decreases 5 * (max_nesting - depth)
+  claim if succeeds and result is :none_of(choices) {
+    fit_in(choices, @chains, old @input.remaining() - @input.remaining())
+  }
+
   claim @input.remaining() <= old @input.remaining()
   claim if succeeds { @input.remaining() < old @input.remaining() }
 
@@ -136,19 +182,34 @@ pub fn read_pseudo_name(edit input: Scanner) -> PseudoName {
   PseudoName { name: read_name(edit input, "a pseudo-class"), offset }
 }
 
-fn Parser.read_negation(edit self, depth: Int) -> Step {
+fn Parser.read_negation(edit self, depth: Depth) -> Step {
+  decreases 5 * (max_nesting - depth) + 4
+  claim if succeeds and result is :none_of(choices) {
+    fit_in(choices, @chains, old @input.remaining() - @input.remaining())
+  }
+
   claim terminates
   claim @input.remaining() <= old @input.remaining()
 
   read_symbol(edit @input, "(")
   var choices: List<Size> = [@read_chain(depth)]
-  while @input.eat(",") { choices.push(@read_chain(depth)) }
+  while @input.eat(",") {
+    invariant fit_in(choices, @chains, old @input.remaining() - @input.remaining())
+
+    choices.push(@read_chain(depth))
+  }
+
   read_symbol(edit @input, ")")
   :none_of(choices)
 }
 
 // Skips spaces, and reads a relation unless the selector ends here.
 fn read_relation(edit input: Scanner) -> Part? {
+  claim input.remaining() <= old input.remaining() and stays_aligned(old input, input)
+  claim if result is some(part) {
+    part.step is :follow(_) and part.text.size <= old input.remaining() - input.remaining()
+  }
+
   spaces_start = input.offset()
   skip_spaces(edit input)
   start = input.offset()

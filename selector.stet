@@ -54,6 +54,7 @@ pub type Selector { syntax: Syntax, pub readonly specificity: Specificity }
 // Parses one selector. `states` lists your own pseudo-classes, such as "hover", without the colon.
 pub fn parse(text: Str, states: [Text] = []) -> Selector fails ParseError {
   claim terminates
+  claim never panics except ["deep recursion"]
   claim if succeeds { has_read_only_known(states) }
   claim if fails error {
     reports_any_unknown(error, states) and is_fair(error, text, states)
@@ -65,6 +66,7 @@ pub fn parse(text: Str, states: [Text] = []) -> Selector fails ParseError {
 // Parses selectors that are separated by commas. If any of them is wrong, the whole list fails.
 pub fn parse_list(text: Str, states: [Text] = []) -> List<Selector> fails ParseError {
   claim terminates
+  claim never panics except ["deep recursion"]
   claim if succeeds { has_read_only_known(states) }
   claim if fails error {
     reports_any_unknown(error, states) and is_fair(error, text, states)

@@ -1,5 +1,6 @@
 // Ranks selectors that compete for a node.
 
+import ./proofs/widths { are_parsed, width }
 import ./ranking { highest_is_a_maximum, rank, rank_of_first, rank_of_step }
 import ./syntax { Syntax, Test }
 
@@ -28,6 +29,7 @@ pub fn of(syntax: Syntax) -> Specificity {
   var by_chain = List<Specificity>()
   for index in 0..syntax.chains.size {
     invariant by_chain.size == index and are_right(syntax, by_chain)
+    invariant if are_parsed(syntax.chains) { are_small(syntax, by_chain) }
 
     by_chain.push(of_next_chain(syntax, by_chain))
   }
@@ -39,15 +41,30 @@ spec fn are_right(syntax: Syntax, by_chain: [Specificity]) -> Bool {
   every index, counted in by_chain { rank(syntax.chains, index).equals_counted(counted) }
 }
 
+spec fn are_small(syntax: Syntax, by_chain: [Specificity]) -> Bool {
+  by_chain.size <= syntax.chains.size
+    and every index, counted in by_chain { counted.is_at_most(width(syntax.chains[index].parts)) }
+}
+
+spec fn Specificity.is_at_most(self, most: Int) -> Bool {
+  0 <= @ids <= most and 0 <= @classes <= most and 0 <= @names <= most
+}
+
 fn of_next_chain(syntax: Syntax, earlier: [Specificity]) -> Specificity {
   require earlier.size < syntax.chains.size
   spec is_sound = are_right(syntax, earlier)
   claim if is_sound { rank(syntax.chains, earlier.size).equals_counted(result) }
+  spec is_small = are_parsed(syntax.chains) and are_small(syntax, earlier)
+  claim if is_small { result.is_at_most(width(syntax.chains[earlier.size].parts)) }
 
   var total = Specificity {}
   for done, part in syntax.chains[earlier.size].parts {
     invariant if is_sound {
       rank_of_first(syntax.chains, earlier.size, done).equals_counted(total)
+    }
+
+    invariant if is_small {
+      total.is_at_most(width(syntax.chains[earlier.size].parts[..done]))
     }
 
     added = match part.step {
