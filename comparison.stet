@@ -1,5 +1,7 @@
 // Compares an attribute's value with the one in a selector.
 
+must only panic explicitly
+
 pub table Operator | symbol: Str {
   equals           | "="
   has_word         | "~="

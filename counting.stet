@@ -1,6 +1,8 @@
 // Tests a node's position among its siblings.
 
-import ./formula { Formula, Position }
+must only panic explicitly
+
+import ./formula { Formula }
 import ./position { is_countable, peers_are_never_negative, peers_beyond, position_of, reaches_end }
 import ./proofs/links { too_far }
 import ./selector { Tree }
@@ -28,7 +30,7 @@ pub fn Counting.selects<T: Tree>(self, tree: T, node: T.Node) -> Bool {
     return @formula.selects(1 + if @from == :first { place.before } else { place.after })
   }
 
-  var position: Position = 1, current = node
+  var passed: Size = 0, current = node
   spec var links_left = too_far
   while neighbor(tree, current, @from) is some(sibling) {
     // Each pass uses up a link, so the loop ends.
@@ -37,7 +39,7 @@ pub fn Counting.selects<T: Tree>(self, tree: T, node: T.Node) -> Bool {
     }
 
     invariant if is_sound {
-      position + peers_beyond(tree, @from, @among, node, current, links_left)
+      1 + passed + peers_beyond(tree, @from, @among, node, current, links_left)
         == position_of(tree, @from, @among, node)
     }
 
@@ -45,13 +47,13 @@ pub fn Counting.selects<T: Tree>(self, tree: T, node: T.Node) -> Bool {
     spec links_left -= 1
 
     // This is what keeps :first-child from walking a long list.
-    if @formula.ends_before(position) { return false }
+    if @formula.ends_before(passed + 1) { return false }
 
-    if @among == :all_siblings or tree.name(sibling) == tree.name(node) { position += 1 }
+    if @among == :all_siblings or tree.name(sibling) == tree.name(node) { passed += 1 }
     current = sibling
   }
 
-  @formula.selects(position)
+  @formula.selects(passed + 1)
 }
 
 fn neighbor<T: Tree>(tree: T, node: T.Node, toward: End) -> T.Node? {

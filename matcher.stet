@@ -1,5 +1,7 @@
 // Decides whether a node matches a selector.
 
+must only panic explicitly
+
 import ./proofs/ending { is_on_time, most_passes, reach, starts_on_time, stays_on_time }
 import ./proofs/links { is_in_tree, links_stay_in_tree }
 import ./meaning { fails_on, fits, is_verdict }

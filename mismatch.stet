@@ -1,5 +1,7 @@
 // Says why a node doesn't match.
 
+must only panic explicitly
+
 import ./syntax { Part }
 
 // `part` is the piece of the selector that failed, as it was written, and `offset` is the byte

@@ -1,5 +1,7 @@
 // Decides whether one node passes one test.
 
+must only panic explicitly
+
 import ./counting { at_end }
 import ./meaning { satisfies }
 import ./position { is_countable }

@@ -5,6 +5,8 @@
 // next search of the same kind has begun, going back to an older one can't help, and only the
 // latest of each kind is kept.
 
+must only panic explicitly
+
 import ./syntax { Step }
 
 // Has got past the parts of a chain before `part`, and so has come to `node`.
@@ -19,6 +21,8 @@ pub data Progress<Node: Owned + Copy> {
 
 // The current part's step has led to `node`.
 pub fn Progress.advanced(take self, step: Step, node: Node) -> Progress<Node> {
+  require @now.part < Size.largest()
+
   now = Attempt { part: @now.part + 1, node }
   match step {
     :follow(:ancestor) => Progress { now, ancestor_search: Attempt { part: @now.part, node } }
