@@ -2,7 +2,7 @@
 
 must only panic explicitly
 
-import ./proofs/ending { is_on_time, most_passes, reach, starts_on_time, stays_on_time }
+import ./proofs/ending { is_on_time, most_passes, reach, stays_on_time }
 import ./proofs/links { is_in_tree, links_stay_in_tree }
 import ./meaning { fails_on, fits, is_verdict }
 import ./node_tests { passes }
@@ -58,12 +58,14 @@ fn search<T: Tree>(
   var progress = Progress { now: Attempt { part: 0, node: subject } }
   var farthest = progress.now
   spec var passes = 0
-  proof starts_on_time(tree, parts.size, subject)
   while progress.now.part < parts.size {
     // The search ends, and doesn't take exponential time.
     invariant if is_sound { passes <= most_passes(parts.size, reach(tree, subject)) }
-    invariant if is_sound { is_on_time(tree, parts.size, subject, progress, passes) }
-    invariant if is_sound { is_inside(tree, progress) }
+
+    // That's because each pass leaves less to do, and stays among nodes whose links end.
+    invariant if is_sound {
+      is_on_time(tree, parts.size, subject, progress, passes) and is_inside(tree, progress)
+    }
 
     // If any chain of nodes fits, then one is still among those that are left to try.
     invariant if is_sound {
@@ -116,7 +118,6 @@ fn take_step<T: Tree>(
   }
 
   node = now.node
-  proof if is_sound { links_stay_in_tree(tree, node) }
   match syntax.chains[index].parts[now.part].step {
     :test(test) => if passes(tree, test, node) { node } else { none }
     :none_of(choices) => {

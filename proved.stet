@@ -46,8 +46,6 @@ pub proof fn explains_exactly_the_misses(parsed: Selector, window: Window, node:
       and parsed.mismatch(window, node) returns why {
     is_match == (why is none)
   }
-
-  every_widget_is_in_tree(window, node)
 }
 
 proof fn parents_end(window: Window, node: Int, limit: Int) {
@@ -64,6 +62,7 @@ proof fn earlier_siblings_end(window: Window, node: Int, limit: Int) {
   decreases node
   claim reaches_first(window, node, limit)
 
+  // Counting needs the row to end on both sides.
   row_ends(window, :first, node, too_far)
   row_ends(window, :last, node, too_far)
   if window.widgets[node].previous is some(previous) {

@@ -5,7 +5,7 @@
 
 import ./links { is_in_tree, reaches_first, reaches_top, too_far }
 import ./search { is_first }
-import ../progress { Attempt, Progress }
+import ../progress { Progress }
 import ../reading { parent_of, previous_of }
 import ../selector { Tree }
 import ../syntax { Syntax }
@@ -58,17 +58,9 @@ proof fn links_lessen_reach<T: Tree>(tree: T, node: T.Node) {
   claim if parent_of(tree, node) is some(parent) { reach(tree, parent) < reach(tree, node) }
   claim if previous_of(tree, node) is some(sibling) { reach(tree, sibling) < reach(tree, node) }
 
-  unfold is_in_tree(tree, node)
-  unfold reach(tree, node)
-  if parent_of(tree, node) is some(parent) {
-    unfold reach(tree, parent)
-    upward_is_complete(tree, parent, too_far - 1)
-  }
+  if parent_of(tree, node) is some(parent) { upward_is_complete(tree, parent, too_far - 1) }
 
-  if previous_of(tree, node) is some(sibling) {
-    unfold reach(tree, sibling)
-    earlier_is_complete(tree, sibling, too_far - 1)
-  }
+  if previous_of(tree, node) is some(sibling) { earlier_is_complete(tree, sibling, too_far - 1) }
 }
 
 // The most passes that a search takes, for a chain with this many parts.
@@ -121,11 +113,6 @@ proof fn total_falls(work: Work, earlier: Work, parts: Int, most_reach: Int) {
   claim work.total(parts, most_reach) < earlier.total(parts, most_reach)
 }
 
-proof fn total_is_limited(work: Work, parts: Int, most_reach: Int) {
-  require work.is_within(parts, most_reach)
-  claim 0 <= work.total(parts, most_reach) < most_passes(parts, most_reach)
-}
-
 // Whether the passes so far, and the most that could follow, are within the limit.
 pub spec fn is_on_time<T: Tree>(
   tree: T,
@@ -145,13 +132,6 @@ pub spec fn is_on_time<T: Tree>(
     and (progress.sibling_search is not some(search) or search.part < parts)
     and (progress.ancestor_search is not some(search) or search.part < parts)
     and passes + work.total(parts, most_reach) < most_passes(parts, most_reach)
-}
-
-pub proof fn starts_on_time<T: Tree>(tree: T, parts: Size, subject: T.Node) {
-  progress = Progress { now: Attempt { part: 0, node: subject } }
-  claim is_on_time(tree, parts, subject, progress, 0)
-
-  total_is_limited(work_left(tree, parts, progress), parts, reach(tree, subject))
 }
 
 // Each pass is within the limit, and leaves the search on time for the next.
@@ -184,10 +164,8 @@ pub proof fn stays_on_time<T: Tree>(
   claim passes + 1 <= most_passes(parts, reach(tree, subject))
   claim if next is some(later) { is_on_time(tree, parts, subject, later, passes + 1) }
 
-  unfold is_on_time(tree, parts, subject, progress, passes)
   links_lessen_reach(tree, progress.now.node)
   work = work_left(tree, parts, progress)
-  total_is_limited(work, parts, reach(tree, subject))
   if next is some(later) {
     total_falls(work_left(tree, parts, later), work, parts, reach(tree, subject))
   }

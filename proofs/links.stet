@@ -90,7 +90,6 @@ pub proof fn links_stay_in_tree<T: Tree>(tree: T, node: T.Node) {
     is_in_tree(tree, sibling) and parent_of(tree, sibling) == parent_of(tree, node)
   }
 
-  unfold is_in_tree(tree, node)
   if parent_of(tree, node) is some(parent) { top_is_reached(tree, parent, too_far - 1) }
   if previous_of(tree, node) is some(sibling) { first_is_reached(tree, sibling, too_far - 1) }
 }
@@ -182,7 +181,6 @@ pub proof fn is_in_reach<T: Tree>(tree: T, direction: Direction, start: T.Node, 
   require is_in_tree(tree, start), leads_to(tree, direction, start, end)
   claim any links in 0..too_far { walk(tree, direction, start, links) == some(end) }
 
-  unfold is_in_tree(tree, start)
   top_is_reached(tree, start, too_far)
   first_is_reached(tree, start, too_far)
   prove every distance: Distance {

@@ -141,7 +141,6 @@ proof fn one_step<T: Tree>(
   if first is some(next) {
     expand(tree, goal, part, step, next)
     first_link(tree, :up, node, next)
-    prove allows(tree, goal.syntax, goal.index, step, node, next)
   }
 }
 
@@ -160,10 +159,8 @@ proof fn above_higher<T: Tree>(tree: T, node: T.Node, other: T.Node) {
     }
   } by {
     stays_in_tree(tree, :up, node, ancestor)
-    if other != ancestor { stays_in_tree(tree, :back, ancestor, other) }
     first_link(tree, :up, node, ancestor)
     if parent_of(tree, node) is some(parent) and parent_of(tree, ancestor) is some(above) {
-      first_link(tree, :up, ancestor, above)
       if parent != ancestor { leads_on(tree, :up, parent, ancestor, above) }
     }
   }
@@ -186,8 +183,6 @@ proof fn stays_higher<T: Tree>(
       is_by_ancestor(tree, sibling, ancestor, earlier)
     }
   } by {
-    first_link(tree, :up, node, ancestor)
-    first_link(tree, :up, sibling, ancestor)
     if other != ancestor and earlier != other { leads_on(tree, :back, ancestor, other, earlier) }
   }
 }
@@ -236,14 +231,8 @@ proof fn higher_goes_on<T: Tree>(
         leads_on(tree, :up, next, above, after)
       }
 
-      if step is :follow(:parent) { prove is_by_ancestor(tree, next, after, after) }
-      if step is not :follow(:parent | :ancestor) {
-        first_link(tree, :back, other, after)
-        stays_higher(tree, node, other, next, after)
-      }
+      if step is not :follow(:parent | :ancestor) { stays_higher(tree, node, other, next, after) }
     }
-
-    if step is :follow(:ancestor) { expand(tree, goal, part, step, next) }
   }
 }
 
@@ -286,7 +275,6 @@ proof fn earlier_goes_on<T: Tree>(
       }
     } by {
       first_link(tree, :back, other, after)
-      first_link(tree, :back, node, other)
       if step is :follow(:earlier_sibling) { leads_on(tree, :back, node, other, after) }
     }
   }
@@ -320,38 +308,7 @@ proof fn advancing<T: Tree>(
     if succeeds_earlier(tree, goal, part, node) {
       earlier_goes_on(tree, goal, part, step, node, next)
     }
-
-    if step is :follow(:ancestor) and succeeds_from(tree, goal, part, next) {
-      links_stay_in_tree(tree, node)
-      expand(tree, goal, part, step, next)
-      prove every above: T.Node {
-        if leads_to(tree, :up, next, above) { is_by_ancestor(tree, next, above, above) }
-      }
-    }
   }
-}
-
-proof fn backtracking<T: Tree>(
-  tree: T,
-  goal: Goal,
-  subject: T.Node,
-  progress: Progress<T.Node>,
-  farthest: Int,
-  step: Step,
-) {
-  require is_in_tree(tree, progress.now.node),
-    goal.is_valid(),
-    is_on_track_for(tree, goal, subject, progress, farthest)
-  require progress.now.part < goal.syntax.chains[goal.index].parts.size
-  require identical(goal.syntax.chains[goal.index].parts[progress.now.part].step, step)
-  require is_first(tree, goal.syntax, goal.index, step, progress.now.node, none)
-  claim if progress.backtracked() is some(resumed) {
-    is_on_track_for(tree, goal, subject, resumed, max(farthest, progress.now.part))
-  } else {
-    succeeds_from(tree, goal, 0, subject) == (goal.end <= max(farthest, progress.now.part))
-  }
-
-  unfold is_on_track_for(tree, goal, subject, progress, farthest)
 }
 
 // Whether all the nodes that the search may go on from are in the tree.
@@ -416,16 +373,6 @@ pub proof fn stepping<T: Tree>(
       )
     } by {
       advancing(tree, Goal { syntax, index, end }, subject, progress, farthest, step, next)
-    }
-  } else if progress.backtracked() is some(resumed) {
-    prove every end in 0..=size {
-      is_on_track_for(tree, Goal { syntax, index, end }, subject, resumed, failed)
-    } by {
-      backtracking(tree, Goal { syntax, index, end }, subject, progress, farthest, step)
-    }
-  } else {
-    prove every end in 0..=size {
-      fits_parts(tree, syntax, index, 0, end, subject) == (end <= failed)
     }
   }
 }
