@@ -39,13 +39,13 @@ pub proof fn every_widget_is_in_tree(window: Window, node: Int) {
   parents_end(window, node, too_far)
 }
 
-// Having a claim that calls them also has the package's claims proved for this type of tree.
-pub proof fn explains_exactly_the_misses(parsed: Selector, window: Window, node: Int) {
+// Calling them in a claim also has the package's own claims proved for this type of tree.
+pub proof fn matches_exactly_what_fits(parsed: Selector, window: Window, node: Int) {
   require window.is_in_order(), 0 <= node < window.widgets.size
-  claim if parsed.matches(window, node) returns is_match
-      and parsed.mismatch(window, node) returns why {
-    is_match == (why is none)
-  }
+  claim if parsed.matches(window, node) returns is_match { is_match == parsed.fits(window, node) }
+  claim if parsed.mismatch(window, node) returns why { (why is none) == parsed.fits(window, node) }
+
+  every_widget_is_in_tree(window, node)
 }
 
 proof fn parents_end(window: Window, node: Int, limit: Int) {

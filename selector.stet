@@ -79,8 +79,14 @@ fn from_syntax(take syntax: Syntax) -> Selector {
   Selector { specificity: specificity.of(syntax), syntax }
 }
 
+// For claims: whether some chain of ancestors and siblings fits the selector, starting at this
+// node.
+pub spec fn Selector.fits<T: Tree>(self, tree: T, node: T.Node) -> Bool {
+  fits(tree, @syntax, @syntax.chains.size - 1, node)
+}
+
 pub fn Selector.matches<T: Tree>(self, tree: T, node: T.Node) -> Bool {
-  claim if is_in_tree(tree, node) { result == fits(tree, @syntax, @syntax.main_index(), node) }
+  claim if is_in_tree(tree, node) { result == @fits(tree, node) }
 
   matcher.find_failure(tree, @syntax, node) is none
 }
@@ -90,8 +96,8 @@ pub fn Selector.matches<T: Tree>(self, tree: T, node: T.Node) -> Bool {
 // Parts are tried from the node outward, so `a.b > c.d` goes c, .d, >, a, .b. The part that's
 // returned is the first that no choice of ancestors and siblings gets past.
 pub fn Selector.mismatch<T: Tree>(self, tree: T, node: T.Node) -> Mismatch<T.Node>? {
-  spec index = @syntax.main_index()
-  claim if is_in_tree(tree, node) { (result is none) == fits(tree, @syntax, index, node) }
+  spec index = @syntax.chains.size - 1
+  claim if is_in_tree(tree, node) { (result is none) == @fits(tree, node) }
   claim if is_in_tree(tree, node) and result is some(found) {
     any at, part in @syntax.chains[index].parts {
       is_verdict(tree, @syntax, index, node, at)
