@@ -127,6 +127,8 @@ fn take_step<T: Tree>(
           every tried in choices[..done] { not fits(tree, syntax, tried, node) }
         }
 
+        // This is why the recursion ends.
+        prove choice < index
         if search_once(tree, syntax, choice, node, edit answers) { return none }
       }
 

@@ -67,7 +67,8 @@ fn Parser.read_selector(edit self) -> Syntax {
   Syntax { chains: replace(edit @chains, []) }
 }
 
-// Reads one selector and the spaces around it, and returns its index in `chains`.
+// Reads one selector and the spaces around it, and returns its index in `chains`. Each negation
+// takes five calls to get back here, which is what `decreases` counts.
 fn Parser.read_chain(edit self, depth: Depth) -> Size {
   decreases 5 * (max_nesting - depth) + 3
   claim if succeeds {
@@ -170,6 +171,7 @@ fn Parser.read_pseudo_class(edit self, depth: Depth) -> Step {
 
 pub data PseudoName { name: Text, offset: Size }
 
+// The claims about unknown pseudo-classes watch this function's calls, so read them all through it.
 pub fn read_pseudo_name(edit input: Scanner) -> PseudoName {
   claim input.remaining() <= old input.remaining() and stays_aligned(old input, input)
   claim if succeeds { input.remaining() < old input.remaining() }
