@@ -77,10 +77,26 @@ Siblings must have the same parent, or all have none, and your links must not le
 Case matters, except in built-in pseudo-classes, formulas and flags. Escapes are as in CSS, such as `\:` and `\e9`, but one that names no character is an error. Unlike in CSS, a name may start with a digit, and `[opacity=0.5]` needs no quotes. There are no comments, namespaces or pseudo-elements.
 
 ## What's proved
-- A formula selects exactly the positions that it describes, for any step and offset. So does each pseudo-class that counts siblings, from either end, by name or through `place`. Reading a formula from text is only tested.
-- A parsed selector matches exactly when some chain of ancestors and siblings fits it, through any negations. This supposes that siblings share a parent, that links end and that `place` is right, but only for the node and those that its links lead to. The tests of one node, such as a class or an attribute, are only tested.
-- On the same terms, there's a mismatch exactly when the node doesn't match, and its part is the first that no chain gets past. Its node and its reason are only tested.
-- In comparing specificities, no number of classes makes up for an identifier, and no number of names for a class. Counting them is only tested.
-- Parsing always ends.
+Of any text:
+- Parsing ends, and never panics, except by running out of stack.
+- If the parser reads a pseudo-class that's neither built in nor declared, the whole parse fails with that name, and with the offset, line and column of its colon. That includes one in a negation or a list. No known one is called unknown. Seeing where a name starts and ends, and resolving its escapes, are only tested.
 
-The rest is only tested: what each piece of syntax means, that an unknown pseudo-class is an error, where errors point, that no text causes a panic, and that matching doesn't take exponential time. Matches and mismatches are also compared with a model that tries every chain, on random trees and selectors.
+Of a selector, once it's been parsed:
+- Its specificity is the count of its identifiers, classes and names, where a negation counts as its most specific selector. In comparing two, no number of classes makes up for an identifier, and no number of names for a class.
+- A formula selects exactly the positions that it describes, for any step and offset.
+- No index or sum in the matcher can fail, short of counting 2^56 siblings.
+
+Of a selector and a node:
+- The node matches exactly when some chain of ancestors and siblings fits, through any negations. What an attribute's operator and flag accept is only tested.
+- A formula is given the node's real position, from either end, among all siblings or those of its name, and with or without `place`.
+- There's a mismatch exactly when the node doesn't match. Its part is the first that no chain gets past, that part does fail on its node, and its reason fits the part. That its node is the nearest to get that far is only tested.
+- Matching ends. One search takes at most (2r + 2)² × (p + 1) steps, for p parts, where r counts the node's ancestors, its earlier siblings and theirs. A negation is one step, which starts searches of its own. That nesting them doesn't take exponential time is only tested.
+
+Those last four suppose that links end, that siblings share a parent and that `place` is right, and nothing checks that as your program runs. They suppose it only of the node and those that its links lead to, so your functions may panic on other values, such as an index that's out of range. They're proved for any tree whose functions always return, and again for the demo's tree and the one above, whose functions don't. proved.stet also proves that each widget of the one above qualifies, if they're listed as in an outline. For the demo's, that's only tested.
+
+`stet add` counts guards and loops without reading the claims, so it still lists some. And since a circle of links would never end, the matcher's two loops are limited by proved invariants, and not by `claim terminates`.
+
+## What's only tested
+No claim says that valid text is accepted, that it's read into the right parts, or where the other errors point. Nor does one say that parsing takes linear time, or that the limit on nesting keeps parsing and matching within the stack.
+
+Besides examples, the tests compare matches, whole mismatches and specificities with a model that tries every chain. They draw random trees, with and without places, and random selectors and lists, with every kind of test and varied escapes, quotes, spaces and case. Others put near misses of known pseudo-classes anywhere in a selector, or try arbitrary and very long text.
