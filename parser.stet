@@ -83,6 +83,10 @@ fn Parser.read_chain(edit self, depth: Depth) -> Size {
 
   var groups: List<List<Part>> = [@read_compound(depth)]
   while read_relation(edit @input) is some(relation) {
+    // This can be inferred, but only slowly.
+    invariant @input.text == old @input.text
+      and @states == old @states
+      and has_read_only_known(old @states)
     invariant every group in groups { are_wide_enough(group, @chains) }
     invariant groups.sum(group => width(group)) <= old @input.remaining() - @input.remaining()
 
@@ -196,6 +200,10 @@ fn Parser.read_negation(edit self, depth: Depth) -> Step {
   read_symbol(edit @input, "(")
   var choices: List<Size> = [@read_chain(depth)]
   while @input.eat(",") {
+    // This can be inferred, but only slowly.
+    invariant @input.text == old @input.text
+      and @states == old @states
+      and has_read_only_known(old @states)
     invariant fit_in(choices, @chains, old @input.remaining() - @input.remaining())
 
     choices.push(@read_chain(depth))

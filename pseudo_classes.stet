@@ -29,6 +29,8 @@ pub spec fn reports_any_unknown(error: ParseError, states: [Text]) -> Bool {
 
 // An error that calls a pseudo-class unknown has to be right, and to point at its colon.
 pub spec fn is_fair(error: ParseError, text: Str, states: [Text]) -> Bool {
+  opaque
+
   error.problem is not :unknown_pseudo_class(name)
     or (not is_known(name, states)
       and text.bytes.get(error.offset) == ':'
