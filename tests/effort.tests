@@ -1,0 +1,61 @@
+// Counts the links that one match follows, which says how its time grows without using a clock.
+
+import selector { Place, Tree }
+import ./outline { Item, Outline, nested }
+
+port Meter {
+  add_link()
+}
+
+type Budget { links_left: Int }
+
+Budget is Meter {
+  fn add_link(edit self) {
+    if @links_left == 0 { panic("the match followed too many links") }
+    @links_left -= 1
+  }
+}
+
+data Metered { tree: Outline }
+
+Metered is Tree {
+  Node = Int
+
+  fn name(self, node: Int) -> Str { @tree.name(node) }
+  fn id(self, node: Int) -> Str? { @tree.id(node) }
+  fn has_class(self, node: Int, class: Str) -> Bool { @tree.has_class(node, class) }
+  fn has_state(self, node: Int, state: Str) -> Bool { @tree.has_state(node, state) }
+  fn attribute(self, node: Int, name: Str) -> Text? { @tree.attribute(node, name) }
+  fn parent(self, node: Int) -> Int? { metered(@tree.parent(node)) }
+  fn previous_sibling(self, node: Int) -> Int? { metered(@tree.previous_sibling(node)) }
+  fn next_sibling(self, node: Int) -> Int? { metered(@tree.next_sibling(node)) }
+  fn place(self, node: Int) -> Place? { @tree.place(node) }
+}
+
+fn metered(link: Int?) -> Int? {
+  Meter.add_link()
+  link
+}
+
+const size = 1000
+
+// Tests the last of many rows, which are side by side or each inside the one before.
+fn matches_last_row(text: Str, are_nested: Bool = false) -> Bool {
+  var tree =
+    nested(List.filled_by(size, i => (if are_nested { i } else { 0 }, Item { name: "row" })))
+  tree.items[0].classes.push("first")
+  with Meter = Budget { links_left: 20 * size } {
+    selector.parse(text).matches(Metered { tree }, size - 1)
+  }
+}
+
+test "a negation doesn't search a long list again for each candidate" {
+  expect matches_last_row("row:not(.first ~ row) ~ row")
+  expect matches_last_row("row:not(.first row) row", are_nested: true)
+  expect not matches_last_row("row:not(.absent ~ row).absent ~ row")
+}
+
+test "a long list isn't counted again for each candidate" {
+  count = each("nth-of-type(odd)", "nth-last-child(even)", "nth-child(-n+500)")
+  expect matches_last_row("row:{count}.first ~ row")
+}
