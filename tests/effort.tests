@@ -1,7 +1,10 @@
 // Counts the links that one match follows, which says how its time grows without using a clock.
 
+import random { Rng }
 import selector { Place, Tree }
+import ./drawing { Complex, draw_complex, draw_rows, words, write }
 import ./outline { Item, Outline, nested }
+import ./spelling { pick }
 
 port Meter {
   add_link()
@@ -58,4 +61,47 @@ test "a negation doesn't search a long list again for each candidate" {
 test "a long list isn't counted again for each candidate" {
   count = each("nth-of-type(odd)", "nth-last-child(even)", "nth-child(-n+500)")
   expect matches_last_row("row:{count}.first ~ row")
+}
+
+// A few long runs of like nodes. Each run's nodes are side by side, or each inside the one before.
+fn draw_long_tree(edit rng: Rng) -> Outline {
+  runs = draw_rows(edit rng).first_items(3).list()
+  var rows = List<(Int, Item)>(), level = 0
+  for run in runs {
+    item = Item { name: run.name, id: run.id, classes: run.classes, attributes: run.attributes }
+    descent = rng.below(3) / 2
+    for _ in 0..size / runs.size {
+      rows.push((level, item))
+      level += descent
+    }
+
+    if descent == 0 { level += rng.below(2) }
+  }
+
+  nested(rows)
+}
+
+// Counts relations and tests, with those inside negations.
+fn count_parts(complex: Complex) -> Int {
+  complex.compounds.sum(
+    compound => 1 + compound.tests.sum(simple => match simple.meaning {
+      :negation(choices) => 1 + choices.sum(count_parts)
+      else => 1
+    })
+  )
+}
+
+test "any match follows each link only a few times for each part" (seed: Int) {
+  var rng = random.new(seed)
+  tree = Metered { tree: draw_long_tree(edit rng) }
+  nodes = tree.tree.items.size
+  for _ in 0..5 {
+    complex = draw_complex(edit rng, nesting: rng.below(2))
+
+    // No candidate is .absent, so each is asked about the drawn selector.
+    text = ":not({write(complex.compounds)}).absent{pick(edit rng, [" ", " ~ ", " ~ * "])}*"
+    with Meter = Budget { links_left: (12 + 3 * count_parts(complex)) * nodes } {
+      expect not selector.parse(text, words).matches(tree, nodes - 1)
+    }
+  }
 }
