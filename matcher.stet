@@ -7,15 +7,22 @@ import ./proofs/links { is_in_tree, links_stay_in_tree }
 import ./meaning { fails_on, fits, is_verdict }
 import ./node_tests { passes }
 import ./progress { Attempt, Progress }
-import ./proofs/search { is_first, is_inside, is_on_track, stepping }
+import ./proofs/search { decides, fits_from, is_first, is_inside, is_on_track, stepping }
 import ./selector { Tree }
 import ./syntax { Syntax }
+import ./warm_up { WarmUp }
 
-// Whether a negated chain fits a node, for each pair that one match has worked out so far.
-type Answers<Node: Key + Owned> = Map<(Size, Node), Bool>
+// What one match has worked out so far. Without it, each candidate of a search would repeat the
+// searches in its negations, and the time would be exponential in how deeply they're nested.
+type Memory<Node: Key + Owned> {
+  warm_up: WarmUp = WarmUp(),
 
-spec fn are_right<T: Tree>(tree: T, syntax: Syntax, answers: Answers<T.Node>) -> Bool {
-  every key, answer in answers { answer == fits(tree, syntax, key.0, key.1) }
+  // How the search of a negated chain ends, once it has come to this candidate.
+  answers: Map<(Size, Attempt<Node>), Bool> = Map(),
+}
+
+spec fn are_right<T: Tree>(tree: T, syntax: Syntax, memory: Memory<T.Node>) -> Bool {
+  every key, answer in memory.answers { answer == fits_from(tree, syntax, key.0, key.1) }
 }
 
 // Returns none if the node matches. Otherwise it returns where the attempt that got farthest
@@ -31,32 +38,36 @@ pub fn find_failure<T: Tree>(tree: T, syntax: Syntax, node: T.Node) -> Attempt<T
 
   claim if result is some(failure) { failure.part < syntax.chains[syntax.main_index()].parts.size }
 
-  var answers = Answers<T.Node>()
-  search(tree, syntax, syntax.main_index(), node, edit answers)
+  var memory = Memory<T.Node> {}
+  search(tree, syntax, syntax.main_index(), node, edit memory)
 }
 
-// Looks for nodes that fit a chain, and returns what `find_failure` does.
+// Looks for nodes that fit a chain, and returns what `find_failure` does. A negated chain's search
+// may be cut short by an earlier one's answer, so there only whether it fails means anything.
 fn search<T: Tree>(
   tree: T,
   syntax: Syntax,
   index: Size,
   subject: T.Node,
-  edit answers: Answers<T.Node>,
+  edit memory: Memory<T.Node>,
 ) -> Attempt<T.Node>? {
   require index < syntax.chains.size
   decreases (index, 1)
-  spec is_sound = is_in_tree(tree, subject) and are_right(tree, syntax, old answers)
-  claim if is_sound { are_right(tree, syntax, answers) }
-  claim if is_sound { is_verdict(tree, syntax, index, subject, result?.part) }
-  claim if is_sound and result is some(failure) {
-    fails_on(tree, syntax, index, failure.part, failure.node)
+  spec is_sound = is_in_tree(tree, subject) and are_right(tree, syntax, old memory)
+  claim if is_sound { are_right(tree, syntax, memory) }
+  claim if is_sound { (result is none) == fits(tree, syntax, index, subject) }
+  claim if is_sound and index == syntax.main_index() {
+    is_verdict(tree, syntax, index, subject, result?.part)
+      and (result is not some(failure) or fails_on(tree, syntax, index, failure.part, failure.node))
   }
 
   claim if result is some(failure) { failure.part < syntax.chains[index].parts.size }
 
   parts = syntax.chains[index].parts
+  is_recorded = index != syntax.main_index() and memory.warm_up.start_walk()
   var progress = Progress { now: Attempt { part: 0, node: subject } }
-  var farthest = progress.now
+  var farthest = progress.now, is_match = true
+  var trail = List<Attempt<T.Node>>()
   spec var passes = 0
   while progress.now.part < parts.size {
     // The search ends, and doesn't take exponential time.
@@ -78,12 +89,24 @@ fn search<T: Tree>(
         or (farthest.part == 0 and (progress.now.part > 0 or identical(progress.now, farthest)))
     }
 
+    // Any search that comes to one of these candidates ends as this one does.
+    invariant if is_sound {
+      every candidate in trail {
+        fits_from(tree, syntax, index, candidate) == fits(tree, syntax, index, subject)
+      }
+    }
+
+    invariant is_match
+      and farthest.part <= parts.size
+      and (farthest.part < parts.size or parts.size == 0)
+    invariant if is_sound { are_right(tree, syntax, memory) }
+
     spec passes += 1
     now = progress.now
     step = parts[now.part].step
 
     // allow(deep-input): it only recurses into a negation, and the parser limits their depth.
-    reached = take_step(tree, syntax, index, now, edit answers)
+    reached = take_step(tree, syntax, index, now, edit memory)
     proof if is_sound {
       links_stay_in_tree(tree, now.node)
       stays_on_time(tree, syntax, index, subject, progress, passes - 1, reached)
@@ -92,13 +115,35 @@ fn search<T: Tree>(
 
     if reached is some(node) {
       progress = progress.advanced(step, node)
+      if is_recorded and progress.deciding_candidate(step) is some(candidate) {
+        proof if is_sound {
+          decides(tree, syntax, index, subject, progress, farthest.part)
+        }
+
+        if memory.answers.get((index, candidate)) is some(answer) {
+          is_match = answer
+          break
+        }
+
+        trail.push(candidate)
+      }
     } else {
       if now.part > farthest.part { farthest = now }
-      progress = progress.backtracked() else return farthest
+      progress = progress.backtracked() else {
+        is_match = false
+        break
+      }
     }
   }
 
-  none
+  prove if is_sound { is_match == fits(tree, syntax, index, subject) }
+  for candidate in trail {
+    invariant if is_sound { are_right(tree, syntax, memory) }
+
+    memory.answers[(index, candidate)] = is_match
+  }
+
+  if is_match { none } else { farthest }
 }
 
 // Returns the node that a step leads to, which for a test is the same one, or none if it fails.
@@ -107,12 +152,12 @@ fn take_step<T: Tree>(
   syntax: Syntax,
   index: Size,
   now: Attempt<T.Node>,
-  edit answers: Answers<T.Node>,
+  edit memory: Memory<T.Node>,
 ) -> T.Node? {
   require index < syntax.chains.size, now.part < syntax.chains[index].parts.size
   decreases (index, 0)
-  spec is_sound = is_in_tree(tree, now.node) and are_right(tree, syntax, old answers)
-  claim if is_sound { are_right(tree, syntax, answers) }
+  spec is_sound = is_in_tree(tree, now.node) and are_right(tree, syntax, old memory)
+  claim if is_sound { are_right(tree, syntax, memory) }
   claim if is_sound {
     is_first(tree, syntax, index, syntax.chains[index].parts[now.part].step, now.node, result)
   }
@@ -122,14 +167,14 @@ fn take_step<T: Tree>(
     :test(test) => if passes(tree, test, node) { node } else { none }
     :none_of(choices) => {
       for done, choice in choices {
-        invariant if is_sound { are_right(tree, syntax, answers) }
+        invariant if is_sound { are_right(tree, syntax, memory) }
         invariant if is_sound {
           every tried in choices[..done] { not fits(tree, syntax, tried, node) }
         }
 
         // This is why the recursion ends.
         prove choice < index
-        if search_once(tree, syntax, choice, node, edit answers) { return none }
+        if search(tree, syntax, choice, node, edit memory) is none { return none }
       }
 
       node
@@ -137,25 +182,4 @@ fn take_step<T: Tree>(
     :follow(:parent | :ancestor) => tree.parent(node)
     :follow(:previous_sibling | :earlier_sibling) => tree.previous_sibling(node)
   }
-}
-
-// Each candidate of one search would repeat the searches in its negations, so without these
-// answers the time would be exponential in how deeply they're nested.
-fn search_once<T: Tree>(
-  tree: T,
-  syntax: Syntax,
-  index: Size,
-  node: T.Node,
-  edit answers: Answers<T.Node>,
-) -> Bool {
-  require index < syntax.chains.size
-  decreases (index, 2)
-  claim if is_in_tree(tree, node) and are_right(tree, syntax, old answers) {
-    are_right(tree, syntax, answers) and result == fits(tree, syntax, index, node)
-  }
-
-  if answers.get((index, node)) is some(answer) { return answer }
-  answer = search(tree, syntax, index, node, edit answers) is none
-  if syntax.chains[index].has_search() { answers[(index, node)] = answer }
-  answer
 }

@@ -37,6 +37,16 @@ pub fn Progress.advanced(take self, step: Step, node: Node) -> Progress<Node> {
   }
 }
 
+// Returns the candidate that `step` has just led to, if no other search is waiting. Then the
+// outcome depends on that candidate alone, and not on where the search began.
+pub fn Progress.deciding_candidate(self, step: Step) -> Attempt<Node>? {
+  match step {
+    :follow(:ancestor) => @ancestor_search
+    :follow(:earlier_sibling) if @ancestor_search is none => @sibling_search
+    else => none
+  }
+}
+
 // The current part's step has failed. Returns none if there's nothing left to try.
 pub fn Progress.backtracked(take self) -> Progress<Node>? {
   if @sibling_search is some(now) { return Progress { now, ancestor_search: @ancestor_search } }

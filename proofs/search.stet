@@ -4,7 +4,7 @@ import ./links {
   first_link, is_in_reach, is_in_tree, leads_on, leads_to, links_stay_in_tree, stays_in_tree,
   too_far, walk,
 }
-import ../meaning { allows, direction_of, fits_parts, is_verdict }
+import ../meaning { allows, direction_of, fits, fits_parts, is_verdict }
 import ../progress { Attempt, Progress }
 import ../reading { parent_of, previous_of }
 import ../selector { Tree }
@@ -375,4 +375,40 @@ pub proof fn stepping<T: Tree>(
       advancing(tree, Goal { syntax, index, end }, subject, progress, farthest, step, next)
     }
   }
+}
+
+// Whether the rest of a chain fits from a search's candidate, or from a farther one.
+pub spec fn fits_from<T: Tree>(
+  tree: T,
+  syntax: Syntax,
+  index: Int,
+  candidate: Attempt<T.Node>,
+) -> Bool {
+  chain = syntax.chains.get(index) else return false
+  goal = Goal { syntax, index, end: chain.parts.size }
+  succeeds_from(tree, goal, candidate.part + 1, candidate.node)
+    or succeeds_from(tree, goal, candidate.part, candidate.node)
+}
+
+// The chain fits exactly if what's left to try does.
+pub proof fn decides<T: Tree>(
+  tree: T,
+  syntax: Syntax,
+  index: Size,
+  subject: T.Node,
+  progress: Progress<T.Node>,
+  farthest: Size,
+) {
+  require is_on_track(tree, syntax, index, subject, progress, farthest)
+
+  goal = Goal { syntax, index, end: syntax.chains[index].parts.size }
+
+  require farthest < goal.end
+
+  claim fits(tree, syntax, index, subject)
+    == (succeeds_from(tree, goal, progress.now.part, progress.now.node)
+      or would_succeed(tree, goal, progress.sibling_search)
+      or would_succeed(tree, goal, progress.ancestor_search))
+
+  prove is_on_track_for(tree, goal, subject, progress, farthest)
 }
