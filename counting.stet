@@ -6,6 +6,7 @@ import ./formula { Formula }
 import ./position { is_countable, peers_are_never_negative, peers_beyond, position_of, reaches_end }
 import ./proofs/links { too_far }
 import ./selector { Tree }
+import ./tally { Tally, has_right_counts, try_selects }
 
 // The end that has position 1.
 pub type End = first | last
@@ -20,8 +21,9 @@ pub fn at_end(from: End, among: Among) -> Counting {
   Counting { from, among, formula: Formula { step: 0, offset: 1 } }
 }
 
-pub fn Counting.selects<T: Tree>(self, tree: T, node: T.Node) -> Bool {
-  spec is_sound = is_countable(tree, node)
+pub fn Counting.selects<T: Tree>(self, tree: T, node: T.Node, edit tally: Tally<T.Node>) -> Bool {
+  spec is_sound = is_countable(tree, node) and has_right_counts(tree, old tally)
+  claim if is_sound { has_right_counts(tree, tally) }
   claim if is_sound {
     result == @formula.describes(position_of(tree, @from, @among, node))
   }
@@ -29,6 +31,8 @@ pub fn Counting.selects<T: Tree>(self, tree: T, node: T.Node) -> Bool {
   if @among == :all_siblings and tree.place(node) is some(place) {
     return @formula.selects(1 + if @from == :first { place.before } else { place.after })
   }
+
+  if try_selects(tree, self, node, edit tally) is some(is_selected) { return is_selected }
 
   var passed: Size = 0, current = node
   spec var links_left = too_far
@@ -49,14 +53,19 @@ pub fn Counting.selects<T: Tree>(self, tree: T, node: T.Node) -> Bool {
     // This is what keeps :first-child from walking a long list.
     if @formula.ends_before(passed + 1) { return false }
 
-    if @among == :all_siblings or tree.name(sibling) == tree.name(node) { passed += 1 }
+    if @is_peer(tree, node, sibling) { passed += 1 }
     current = sibling
   }
 
   @formula.selects(passed + 1)
 }
 
-fn neighbor<T: Tree>(tree: T, node: T.Node, toward: End) -> T.Node? {
+// Whether a sibling counts toward the node's position.
+pub fn Counting.is_peer<T: Tree>(self, tree: T, node: T.Node, sibling: T.Node) -> Bool {
+  @among == :all_siblings or tree.name(sibling) == tree.name(node)
+}
+
+pub fn neighbor<T: Tree>(tree: T, node: T.Node, toward: End) -> T.Node? {
   match toward {
     :first => tree.previous_sibling(node)
     :last => tree.next_sibling(node)

@@ -10,11 +10,13 @@ import ./progress { Attempt, Progress }
 import ./proofs/search { decides, fits_from, is_first, is_inside, is_on_track, stepping }
 import ./selector { Tree }
 import ./syntax { Syntax }
+import ./tally { Tally, has_right_counts }
 import ./warm_up { WarmUp }
 
 // What one match has worked out so far. Without it, each candidate of a search would repeat the
 // searches in its negations, and the time would be exponential in how deeply they're nested.
 type Memory<Node: Key + Owned> {
+  tally: Tally<Node> = Tally(),
   warm_up: WarmUp = WarmUp(),
 
   // How the search of a negated chain ends, once it has come to this candidate.
@@ -22,7 +24,8 @@ type Memory<Node: Key + Owned> {
 }
 
 spec fn are_right<T: Tree>(tree: T, syntax: Syntax, memory: Memory<T.Node>) -> Bool {
-  every key, answer in memory.answers { answer == fits_from(tree, syntax, key.0, key.1) }
+  has_right_counts(tree, memory.tally)
+    and every key, answer in memory.answers { answer == fits_from(tree, syntax, key.0, key.1) }
 }
 
 // Returns none if the node matches. Otherwise it returns where the attempt that got farthest
@@ -164,7 +167,7 @@ fn take_step<T: Tree>(
 
   node = now.node
   match syntax.chains[index].parts[now.part].step {
-    :test(test) => if passes(tree, test, node) { node } else { none }
+    :test(test) => if passes(tree, test, node, edit memory.tally) { node } else { none }
     :none_of(choices) => {
       for done, choice in choices {
         invariant if is_sound { are_right(tree, syntax, memory) }

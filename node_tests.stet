@@ -7,9 +7,12 @@ import ./meaning { satisfies }
 import ./position { is_countable }
 import ./selector { Tree }
 import ./syntax { Test }
+import ./tally { Tally, has_right_counts }
 
-pub fn passes<T: Tree>(tree: T, test: Test, node: T.Node) -> Bool {
-  claim if is_countable(tree, node) { result == satisfies(tree, test, node) }
+pub fn passes<T: Tree>(tree: T, test: Test, node: T.Node, edit tally: Tally<T.Node>) -> Bool {
+  claim if is_countable(tree, node) and has_right_counts(tree, old tally) {
+    result == satisfies(tree, test, node) and has_right_counts(tree, tally)
+  }
 
   match test {
     :anything => true
@@ -21,8 +24,8 @@ pub fn passes<T: Tree>(tree: T, test: Test, node: T.Node) -> Bool {
       tree.attribute(node, name) is some(value) and comparison.accepts(value)
     :state(state) => tree.has_state(node, state)
     :root => tree.parent(node) is none
-    :position(counting) => counting.selects(tree, node)
-    :only(among) =>
-      at_end(:first, among).selects(tree, node) and at_end(:last, among).selects(tree, node)
+    :position(counting) => counting.selects(tree, node, edit tally)
+    :only(among) => at_end(:first, among).selects(tree, node, edit tally)
+      and at_end(:last, among).selects(tree, node, edit tally)
   }
 }

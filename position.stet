@@ -21,8 +21,12 @@ pub spec fn peers_beyond<T: Tree>(
 ) -> Int {
   if limit <= 0 { return 0 }
   sibling = beside(tree, end, start) else return 0
-  is_peer = among is :all_siblings or name_of(tree, sibling) == name_of(tree, node)
+  is_peer = is_peer_of(tree, among, node, sibling)
   peers_beyond(tree, end, among, node, sibling, limit - 1) + if is_peer { 1 } else { 0 }
+}
+
+pub spec fn is_peer_of<T: Tree>(tree: T, among: Among, node: T.Node, sibling: T.Node) -> Bool {
+  among is :all_siblings or name_of(tree, sibling) == name_of(tree, node)
 }
 
 spec fn beside<T: Tree>(tree: T, end: End, node: T.Node) -> T.Node? {
@@ -56,5 +60,28 @@ pub proof fn peers_are_never_negative<T: Tree>(
 
   if limit > 0 and beside(tree, end, start) is some(sibling) {
     peers_are_never_negative(tree, end, among, node, sibling, limit - 1)
+  }
+}
+
+// A node and its peer count the same siblings, with any limit that reaches the end.
+pub proof fn counts_alike<T: Tree>(
+  tree: T,
+  end: End,
+  among: Among,
+  node: T.Node,
+  peer: T.Node,
+  start: T.Node,
+  limit: Int,
+  greater: Int,
+) {
+  require is_peer_of(tree, among, node, peer),
+    reaches_end(tree, end, start, limit),
+    limit <= greater
+  decreases limit
+  claim peers_beyond(tree, end, among, node, start, limit)
+    == peers_beyond(tree, end, among, peer, start, greater)
+
+  if beside(tree, end, start) is some(sibling) {
+    counts_alike(tree, end, among, node, peer, sibling, limit - 1, greater - 1)
   }
 }

@@ -1,0 +1,133 @@
+// Remembers the positions that one match has counted. Without them, a search would count the same
+// siblings again for each of its candidates.
+
+must only panic explicitly
+
+import ./counting { Among, Counting, End, neighbor }
+import ./position {
+  counts_alike, is_countable, is_peer_of, peers_are_never_negative, peers_beyond, position_of,
+  reaches_end,
+}
+import ./proofs/links { too_far }
+import ./selector { Tree }
+import ./warm_up { WarmUp }
+
+pub type Tally<Node: Key + Owned> { warm_up: WarmUp, counts: Map<(End, Among, Node), Count> }
+
+// If counting stopped early, the real position may be greater.
+data Count { position: Size, is_exact: Bool }
+
+// It's quicker to count this far than to look a position up.
+const short_count = 8
+
+pub fn Tally.new() -> Tally<Node> { Tally { warm_up: WarmUp(), counts: Map() } }
+
+spec fn Count.is_right(self, real: Int) -> Bool {
+  if @is_exact { @position == real } else { @position <= real }
+}
+
+pub spec fn has_right_counts<T: Tree>(tree: T, tally: Tally<T.Node>) -> Bool {
+  every key, count in tally.counts { count.is_right(position_of(tree, key.0, key.1, key.2)) }
+}
+
+// Whether a count is enough to say if its node is selected.
+fn Count.settles(self, counting: Counting) -> Bool {
+  @position > 0 and (@is_exact or counting.formula.ends_before(@position))
+}
+
+// Returns whether the node is selected, or none if it's cheaper to count without the tally.
+pub fn try_selects<T: Tree>(
+  tree: T,
+  counting: Counting,
+  node: T.Node,
+  edit tally: Tally<T.Node>,
+) -> Bool? {
+  spec is_sound = is_countable(tree, node) and has_right_counts(tree, old tally)
+  claim if is_sound { has_right_counts(tree, tally) }
+  claim if is_sound and result is some(is_selected) {
+    is_selected
+      == counting.formula.describes(position_of(tree, counting.from, counting.among, node))
+  }
+
+  if counting.formula.ends_before(short_count) or not tally.warm_up.start_walk() { return none }
+  count = count_and_record(tree, counting, node, edit tally)
+  count.is_exact and counting.formula.selects(count.position)
+}
+
+// Counts as far as a sibling whose position is known, and records the positions on the way.
+fn count_and_record<T: Tree>(
+  tree: T,
+  counting: Counting,
+  node: T.Node,
+  edit tally: Tally<T.Node>,
+) -> Count {
+  spec is_sound = is_countable(tree, node) and has_right_counts(tree, old tally)
+  spec real = position_of(tree, counting.from, counting.among, node)
+  claim if is_sound {
+    has_right_counts(tree, tally) and result.is_right(real) and result.settles(counting)
+  }
+
+  Counting { from, among, formula } = counting
+  var peers = List<T.Node>(), current = node
+  var count = Count { position: 0, is_exact: true }
+  spec var links_left = too_far
+  loop {
+    // Each pass uses up a link, so the loop ends.
+    invariant if is_sound {
+      0 < links_left <= too_far and reaches_end(tree, from, current, links_left)
+    }
+
+    invariant if is_sound {
+      peers.size
+          + peers_beyond(tree, from, among, node, current, links_left)
+          + (if is_peer_of(tree, among, node, current) { 1 } else { 0 })
+        == real
+    }
+
+    invariant if is_sound {
+      every passed, peer in peers { position_of(tree, from, among, peer) == real - passed }
+    }
+
+    proof peers_are_never_negative(tree, from, among, node, current, links_left)
+    if counting.is_peer(tree, node, current) {
+      proof if is_sound {
+        counts_alike(tree, from, among, node, current, current, links_left, too_far)
+      }
+
+      if tally.counts.get((from, among, current)) is some(known) and known.settles(counting) {
+        count = known
+        break
+      }
+
+      // Going twice as far as this node needs will settle the next candidates too.
+      if formula.ends_before(peers.size / 2 + 1) {
+        count = Count { position: 1, is_exact: false }
+        break
+      }
+
+      peers.push(current)
+    }
+
+    current = neighbor(tree, current, from) else break
+    spec links_left -= 1
+  }
+
+  proof peers_are_never_negative(tree, from, among, node, node, too_far)
+  spec counted = count.position + peers.size
+  spec is_exact = count.is_exact
+  while peers.pop() is some(peer) {
+    invariant count.position + peers.size == counted and count.is_exact == is_exact
+    invariant if is_sound {
+      has_right_counts(tree, tally) and count.is_right(real - peers.size)
+    }
+
+    invariant if is_sound {
+      every passed, rest in peers { position_of(tree, from, among, rest) == real - passed }
+    }
+
+    count.position += 1
+    tally.counts[(from, among, peer)] = count
+  }
+
+  count
+}
