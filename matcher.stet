@@ -11,13 +11,14 @@ import ./proofs/search { decides, fits_from, is_first, is_inside, is_on_track, s
 import ./selector { Tree }
 import ./syntax { Syntax }
 import ./tally { Tally, has_right_counts }
-import ./warm_up { WarmUp }
 
 // What one match has worked out so far. Without it, each candidate of a search would repeat the
 // searches in its negations, and the time would be exponential in how deeply they're nested.
 type Memory<Node: Key + Owned> {
   tally: Tally<Node> = Tally(),
-  warm_up: WarmUp = WarmUp(),
+
+  // The chains that have been searched. Most are searched just once, so that time isn't recorded.
+  searched: Set<Size> = Set(),
 
   // How the search of a negated chain ends, once it has come to this candidate.
   answers: Map<(Size, Attempt<Node>), Bool> = Map(),
@@ -67,7 +68,9 @@ fn search<T: Tree>(
   claim if result is some(failure) { failure.part < syntax.chains[index].parts.size }
 
   parts = syntax.chains[index].parts
-  is_recorded = index != syntax.main_index() and memory.warm_up.start_walk()
+  is_recorded = index != syntax.main_index()
+    and syntax.chains[index].has_search()
+    and not memory.searched.add(index)
   var progress = Progress { now: Attempt { part: 0, node: subject } }
   var farthest = progress.now, is_match = true
   var trail = List<Attempt<T.Node>>()

@@ -45,3 +45,8 @@ pub fn Chain.only_negates_before(self, index: Int) -> Bool {
 }
 
 pub fn Syntax.main_index(self) -> Size { @chains.size - 1 }
+
+// Whether the chain may have to try many candidates.
+pub fn Chain.has_search(self) -> Bool {
+  @parts.any(part => part.step is :follow(:ancestor | :earlier_sibling))
+}

@@ -10,9 +10,12 @@ import ./position {
 }
 import ./proofs/links { too_far }
 import ./selector { Tree }
-import ./warm_up { WarmUp }
 
-pub type Tally<Node: Key + Owned> { warm_up: WarmUp, counts: Map<(End, Among, Node), Count> }
+pub type Tally<Node: Key + Owned> {
+  // Recording a count costs far more than repeating it, so a match's first few are left out.
+  skips_left: Size,
+  counts: Map<(End, Among, Node), Count>,
+}
 
 // If counting stopped early, the real position may be greater.
 data Count { position: Size, is_exact: Bool }
@@ -20,7 +23,7 @@ data Count { position: Size, is_exact: Bool }
 // It's quicker to count this far than to look a position up.
 const short_count = 8
 
-pub fn Tally.new() -> Tally<Node> { Tally { warm_up: WarmUp(), counts: Map() } }
+pub fn Tally.new() -> Tally<Node> { Tally { skips_left: 8, counts: Map() } }
 
 spec fn Count.is_right(self, real: Int) -> Bool {
   if @is_exact { @position == real } else { @position <= real }
@@ -49,7 +52,12 @@ pub fn try_selects<T: Tree>(
       == counting.formula.describes(position_of(tree, counting.from, counting.among, node))
   }
 
-  if counting.formula.ends_before(short_count) or not tally.warm_up.start_walk() { return none }
+  if counting.formula.ends_before(short_count) { return none }
+  if tally.skips_left > 0 {
+    tally.skips_left -= 1
+    return none
+  }
+
   count = count_and_record(tree, counting, node, edit tally)
   count.is_exact and counting.formula.selects(count.position)
 }
