@@ -13,7 +13,7 @@ import ./syntax { Syntax }
 import ./tally { Tally, has_right_counts }
 
 // What one match has worked out so far. Without it, each candidate of a search would repeat the
-// searches in its negations, and the time would be exponential in how deeply they're nested.
+// counts and the searches in its negations, and each level of nesting would multiply the time.
 type Memory<Node: Key + Owned> {
   tally: Tally<Node> = Tally(),
 
@@ -102,6 +102,7 @@ fn search<T: Tree>(
       }
     }
 
+    // The loop is left as soon as there's an answer, and the memory stays right.
     invariant is_match
       and farthest.part <= parts.size
       and (farthest.part < parts.size or parts.size == 0)

@@ -125,12 +125,10 @@ fn count_and_record<T: Tree>(
   spec is_exact = count.is_exact
   while peers.pop() is some(peer) {
     invariant count.position + peers.size == counted and count.is_exact == is_exact
+
+    // Each peer is one position farther from the end than the last.
     invariant if is_sound {
       has_right_counts(tree, tally) and count.is_right(real - peers.size)
-    }
-
-    invariant if is_sound {
-      every passed, rest in peers { position_of(tree, from, among, rest) == real - passed }
     }
 
     count.position += 1

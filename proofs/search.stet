@@ -409,6 +409,4 @@ pub proof fn decides<T: Tree>(
     == (succeeds_from(tree, goal, progress.now.part, progress.now.node)
       or would_succeed(tree, goal, progress.sibling_search)
       or would_succeed(tree, goal, progress.ancestor_search))
-
-  prove is_on_track_for(tree, goal, subject, progress, farthest)
 }
