@@ -58,7 +58,9 @@ demo/main.stet does the same for nested widgets that don't know their parents. `
 
 Parts are tried from the node outward, so `a.b > c.d` goes `c`, `.d`, `>`, `a`, `.b`. A mismatch names the first part that no choice of ancestors and siblings gets past, and the nearest node that got that far.
 
-Siblings must have the same parent, or all have none, and your links must not lead in a circle. `:nth-child` counts siblings one by one, so if you have long lists, also supply `place`, which says how many are on each side of a node.
+Siblings must have the same parent, or all have none, your links must not lead in a circle, and your tree must not change during a call. Nothing checks these, so a circle can hang a match.
+
+At worst, one match takes time and memory in proportion to the selector's parts times the node's ancestors, its siblings and theirs. The `-of-type` counts take that for each different name among the siblings. Nothing is kept between calls, so testing every node of a list can take the square of its length. For `:nth-child` and `:nth-last-child` you can avoid that by supplying `place`, which says how many siblings are on each side of a node. It has to be right, since it's believed.
 
 ## Syntax
 | Write | For |
@@ -89,14 +91,14 @@ Of a selector, once it's been parsed:
 Of a selector and a node:
 - The node matches exactly when some chain of ancestors and siblings fits, through any negations. What an attribute's operator and flag accept is only tested.
 - A formula is given the node's real position, from either end, among all siblings or those of its name, and with or without `place`.
-- There's a mismatch exactly when the node doesn't match. Its part is the first that no chain gets past, that part does fail on its node, and its reason fits the part. That its node is the nearest to get that far is only tested.
-- Matching ends. One search takes at most (2r + 2)² × (p + 1) steps, for p parts, where r counts the node's ancestors, its earlier siblings and theirs. A negation is one step, which starts searches of its own. That nesting them doesn't take exponential time is only tested.
+- There's a mismatch exactly when the node doesn't match. Its part is the first that no chain gets past, that part does fail on its node, and its reason fits the part. That a chain leads to that node, and to no nearer one, is only tested.
+- Matching ends. One search takes at most (2r + 2)² × (p + 1) steps, for p parts, where r counts the node's ancestors, its earlier siblings and theirs. A negation or a count of siblings is one step there, however far it walks, so the time for a whole match is only tested.
 
-Those last four suppose that links end, that siblings share a parent and that `place` is right, and nothing checks that as your program runs. They suppose it only of the node and those that its links lead to, so your functions may panic on other values, such as an index that's out of range. They're proved for any tree whose functions always return, and again for the demo's tree and the one above, whose functions don't. proved.stet also proves that each widget of the one above qualifies, if they're listed as in an outline. For the demo's, that's only tested.
+Those last four suppose that links end, that siblings share a parent, that `place` is right and that the tree doesn't change. They suppose it only of the node and those that its links lead to, so your functions may panic on other values, such as an index that's out of range. They're proved for a stand-in tree whose functions are only supposed to return, and again for the demo's tree and the one above, but not for your own type. proved.stet also proves that each widget of the one above qualifies, if they're listed as in an outline. For the demo's, that's only tested.
 
-`stet add` counts guards and loops without reading the claims, so it still lists some. And since a circle of links would never end, the matcher's two loops are limited by proved invariants, and not by `claim terminates`.
+`stet add` counts guards and loops without reading the claims, so it still lists some. And since a circle of links would never end, the matcher's three loops that follow links are limited by proved invariants, and not by `claim terminates`.
 
 ## What's only tested
 No claim says that valid text is accepted, that it's read into the right parts, or where the other errors point. Nor does one say that parsing takes linear time, or that the limit on nesting keeps parsing and matching within the stack.
 
-Besides examples, the tests compare matches, whole mismatches and specificities with a model that tries every chain. They draw random trees, with and without places, and random selectors and lists, with every kind of test and varied escapes, quotes, spaces and case. Others put near misses of known pseudo-classes anywhere in a selector, or try arbitrary and very long text.
+Besides examples, the tests compare matches, whole mismatches and specificities with a model that tries every chain. They draw random trees, with and without places, and random selectors and lists, with every kind of test and varied escapes, quotes, spaces and case. Others put near misses of known pseudo-classes anywhere in a selector, or try arbitrary and very long text. To check the time that a match takes, they count the links that random selectors follow in long lists and deep trees.
