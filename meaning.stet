@@ -3,7 +3,9 @@
 import ./proofs/links { Direction, leads_to, link, too_far, walk }
 import ./mismatch { Reason }
 import ./position { position_of }
-import ./reading { attribute_of, id_of, is_in_class, is_in_state, name_of, parent_of, previous_of }
+import ./reading {
+  attribute_of, first_child_of, id_of, is_in_class, is_in_state, name_of, parent_of, previous_of,
+}
 import ./selector { Tree }
 import ./syntax { Relation, Step, Syntax, Test }
 
@@ -118,6 +120,7 @@ pub spec fn satisfies<T: Tree>(tree: T, test: Test, node: T.Node) -> Bool {
       attribute_of(tree, node, name) is some(value) and comparison.accepts(value)
     :state(state) => is_in_state(tree, node, state)
     :root => parent_of(tree, node) is none
+    :empty => first_child_of(tree, node) is none
     :position(counting) =>
       counting.formula.describes(position_of(tree, counting.from, counting.among, node))
     :only(among) =>

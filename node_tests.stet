@@ -24,6 +24,7 @@ pub fn passes<T: Tree>(tree: T, test: Test, node: T.Node, edit tally: Tally<T.No
       tree.attribute(node, name) is some(value) and comparison.accepts(value)
     :state(state) => tree.has_state(node, state)
     :root => tree.parent(node) is none
+    :empty => tree.first_child(node) is none
     :position(counting) => counting.selects(tree, node, edit tally)
     :only(among) => at_end(:first, among).selects(tree, node, edit tally)
       and at_end(:last, among).selects(tree, node, edit tally)

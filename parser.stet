@@ -255,6 +255,7 @@ fn read_built_in(edit input: Scanner, name: Str) -> Test? {
 
   match name.lower_ascii() {
     "root" => :root
+    "empty" => :empty
     "first-child" => :position(at_end(:first, :all_siblings))
     "last-child" => :position(at_end(:last, :all_siblings))
     "only-child" => :only(:all_siblings)

@@ -6,7 +6,15 @@ import ./position { reaches_end }
 import ./proofs/links { is_in_tree, reaches_first, reaches_top, too_far }
 import ./selector { Selector, Tree }
 
-pub data Widget { kind: Text, classes: List<Text>, parent: Int?, previous: Int?, next: Int? }
+pub data Widget {
+  kind: Text,
+  classes: List<Text>,
+  parent: Int?,
+  previous: Int?,
+  next: Int?,
+  child: Int?,
+}
+
 pub data Window { widgets: List<Widget> }
 
 Window is Tree {
@@ -20,6 +28,7 @@ Window is Tree {
   fn parent(self, node: Int) -> Int? { @widgets[node].parent }
   fn previous_sibling(self, node: Int) -> Int? { @widgets[node].previous }
   fn next_sibling(self, node: Int) -> Int? { @widgets[node].next }
+  fn first_child(self, node: Int) -> Int? { @widgets[node].child }
 }
 
 // Whether the widgets are listed as in an outline, with each after its parent and earlier siblings.

@@ -12,7 +12,7 @@ pub spec fn is_known(name: Str, states: [Text]) -> Bool {
 pub spec fn is_built_in_test(name: Str) -> Bool {
   name.lower_ascii() is "root" | "first-child" | "last-child" | "only-child" | "nth-child"
     | "nth-last-child" | "first-of-type" | "last-of-type" | "only-of-type" | "nth-of-type"
-    | "nth-last-of-type"
+    | "nth-last-of-type" | "empty"
 }
 
 pub spec fn has_read_only_known(states: [Text]) -> Bool {

@@ -16,6 +16,10 @@ pub spec fn next_of<T: Tree>(tree: T, node: T.Node) -> T.Node? {
   if tree.next_sibling(node) returns _ { tree.next_sibling(node) } else { none }
 }
 
+pub spec fn first_child_of<T: Tree>(tree: T, node: T.Node) -> T.Node? {
+  if tree.first_child(node) returns _ { tree.first_child(node) } else { none }
+}
+
 pub spec fn place_of<T: Tree>(tree: T, node: T.Node) -> Place? {
   if tree.place(node) returns _ { tree.place(node) } else { none }
 }

@@ -35,6 +35,10 @@ pub trait Tree {
   previous_sibling(self, node: Self.Node) -> Self.Node?
   next_sibling(self, node: Self.Node) -> Self.Node?
 
+  // The node's other children are this one's later siblings. It has no default, since that would
+  // silently make every node look empty.
+  first_child(self, node: Self.Node) -> Self.Node?
+
   // This is optional. Without it, :nth-child counts a node's siblings one by one.
   place(self, _node: Self.Node) -> Place? { none }
 }

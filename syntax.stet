@@ -17,6 +17,7 @@ pub type Test =
   | attribute(Text, Comparison)
   | state(Text)
   | root
+  | empty
   | position(Counting)
   | only(Among)
 

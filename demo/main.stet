@@ -44,6 +44,10 @@ Widget is Tree {
 
   fn previous_sibling(self, node: Path) -> Path? { @sibling(node, -1) }
   fn next_sibling(self, node: Path) -> Path? { @sibling(node, 1) }
+
+  fn first_child(self, node: Path) -> Path? {
+    if @at(node).children.is_empty() { none } else { node + [0] }
+  }
 }
 
 fn sample_window() -> Widget {

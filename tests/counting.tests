@@ -83,6 +83,7 @@ LongList is Tree {
   fn has_state(self, _node: Int, _state: Str) -> Bool { false }
   fn attribute(self, _node: Int, _name: Str) -> Text? { none }
   fn parent(self, _node: Int) -> Int? { none }
+  fn first_child(self, _node: Int) -> Int? { none }
 
   fn previous_sibling(self, node: Int) -> Int? {
     if node > 0 { node - 1 } else { none }

@@ -24,6 +24,7 @@ pub type Meaning =
   | state(Text)
   | attribute(Attribute)
   | root
+  | empty
   | nth(Counting)
   | only(Bool)  // Whether it only counts siblings of the same name.
   | negation(List<Complex>)
@@ -130,12 +131,13 @@ pub fn draw_simple(edit rng: Rng, nesting: Int) -> Simple {
   if nesting > 0 and rng.below(2) == 0 { return draw_negation(edit rng, nesting - 1) }
 
   word = pick(edit rng, words)
-  match rng.below(10) {
+  match rng.below(11) {
     0 => Simple { meaning: :root, text: built_in(edit rng, "root") }
     1 => Simple { meaning: :id(word), text: "#{spell_name(edit rng, word)}" }
     2 => Simple { meaning: :class(word), text: ".{spell_name(edit rng, word)}" }
     3 => Simple { meaning: :state(word), text: ":{spell_name(edit rng, word)}" }
     4..=6 => draw_attribute(edit rng, word)
+    7 => Simple { meaning: :empty, text: built_in(edit rng, "empty") }
     else => draw_counting(edit rng)
   }
 }

@@ -32,6 +32,7 @@ Metered is Tree {
   fn parent(self, node: Int) -> Int? { metered(@tree.parent(node)) }
   fn previous_sibling(self, node: Int) -> Int? { metered(@tree.previous_sibling(node)) }
   fn next_sibling(self, node: Int) -> Int? { metered(@tree.next_sibling(node)) }
+  fn first_child(self, node: Int) -> Int? { metered(@tree.first_child(node)) }
   fn place(self, node: Int) -> Place? { @tree.place(node) }
 }
 

@@ -77,6 +77,7 @@ fn passes(rows: [Row], node: Int, meaning: Meaning) -> Bool {
     :state(state) => row.states.has(state)
     :attribute(attribute) => has_attribute(row, attribute)
     :root => row.level == 0
+    :empty => not any other in 0..rows.size { is_ancestor(rows, node, other) }
     :nth(counting) => is_counted(rows, node, counting)
     :only(by_name) => not any other in 0..rows.size {
       is_earlier_sibling(rows, min(node, other), max(node, other))

@@ -11,6 +11,7 @@ pub data Item {
   parent: Int? = none,
   previous: Int? = none,
   next: Int? = none,
+  first_child: Int? = none,
   place: Place? = none,
 }
 
@@ -28,6 +29,7 @@ pub Outline is Tree {
   fn parent(self, node: Int) -> Int? { @items[node].parent }
   fn previous_sibling(self, node: Int) -> Int? { @items[node].previous }
   fn next_sibling(self, node: Int) -> Int? { @items[node].next }
+  fn first_child(self, node: Int) -> Int? { @items[node].first_child }
   fn place(self, node: Int) -> Place? { @items[node].place }
 }
 
@@ -41,9 +43,15 @@ pub fn outline(text: Str) -> Outline {
 pub fn nested(rows: [(Int, Item)]) -> Outline {
   var items = List<Item>(), latest_by_level = List<Int>()
   for node, (level, item) in rows {
+    parent = latest_by_level.get(level - 1)
     previous = latest_by_level.get(level)
-    if previous is some(sibling) { items[sibling].next = node }
-    items.push(Item { ..item, parent: latest_by_level.get(level - 1), previous })
+    if previous is some(sibling) {
+      items[sibling].next = node
+    } else if parent is some(above) {
+      items[above].first_child = node
+    }
+
+    items.push(Item { ..item, parent, previous })
     latest_by_level.truncate(level)
     latest_by_level.push(node)
   }

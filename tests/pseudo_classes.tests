@@ -7,7 +7,7 @@ import ./spelling { any_case, pick, spell_name }
 test "an unknown pseudo-class is an error that points at it" {
   expect refusal("a >\n  é:hovr.b") == "line 2, column 4: unknown pseudo-class :hovr"
 
-  name = each("first", "first-childs", "nth", "has", "empty", "Rööt")
+  name = each("first", "first-childs", "nth", "has", "blank", "Rööt")
   expect selector.parse("a:{name}{each("", "(1)", " b")}") fails ParseError {
     problem: :unknown_pseudo_class(name),
     offset: 1,
@@ -37,6 +37,12 @@ test "a declared state replaces a built-in pseudo-class" {
   expect outline("a\n  b :root").pick(":root", states: ["root"]) == [1]
 }
 
+test ":empty matches a node with no children, unless a state replaces it" {
+  tree = outline("a\n  b :empty\n    c\n  d")
+  expect tree.pick(each(":empty", ":EMPTY")) == [2, 3]
+  expect tree.pick(":empty", states: ["empty"]) == [1]
+}
+
 test "no name is accepted unless it's built in or declared" (letters: List<u8>) {
   name = "x" + letters.map(letter => "{Char(u8('a') + letter % 26)}").join("")
   expect refusal(":{name}") == "line 1, column 1: unknown pseudo-class :{name}"
@@ -44,11 +50,11 @@ test "no name is accepted unless it's built in or declared" (letters: List<u8>) 
 
 const built_in: List<Text> = [
   "not", "root", "first-child", "last-child", "only-child", "nth-child", "nth-last-child",
-  "first-of-type", "last-of-type", "only-of-type", "nth-of-type", "nth-last-of-type",
+  "first-of-type", "last-of-type", "only-of-type", "nth-of-type", "nth-last-of-type", "empty",
 ]
 
 const rest_of_css: List<Text> = [
-  "has", "is", "where", "empty", "hover", "scope", "nth-col", "before",
+  "has", "is", "where", "blank", "hover", "scope", "nth-col", "before",
 ]
 
 // Most of these are one slip away from a name that's known.

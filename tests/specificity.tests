@@ -15,6 +15,7 @@ test counts {
   "#a#a.b.b"                               => (2, 2, 0)
   "[id=a][b]"                              => (0, 2, 0)
   ":root:hover:only-child:last-of-type"    => (0, 4, 0)
+  "a:empty"                                => (0, 1, 1)
 }
 
 test "a negation counts as its most specific selector" {
