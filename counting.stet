@@ -6,7 +6,7 @@ import ./formula { Formula }
 import ./position { is_countable, peers_are_never_negative, peers_beyond, position_of, reaches_end }
 import ./proofs/links { too_far }
 import ./selector { Tree }
-import ./tally { Tally, has_right_counts, try_selects }
+import ./tally { Count, Tally, has_right_counts, long_walk, try_selects }
 
 // The end that has position 1.
 pub type End = first | last
@@ -34,7 +34,7 @@ pub fn Counting.selects<T: Tree>(self, tree: T, node: T.Node, edit tally: Tally<
 
   if try_selects(tree, self, node, edit tally) is some(is_selected) { return is_selected }
 
-  var passed: Size = 0, current = node
+  var passed: Size = 0, others: Size = 0, current = node, is_exact = true
   spec var links_left = too_far
   while neighbor(tree, current, @from) is some(sibling) {
     // Each pass uses up a link, so the loop ends.
@@ -51,13 +51,28 @@ pub fn Counting.selects<T: Tree>(self, tree: T, node: T.Node, edit tally: Tally<
     spec links_left -= 1
 
     // This is what keeps :first-child from walking a long list.
-    if @formula.ends_before(passed + 1) { return false }
+    if @formula.ends_before(passed + 1) {
+      is_exact = false
+      break
+    }
 
-    if @is_peer(tree, node, sibling) { passed += 1 }
+    if @is_peer(tree, node, sibling) {
+      passed += 1
+    } else {
+      others += 1
+      if others == long_walk and tally.recall(self, node) is some(known) {
+        return known.is_selected(self)
+      }
+    }
+
     current = sibling
   }
 
-  @formula.selects(passed + 1)
+  if others >= long_walk {
+    tally.record(self, node, Count { position: passed + 1, is_exact })
+  }
+
+  is_exact and @formula.selects(passed + 1)
 }
 
 // Whether a sibling counts toward the node's position.

@@ -18,10 +18,14 @@ pub type Tally<Node: Key + Owned> {
 }
 
 // If counting stopped early, the real position may be greater.
-data Count { position: Size, is_exact: Bool }
+pub data Count { position: Size, is_exact: Bool }
 
 // It's quicker to count this far than to look a position up.
 const short_count = 8
+
+// Even a short count may pass any number of siblings with other names, and a parent is asked again
+// for each of its children. So a count that passes this many is looked up and recorded after all.
+pub const long_walk = 32
 
 pub fn Tally.new() -> Tally<Node> { Tally { skips_left: 8, counts: Map() } }
 
@@ -36,6 +40,25 @@ pub spec fn has_right_counts<T: Tree>(tree: T, tally: Tally<T.Node>) -> Bool {
 // Whether a count is enough to say if its node is selected.
 fn Count.settles(self, counting: Counting) -> Bool {
   @position > 0 and (@is_exact or counting.formula.ends_before(@position))
+}
+
+pub fn Count.is_selected(self, counting: Counting) -> Bool {
+  @is_exact and counting.formula.selects(@position)
+}
+
+// Returns the node's recorded count, if that's enough to say whether it's selected.
+pub fn Tally.recall<Node: Key + Copy + Owned>(self, counting: Counting, node: Node) -> Count? {
+  count = try @counts.get((counting.from, counting.among, node))
+  if count.settles(counting) { count } else { none }
+}
+
+pub fn Tally.record<Node: Key + Copy + Owned>(
+  edit self,
+  counting: Counting,
+  node: Node,
+  count: Count,
+) {
+  @counts[(counting.from, counting.among, node)] = count
 }
 
 // Returns whether the node is selected, or none if it's cheaper to count without the tally.
@@ -58,8 +81,7 @@ pub fn try_selects<T: Tree>(
     return none
   }
 
-  count = count_and_record(tree, counting, node, edit tally)
-  count.is_exact and counting.formula.selects(count.position)
+  count_and_record(tree, counting, node, edit tally).is_selected(counting)
 }
 
 // Counts as far as a sibling whose position is known, and records the positions on the way.
@@ -102,7 +124,7 @@ fn count_and_record<T: Tree>(
         counts_alike(tree, from, among, node, current, current, links_left, too_far)
       }
 
-      if tally.counts.get((from, among, current)) is some(known) and known.settles(counting) {
+      if tally.recall(counting, current) is some(known) {
         count = known
         break
       }
@@ -132,7 +154,7 @@ fn count_and_record<T: Tree>(
     }
 
     count.position += 1
-    tally.counts[(from, among, peer)] = count
+    tally.record(counting, peer, count)
   }
 
   count

@@ -64,6 +64,25 @@ test "a long list isn't counted again for each candidate" {
   expect matches_last_row("row:{count}.first ~ row")
 }
 
+// A list that's far from the others of its name, and that has many rows.
+fn list_among_gaps(has_peers: Bool) -> Outline {
+  end = (0, Item { name: if has_peers { "list" } else { "gap" } })
+  gaps = List.filled(size, (0, Item { name: "gap" }))
+  rows = List.filled(size, (1, Item { name: "row" }))
+  nested([end].list() + gaps + [(0, Item { name: "list" })] + rows + gaps + [end])
+}
+
+test "a parent's siblings aren't walked again for each of its children" {
+  has_peers = each(false, true)
+  var tree = list_among_gaps(has_peers)
+  tree.items[size + 2].classes.push("first")
+  count = each("first-of-type", "last-of-type", "only-of-type", "nth-of-type(-n+1)")
+  parsed = selector.parse(":not(:{count} > *).first ~ row")
+  with Meter = Budget { links_left: 80 * size } {
+    expect parsed.matches(Metered { tree }, 2 * size + 1) == has_peers
+  }
+}
+
 // A few long runs of like nodes. Each run's nodes are side by side, or each inside the one before.
 fn draw_long_tree(edit rng: Rng) -> Outline {
   runs = draw_rows(edit rng).first_items(3).list()
