@@ -9,6 +9,7 @@ import ./meaning { fails_on, fits, is_reason, is_verdict }
 import ./mismatch
 import ./parse_error
 import ./parser
+import ./picking
 import ./pseudo_classes { has_read_only_known, is_fair, reports_any_unknown }
 import ./ranking { rank }
 import ./specificity
@@ -114,4 +115,24 @@ pub fn Selector.mismatch<T: Tree>(self, tree: T, node: T.Node) -> Mismatch<T.Nod
 
   failure = try matcher.find_failure(tree, @syntax, node)
   mismatch.of(@syntax.chains[@syntax.main_index()].parts[failure.part], failure.node)
+}
+
+// Returns the nodes that match, among `start` and everything under it. They're in outline order: a
+// node, then all that's under it, then its next sibling. Matching still sees the whole tree.
+pub fn Selector.pick<T: Tree>(self, tree: T, start: T.Node) -> List<T.Node> {
+  picking.pick(tree, [@syntax], start, stops_at_first: false)
+}
+
+// Returns the first node that `pick` would, and walks no farther.
+pub fn Selector.pick_first<T: Tree>(self, tree: T, start: T.Node) -> T.Node? {
+  picking.pick(tree, [@syntax], start, stops_at_first: true).first()
+}
+
+// The same for a list of selectors. A node is picked once if any of them matches it.
+pub fn pick<T: Tree>(list: [Selector], tree: T, start: T.Node) -> List<T.Node> {
+  picking.pick(tree, list.map(each => each.syntax), start, stops_at_first: false)
+}
+
+pub fn pick_first<T: Tree>(list: [Selector], tree: T, start: T.Node) -> T.Node? {
+  picking.pick(tree, list.map(each => each.syntax), start, stops_at_first: true).first()
 }

@@ -1,4 +1,4 @@
-// Counts the links that one match follows, which says how its time grows without using a clock.
+// Counts the links that a call follows, which says how its time grows without using a clock.
 
 import random { Rng }
 import selector { Place, Tree }
@@ -81,6 +81,31 @@ test "a parent's siblings aren't walked again for each of its children" {
   with Meter = Budget { links_left: 80 * size } {
     expect parsed.matches(Metered { tree }, 2 * size + 1) == has_peers
   }
+
+  with Meter = Budget { links_left: 80 * size } {
+    picked = selector.parse(":{count} > row").pick(Metered { tree }, size + 1)
+    expect picked.size == if has_peers { 0 } else { size }
+  }
+}
+
+// A list of rows, each of which holds a label.
+fn labeled_rows() -> Metered {
+  rows = List.filled_by(2 * size, i => (1 + i % 2, Item { name: ["row", "label"][i % 2] }))
+  Metered { tree: nested([(0, Item { name: "list" })].list() + rows) }
+}
+
+test "picking doesn't search a long list again from under each of its rows" {
+  text = each(".absent ~ row label", ".absent ~ row > label", "label:not(:not(.absent ~ * *))")
+  with Meter = Budget { links_left: 20 * size } {
+    expect selector.parse(text).pick(labeled_rows(), 0) == []
+  }
+}
+
+test "picking the first node stops the walk" {
+  with Meter = Budget { links_left: 6 } {
+    expect selector.parse("label").pick_first(labeled_rows(), 0) == 2
+    expect selector.pick_first(selector.parse_list("slider, label"), labeled_rows(), 0) == 2
+  }
 }
 
 // A few long runs of like nodes. Each run's nodes are side by side, or each inside the one before.
@@ -96,6 +121,21 @@ fn draw_long_tree(edit rng: Rng) -> Outline {
     }
 
     if descent == 0 { level += rng.below(2) }
+  }
+
+  nested(rows)
+}
+
+// The same under one top, and perhaps with a child for each node, from which a search may go up.
+fn draw_bushy_tree(edit rng: Rng) -> Outline {
+  long = draw_long_tree(edit rng)
+  has_leaves = rng.below(2) == 0
+  var rows: List<(Int, Item)> = [(0, Item { name: "a" })], levels = List<Int>()
+  for item in long.items {
+    level = if item.parent is some(parent) { levels[parent] + 1 } else { 1 }
+    levels.push(level)
+    rows.push((level, Item { ..item, next: none, first_child: none }))
+    if has_leaves { rows.push((level + 1, Item { name: "a" })) }
   }
 
   nested(rows)
@@ -122,6 +162,18 @@ test "any match follows each link only a few times for each part" (seed: Int) {
     text = ":not({write(complex.compounds)}).absent{pick(edit rng, [" ", " ~ ", " ~ * "])}*"
     with Meter = Budget { links_left: (12 + 3 * count_parts(complex)) * nodes } {
       expect not selector.parse(text, words).matches(tree, nodes - 1)
+    }
+  }
+}
+
+test "any pick follows each link only a few times for each part" (seed: Int) {
+  var rng = random.new(seed)
+  tree = Metered { tree: draw_bushy_tree(edit rng) }
+  nodes = tree.tree.items.size
+  for _ in 0..5 {
+    complex = draw_complex(edit rng, nesting: rng.below(2))
+    with Meter = Budget { links_left: (12 + 3 * count_parts(complex)) * nodes } {
+      _ = selector.parse(write(complex.compounds), words).pick(tree, 0)
     }
   }
 }

@@ -234,6 +234,35 @@ test "each selector in a list agrees with the model" (seed: Int) {
   }
 }
 
+// `matched` has the nodes of the whole tree that fit.
+fn picks(rows: [Row], matched: [Int], start: Int) -> List<Int> {
+  matched.filter(node => node == start or is_ancestor(rows, start, node))
+}
+
+test "picking agrees with the model, from any start" (seed: Int) {
+  var rng = random.new(seed)
+  rows = draw_rows(edit rng)
+  tree = draw_tree(edit rng, rows)
+  nodes = List.filled_by(rows.size, node => node)
+  for _ in 0..10 {
+    var list = List<Complex>()
+    for _ in 0..rng.below(4) { list.push(draw_complex(edit rng, nesting: rng.below(3))) }
+
+    parsed = list.map(complex => selector.parse(write(complex.compounds), words))
+    matched = list.map(complex => nodes.filter(node => fits(rows, node, complex.compounds)))
+    for start in nodes {
+      for at, one in parsed {
+        expect one.pick(tree, start) == picks(rows, matched[at], start)
+        expect one.pick_first(tree, start) == picks(rows, matched[at], start).first()
+      }
+
+      by_any = picks(rows, nodes.filter(node => matched.any(each => each.has(node))), start)
+      expect selector.pick(parsed, tree, start) == by_any
+      expect selector.pick_first(parsed, tree, start) == by_any.first()
+    }
+  }
+}
+
 fn draw_node(seed: Int) -> (Outline, Int) {
   tested claim is_in_tree(result.0, result.1)
 

@@ -33,6 +33,19 @@ pub Outline is Tree {
   fn place(self, node: Int) -> Place? { @items[node].place }
 }
 
+pub const two_panels = """
+  window
+    panel #left
+      row
+        label
+        button .primary
+      row
+        button
+    panel #right :empty
+      button .primary
+    status
+  """
+
 // Each line is a name, and then words such as #id, .class, :state and key=value. A level is two
 // spaces.
 pub fn outline(text: Str) -> Outline {
@@ -72,14 +85,16 @@ fn read_item(line: Str) -> Item {
   item
 }
 
-// Returns the nodes that a selector matches.
+// Returns the nodes that a selector matches, and checks that picking finds the same ones.
 pub fn Outline.pick(self, text: Str, states: [Text] = []) -> List<Int> {
   parsed = selector.parse(text, states)
-  var picked = List<Int>()
+  var matched = List<Int>(), picked = List<Int>()
   for node in 0..@items.size {
-    if parsed.matches(self, node) { picked.push(node) }
+    if parsed.matches(self, node) { matched.push(node) }
+    if @parent(node) is none { picked.append(parsed.pick(self, node)) }
   }
 
+  expect picked == matched
   picked
 }
 
