@@ -9,13 +9,15 @@ import ./node_tests { passes }
 import ./progress { Attempt, Progress }
 import ./proofs/search { decides, fits_from, is_first, is_inside, is_on_track, stepping }
 import ./selector { Tree }
+import ./survey { Survey, matches_any }
 import ./syntax { Syntax }
-import ./tally { Tally, has_right_counts }
+import ./tally { has_right_counts }
 
 // What one match has worked out so far. Without it, each candidate of a search would repeat the
 // counts and the searches in its negations, and each level of nesting would multiply the time.
 type Memory<Node: Key + Owned> {
-  tally: Tally<Node> = Tally(),
+  // This has the counts, and what each :has has found.
+  survey: Survey<Node> = Survey {},
 
   // The chains that have been searched. Most are searched just once, so that time isn't recorded.
   searched: Set<Size> = Set(),
@@ -25,7 +27,7 @@ type Memory<Node: Key + Owned> {
 }
 
 spec fn are_right<T: Tree>(tree: T, syntax: Syntax, memory: Memory<T.Node>) -> Bool {
-  has_right_counts(tree, memory.tally)
+  has_right_counts(tree, memory.survey.tally)
     and every key, answer in memory.answers { answer == fits_from(tree, syntax, key.0, key.1) }
 }
 
@@ -171,7 +173,7 @@ fn take_step<T: Tree>(
 
   node = now.node
   match syntax.chains[index].parts[now.part].step {
-    :test(test) => if passes(tree, test, node, edit memory.tally) { node } else { none }
+    :test(test) => if passes(tree, test, node, edit memory.survey.tally) { node } else { none }
     :none_of(choices) => {
       for done, choice in choices {
         invariant if is_sound { are_right(tree, syntax, memory) }
@@ -185,6 +187,11 @@ fn take_step<T: Tree>(
       }
 
       node
+    }
+    :has(choices) => if matches_any(tree, syntax, choices, :rightward, node, edit memory.survey) {
+      node
+    } else {
+      none
     }
     :follow(:parent | :ancestor) => tree.parent(node)
     :follow(:previous_sibling | :earlier_sibling) => tree.previous_sibling(node)

@@ -2,9 +2,11 @@
 
 import ./proofs/links { Direction, leads_to, link, too_far, walk }
 import ./mismatch { Reason }
+import ./outlines { outline_from, row_from }
 import ./position { position_of }
 import ./reading {
-  attribute_of, first_child_of, id_of, is_in_class, is_in_state, name_of, parent_of, previous_of,
+  attribute_of, first_child_of, id_of, is_in_class, is_in_state, name_of, next_of, parent_of,
+  previous_of,
 }
 import ./selector { Tree }
 import ./syntax { Relation, Step, Syntax, Test }
@@ -100,10 +102,49 @@ pub spec fn allows<T: Tree>(
     :test(test) => next == node and satisfies(tree, test, node)
     :none_of(choices) => next == node
       and every choice in choices { choice < index and not fits(tree, syntax, choice, node) }
+    :has(choices) => next == node and any choice in choices {
+      choice < index and fits_rightward(tree, syntax, choice, 0, node)
+    }
     :follow(:parent) => parent_of(tree, node) == some(next)
     :follow(:ancestor) => leads_to(tree, :up, node, next)
     :follow(:previous_sibling) => previous_of(tree, node) == some(next)
     :follow(:earlier_sibling) => leads_to(tree, :back, node, next)
+  }
+}
+
+// Whether some nodes, starting at this one, fit a chain in a :has, from its part at `start` on.
+pub spec fn fits_rightward<T: Tree>(
+  tree: T,
+  syntax: Syntax,
+  index: Int,
+  start: Int,
+  node: T.Node,
+) -> Bool {
+  opaque
+
+  decreases (index, 1, (syntax.chains.get(index)?.parts.size else 0) - start)
+
+  if not (0 <= index < syntax.chains.size and start >= 0) { return false }
+  if start >= syntax.chains[index].parts.size { return true }
+
+  step = syntax.chains[index].parts[start].step
+  if step is :follow(relation) {
+    return any next in right_of(tree, relation, node) {
+      fits_rightward(tree, syntax, index, start + 1, next)
+    }
+  }
+
+  allows(tree, syntax, index, step, node, node)
+    and fits_rightward(tree, syntax, index, start + 1, node)
+}
+
+// The nodes that may stand on a relation's right, when this one is on its left.
+pub spec fn right_of<T: Tree>(tree: T, relation: Relation, node: T.Node) -> [T.Node] {
+  match relation {
+    :parent => row_from(tree, first_child_of(tree, node), too_far)
+    :ancestor => outline_from(tree, first_child_of(tree, node), too_far)
+    :previous_sibling => row_from(tree, next_of(tree, node), 1)
+    :earlier_sibling => row_from(tree, next_of(tree, node), too_far)
   }
 }
 

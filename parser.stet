@@ -7,13 +7,13 @@ import ./formula_parser { read_formula }
 import ./parse_error { ParseError }
 import ./proofs/widths { are_parsed, are_wide_enough, fit_in, width }
 import ./pseudo_classes { has_read_only_known, is_built_in_test, is_fair, reports_any_unknown }
-import ./syntax { Chain, Part, Step, Syntax, Test, max_nesting }
+import ./syntax { Chain, Choices, Heading, Part, Step, Syntax, Test, max_nesting }
 import ./tokens {
   eat_no_case, error_at, expected, is_aligned, is_at_name, read_name, read_symbol, read_value,
   skip_spaces, stays_aligned,
 }
 
-// The number of negations that a selector is inside.
+// How many of :not and :has a selector is inside.
 type Depth = Int where 0 <= it <= max_nesting
 
 type Parser { input: Scanner, states: [Text], chains: List<Chain> = [] }
@@ -61,15 +61,15 @@ fn Parser.read_selector(edit self) -> Syntax {
   claim never panics except ["deep recursion"]
   claim if succeeds { are_parsed(result.chains) }
 
-  _ = @read_chain(depth: 0)
+  _ = @read_chain(:leftward, depth: 0)
 
   // allow(slow-guard): it looks at each part once.
   Syntax { chains: replace(edit @chains, []) }
 }
 
-// Reads one selector and the spaces around it, and returns its index in `chains`. Each negation
-// takes five calls to get back here, which is what `decreases` counts.
-fn Parser.read_chain(edit self, depth: Depth) -> Size {
+// Reads one selector and the spaces around it, and returns its index in `chains`. Each level of
+// nesting takes five calls to get back here, which is what `decreases` counts.
+fn Parser.read_chain(edit self, heading: Heading, depth: Depth) -> Size {
   decreases 5 * (max_nesting - depth) + 3
   claim if succeeds {
     result == @chains.size - 1
@@ -81,7 +81,9 @@ fn Parser.read_chain(edit self, depth: Depth) -> Size {
 
   skip_spaces(edit @input)
 
-  var groups: List<List<Part>> = [@read_compound(depth)]
+  var groups = List<List<Part>>()
+  if heading == :rightward { groups.push([read_leading_relation(edit @input)]) }
+  groups.push(@read_compound(depth))
   while read_relation(edit @input) is some(relation) {
     // This can be inferred, but only slowly.
     invariant @input.text == old @input.text
@@ -94,6 +96,8 @@ fn Parser.read_chain(edit self, depth: Depth) -> Size {
     skip_spaces(edit @input)
     groups.push(@read_compound(depth))
   }
+
+  if heading == :rightward { groups.reverse() }
 
   var parts = List<Part>()
   while groups.pop() is some(group) {
@@ -137,7 +141,7 @@ fn Parser.read_compound(edit self, depth: Depth) -> List<Part> {
 // Returns none if no test starts here.
 fn Parser.read_step(edit self, is_first: Bool, depth: Depth) -> Step? {
   decreases 5 * (max_nesting - depth) + 1
-  claim if succeeds and result is some(:none_of(choices)) {
+  claim if succeeds and result is some(:none_of(choices) | :has(choices)) {
     fit_in(choices, @chains, old @input.remaining() - @input.remaining())
   }
 
@@ -150,7 +154,7 @@ fn Parser.read_step(edit self, is_first: Bool, depth: Depth) -> Step? {
 
 fn Parser.read_pseudo_class(edit self, depth: Depth) -> Step {
   decreases 5 * (max_nesting - depth)
-  claim if succeeds and result is :none_of(choices) {
+  claim if succeeds and result is :none_of(choices) | :has(choices) {
     fit_in(choices, @chains, old @input.remaining() - @input.remaining())
   }
 
@@ -162,9 +166,11 @@ fn Parser.read_pseudo_class(edit self, depth: Depth) -> Step {
   // The caller's states come first, so that adding a pseudo-class can't change their meaning.
   if @states.has(name) { return :test(:state(name)) }
 
-  if name.equals_no_case_ascii("not") {
+  is_has = name.equals_no_case_ascii("has")
+  if is_has or name.equals_no_case_ascii("not") {
     if depth >= max_nesting { fail error_at(@input, start, :nested_too_deeply) }
-    return @read_negation(depth + 1)
+    choices = @read_choices(if is_has { :rightward } else { :leftward }, depth + 1)
+    return if is_has { :has(choices) } else { :none_of(choices) }
   }
 
   test =
@@ -188,17 +194,18 @@ pub fn read_pseudo_name(edit input: Scanner) -> PseudoName {
   PseudoName { name: read_name(edit input, "a pseudo-class"), offset }
 }
 
-fn Parser.read_negation(edit self, depth: Depth) -> Step {
+// Reads the parentheses after a :not or a :has.
+fn Parser.read_choices(edit self, heading: Heading, depth: Depth) -> Choices {
   decreases 5 * (max_nesting - depth) + 4
-  claim if succeeds and result is :none_of(choices) {
-    fit_in(choices, @chains, old @input.remaining() - @input.remaining())
+  claim if succeeds {
+    fit_in(result, @chains, old @input.remaining() - @input.remaining())
   }
 
   claim terminates
   claim @input.remaining() <= old @input.remaining()
 
   read_symbol(edit @input, "(")
-  var choices: List<Size> = [@read_chain(depth)]
+  var choices: List<Size> = [@read_chain(heading, depth)]
   while @input.eat(",") {
     // This can be inferred, but only slowly.
     invariant @input.text == old @input.text
@@ -206,11 +213,20 @@ fn Parser.read_negation(edit self, depth: Depth) -> Step {
       and has_read_only_known(old @states)
     invariant fit_in(choices, @chains, old @input.remaining() - @input.remaining())
 
-    choices.push(@read_chain(depth))
+    choices.push(@read_chain(heading, depth))
   }
 
   read_symbol(edit @input, ")")
-  :none_of(choices)
+  choices
+}
+
+// Reads how a selector in a :has begins, and the spaces after that. With no symbol, it's looking
+// for any descendant.
+fn read_leading_relation(edit input: Scanner) -> Part {
+  start = input.offset()
+  relation = read_relation(edit input) else part_since(input, start, :follow(:ancestor))
+  skip_spaces(edit input)
+  relation
 }
 
 // Skips spaces, and reads a relation unless the selector ends here.

@@ -41,7 +41,9 @@ fn is_picked<T: Tree>(
   require surveys.size == selectors.size
 
   for at, syntax in selectors {
-    if is_match(tree, syntax, syntax.main_index(), node, edit surveys[at]) { return true }
+    if is_match(tree, syntax, syntax.main_index(), :leftward, node, edit surveys[at]) {
+      return true
+    }
   }
 
   false

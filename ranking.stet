@@ -46,11 +46,11 @@ pub spec fn rank_of_step(chains: [Chain], index: Int, step: Step) -> Rank {
     :test(:id(_)) => Rank { ids: 1 }
     :test(:name(_)) => Rank { names: 1 }
     :test(_) => Rank { classes: 1 }
-    :none_of(choices) => highest(chains, index, choices)
+    :none_of(choices) | :has(choices) => highest(chains, index, choices)
   }
 }
 
-// The rank of the most specific of the chains that the one at `index` negates.
+// The rank of the most specific of the chains that the one at `index` holds.
 pub spec fn highest(chains: [Chain], index: Int, choices: [Size]) -> Rank {
   decreases (index, 0, choices.size)
 

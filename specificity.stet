@@ -25,7 +25,7 @@ pub proof fn higher_kinds_win(a: Specificity, b: Specificity) {
 pub fn of(syntax: Syntax) -> Specificity {
   claim rank(syntax.chains, syntax.chains.size - 1).equals_counted(result)
 
-  // A negated chain comes before the one that negates it, so its specificity is known by then.
+  // A nested chain comes before the one that holds it, so its specificity is known by then.
   var by_chain = List<Specificity>()
   for index in 0..syntax.chains.size {
     invariant by_chain.size == index and are_right(syntax, by_chain)
@@ -69,14 +69,14 @@ fn of_next_chain(syntax: Syntax, earlier: [Specificity]) -> Specificity {
 
     added = match part.step {
       :test(test) => of_test(test)
-      :none_of(choices) => choices.map(index => earlier[index]).max() else never
+      :none_of(choices) | :has(choices) => choices.map(index => earlier[index]).max() else never
       :follow(_) => Specificity {}
     }
 
     prove if is_sound {
       rank_of_step(syntax.chains, earlier.size, part.step).equals_counted(added)
     } by {
-      if part.step is :none_of(choices) {
+      if part.step is :none_of(choices) | :has(choices) {
         highest_is_a_maximum(syntax.chains, earlier.size, choices)
       }
     }

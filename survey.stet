@@ -1,4 +1,4 @@
-// Decides whether nodes fit a chain, when many of them are asked about.
+// Decides whether nodes fit a chain, when many of them are asked about, as in a pick or a :has.
 //
 // matcher.stet's search is quicker for one node, and says what failed, but it shares only some of
 // its work with the next search. A survey records the answer for every candidate that it comes to,
@@ -9,11 +9,17 @@ must only panic explicitly
 import ./node_tests { passes }
 import ./progress { Attempt }
 import ./selector { Tree }
-import ./syntax { Relation, Syntax }
+import ./syntax { Heading, Relation, Syntax }
 import ./tally { Tally }
 
 // A node that a search has come to. `part` is the search's relation, in the chain at `index`.
-pub data Candidate<Node: Owned> { index: Size, part: Size, relation: Relation, node: Node }
+pub data Candidate<Node: Owned> {
+  index: Size,
+  heading: Heading,
+  part: Size,
+  relation: Relation,
+  node: Node,
+}
 
 // `answers` says whether the rest of the chain fits from a candidate, or from any beyond it.
 pub data Survey<Node: Key + Owned> {
@@ -31,6 +37,7 @@ pub fn is_match<T: Tree>(
   tree: T,
   syntax: Syntax,
   index: Size,
+  heading: Heading,
   subject: T.Node,
   edit survey: Survey<T.Node>,
 ) -> Bool {
@@ -44,7 +51,7 @@ pub fn is_match<T: Tree>(
       _ if is_found => {}
       :attempt(now) => if now.part >= syntax.chains[index].parts.size {
         is_found = true
-      } else if take_step(tree, syntax, index, now, edit survey) is some(next) {
+      } else if take_step(tree, syntax, index, heading, now, edit survey) is some(next) {
         tasks.push(next)
       }
       :search(candidate) => if survey.answers.get(candidate) is some(answer) {
@@ -63,6 +70,7 @@ fn take_step<T: Tree>(
   tree: T,
   syntax: Syntax,
   index: Size,
+  heading: Heading,
   now: Attempt<T.Node>,
   edit survey: Survey<T.Node>,
 ) -> Task<T.Node>? {
@@ -71,48 +79,74 @@ fn take_step<T: Tree>(
   Attempt { part, node } = now
   match syntax.chains[index].parts[part].step {
     :test(test) => if not passes(tree, test, node, edit survey.tally) { return none }
-    :none_of(choices) => if matches_any(tree, syntax, choices, node, edit survey) { return none }
+    :none_of(choices) => if matches_any(tree, syntax, choices, :leftward, node, edit survey) {
+      return none
+    }
+    :has(choices) => if not matches_any(tree, syntax, choices, :rightward, node, edit survey) {
+      return none
+    }
     :follow(relation) => {
-      next = try nearest(tree, relation, node)
-      if relation is :parent | :previous_sibling {
+      next = try nearest(tree, heading, relation, node)
+      if not is_search(heading, relation) {
         return :attempt(Attempt { part: part + 1, node: next })
       }
 
-      return :search(Candidate { index, part, relation, node: next })
+      return :search(Candidate { index, heading, part, relation, node: next })
     }
   }
 
   :attempt(Attempt { part: part + 1, node })
 }
 
-fn matches_any<T: Tree>(
+pub fn matches_any<T: Tree>(
   tree: T,
   syntax: Syntax,
   choices: [Size],
+  heading: Heading,
   node: T.Node,
   edit survey: Survey<T.Node>,
 ) -> Bool {
   for choice in choices {
     // allow(deep-input): it only recurses into a nested selector, and the parser limits their depth.
-    if is_match(tree, syntax, choice, node, edit survey) { return true }
+    if is_match(tree, syntax, choice, heading, node, edit survey) { return true }
   }
 
   false
 }
 
-fn nearest<T: Tree>(tree: T, relation: Relation, node: T.Node) -> T.Node? {
-  match relation {
-    :parent | :ancestor => tree.parent(node)
-    :previous_sibling | :earlier_sibling => tree.previous_sibling(node)
+// Whether a relation may lead to more than one node.
+pub table is_search(heading: Heading, relation: Relation) -> Bool {
+  _          | :ancestor or :earlier_sibling => true
+  :rightward | :parent                       => true
+  _          | _                             => false
+}
+
+// Returns the first node that a relation leads to.
+fn nearest<T: Tree>(tree: T, heading: Heading, relation: Relation, node: T.Node) -> T.Node? {
+  match (heading, relation) {
+    (:leftward, :parent | :ancestor) => tree.parent(node)
+    (:leftward, :previous_sibling | :earlier_sibling) => tree.previous_sibling(node)
+    (:rightward, :parent | :ancestor) => tree.first_child(node)
+    (:rightward, :previous_sibling | :earlier_sibling) => tree.next_sibling(node)
   }
 }
 
 // The last task is done first, so this tries the candidate itself, and then those beyond it.
 fn plan_search<T: Tree>(tree: T, candidate: Candidate<T.Node>, edit tasks: List<Task<T.Node>>) {
+  Candidate { heading, part, relation, node, .. } = candidate
   tasks.push(:record(candidate))
-  if nearest(tree, candidate.relation, candidate.node) is some(node) {
-    tasks.push(:search(Candidate { ..candidate, node }))
+
+  // A node's other children are the first one's later siblings.
+  if heading == :rightward
+      and relation is :parent | :ancestor
+      and tree.next_sibling(node) is some(sibling) {
+    tasks.push(:search(Candidate { ..candidate, node: sibling }))
   }
 
-  tasks.push(:attempt(Attempt { part: candidate.part + 1, node: candidate.node }))
+  if relation is :ancestor | :earlier_sibling
+      and nearest(tree, heading, relation, node) is some(farther) {
+    tasks.push(:search(Candidate { ..candidate, node: farther }))
+  }
+
+  tasks.push(:attempt(Attempt { part: part + 1, node }))
 }

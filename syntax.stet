@@ -3,8 +3,8 @@
 import ./comparison { Comparison }
 import ./counting { Among, Counting }
 
-// Parsing and matching take a few stack frames for each :not inside another. This many fit on the
-// smallest stack that the package may run on, which is a browser's.
+// Parsing and matching take a few stack frames for each :not or :has inside another. This many
+// fit on the smallest stack that the package may run on, which is a browser's.
 pub const max_nesting = 32
 
 // Something that's asked of one node.
@@ -21,28 +21,35 @@ pub type Test =
   | position(Counting)
   | only(Among)
 
-// The ways to get from one node to another. They're written as `>`, a space, `+` and `~`.
+// What the node on the left is to the one on the right. They're written `>`, a space, `+` and `~`.
 pub type Relation = parent | ancestor | previous_sibling | earlier_sibling
 
-// What a negation holds, as indexes of Syntax.chains.
+// Which way a chain is followed. Only those in a :has go rightward, to children and later siblings.
+pub type Heading = leftward | rightward
+
+// What a :not or a :has holds, as indexes of Syntax.chains.
 pub type Choices = List<Size> where it.size > 0
 
-pub type Step = test(Test) | none_of(Choices) | follow(Relation)
+pub type Step = test(Test) | none_of(Choices) | has(Choices) | follow(Relation)
 
 // A step, with the text that it was written as and the byte where that starts.
 pub data Part { step: Step, text: Text, offset: Size }
 
 // A selector's parts, in the order that they're tried, which starts at the node that's asked about.
-// So `a.b > c.d` is c, .d, the parent, a and .b.
+// So `a.b > c.d` is c, .d, the parent, a and .b. In a :has, it's a descendant, a, .b, a child, c
+// and .d.
 pub data Chain { parts: List<Part> }
 
-// The selector itself is the last chain, and the others are inside its negations. Each comes before
-// the chain that negates it.
+// The selector itself is the last chain, and the others are inside a :not or a :has. Each comes
+// before the chain that holds it.
 pub data Syntax { chains: List<Chain> }
-  where chains.size > 0 and every index, chain in chains { chain.only_negates_before(index) }
+  where chains.size > 0 and every index, chain in chains { chain.only_holds_before(index) }
 
-pub fn Chain.only_negates_before(self, index: Int) -> Bool {
-  @parts.all(part => part.step is not :none_of(choices) or choices.all(choice => choice < index))
+pub fn Chain.only_holds_before(self, index: Int) -> Bool {
+  @parts.all(part => match part.step {
+    :none_of(choices) | :has(choices) => choices.all(choice => choice < index)
+    :test(_) | :follow(_) => true
+  })
 }
 
 pub fn Syntax.main_index(self) -> Size { @chains.size - 1 }

@@ -1,0 +1,78 @@
+import selector { Mismatch, ParseError, Specificity }
+import ./outline { outline, refusal, two_panels }
+
+fn pick(text: Str) -> List<Int> { outline(two_panels).pick(text) }
+
+test "a selector in a :has may begin with any relation" {
+  expect pick("panel:has(button)") == [1, 7]
+  expect pick("panel:has(> button)") == [7]
+  expect pick(":has(~ status)") == [1, 7]
+  expect pick(":has(> label, + status)") == [2, 7]
+  expect pick(":has(~ * > .primary)") == [1]
+  expect pick(":HAS( >label )") == [2]
+  expect selector.parse("panel:has(+ panel)").pick(outline(two_panels), 1) == [1]
+}
+
+test "the leftmost node is under the node, and is never the node itself" {
+  expect pick(":has(row button)") == [0, 1]
+  expect pick("row:has(panel button)") == []
+  expect pick(":has(row + row)") == [0, 1]
+}
+
+test "a farther candidate is tried when the nearest one fails" {
+  expect pick(":has(row > button:not(.primary))") == [0, 1]
+  expect pick(":has(> panel > button)") == [0]
+  expect outline("a\nb\nc\nb\nd").pick(":has(~ b + d)") == [0, 1, 2]
+}
+
+test "a negation in a :has sees the whole tree" {
+  expect pick(":has(> button:not(#left *))") == [7]
+}
+
+test ":has and :not nest in themselves and in each other" {
+  expect pick("row:not(:has(.primary))") == [5]
+  expect pick(":has(> :has(> .primary))") == [0, 1]
+}
+
+test "a declared state replaces :has" {
+  expect outline("a\n  b :has").pick(":has", states: ["has"]) == [1]
+}
+
+test "a :has counts as its most specific selector" {
+  expect selector.parse("panel:has(> #save, .a.b):empty").specificity
+    == Specificity { ids: 1, classes: 1, names: 1 }
+}
+
+test "a :has is blamed whole, on the node that it was asked of" {
+  expect selector.parse("panel:has(> label) button").mismatch(outline(two_panels), 4)
+    == Mismatch { part: ":has(> label)", offset: 5, node: 1, reason: :failed_test }
+}
+
+test refusal {
+  "a:has(:hovr)"    => "line 1, column 7: unknown pseudo-class :hovr"
+  ":has()"          => "line 1, column 6: expected a selector"
+  ":has(> )"        => "line 1, column 8: expected a selector"
+  ":has(a,)"        => "line 1, column 8: expected a selector"
+  ":has(> > a)"     => "line 1, column 8: expected a selector"
+  ":has(:not(> a))" => "line 1, column 11: expected a selector"
+  ":has"            => "line 1, column 5: expected ("
+  ":has(a"          => "line 1, column 7: expected )"
+}
+
+fn nested_32_deep(inner: Str) -> Text { ":has(:not(".repeat(16) + inner + ")".repeat(32) }
+
+test ":has and :not share one limit on nesting" {
+  expect outline("a\n  a").pick(nested_32_deep("a")) == [0]
+  expect refusal(nested_32_deep(each(":has(a)", ":not(a)")))
+    == "line 1, column 161: :not and :has can't be nested more than 32 deep in all"
+  expect selector.parse(":has(".repeat(each(33, 100_000))) fails ParseError {
+    problem: :nested_too_deeply,
+    offset: 160,
+    ..,
+  }
+}
+
+test "the deepest nesting is matched all the way down" {
+  tree = outline(List.filled_by(34, level => "  ".repeat(level) + "a").join("\n"))
+  expect tree.pick(":has(".repeat(32) + "a" + ")".repeat(32)) == [0, 1]
+}
