@@ -13,6 +13,8 @@ fn try_text(text: Str) {
   }
 
   tree = outline("a .a\n  a a=a\n  é :hover")
+  expect selector.pick(list, tree, 0)
+    == [0, 1, 2].filter(node => list.any(parsed => parsed.matches(tree, node)))
   for parsed in list {
     for node in 0..3 {
       found = parsed.mismatch(tree, node) else continue
@@ -22,7 +24,7 @@ fn try_text(text: Str) {
 }
 
 const punctuation = "*;#; ;\n;>;+;~;,;=;^=;];';\";\\;:;);-;\u{a0}"
-const words = "a;é;.a;[a;:hover;:not(;:nth-child(;n;2;99999999999999999999"
+const words = "a;é;.a;[a;:hover;:not(;:has(;:empty;:nth-child(;n;2;99999999999999999999"
 
 test "pieces of selectors in any order" (seed: Int) {
   pieces = punctuation.split(';').list() + words.split(';').list()
@@ -39,6 +41,7 @@ test "any text" (text: Text) { try_text(text) }
 // A thorough run damages this sample, so it has every part of the syntax.
 const sample =
   `a#b.\e9 [c][d^="e\"" i] > *:not(f ~ g, :hover) + :nth-last-of-type(-2n + 5), [h=0.5]:root`
+    + ":has(> i j, k:empty)"
 
 test "a sample, and each piece of it" {
   expect selector.parse_list(sample, states: ["hover"]).size == 2

@@ -28,6 +28,7 @@ pub type Meaning =
   | nth(Counting)
   | only(Bool)  // Whether it only counts siblings of the same name.
   | negation(List<Complex>)
+  | has(List<Complex>)
 
 // `operator` is empty if the attribute only has to be there.
 pub data Attribute { name: Text, operator: Text, wanted: Text, ignores_case: Bool }
@@ -35,7 +36,7 @@ pub data Counting { step: Int, offset: Int, from_end: Bool, by_name: Bool }
 pub data Simple { meaning: Meaning, text: Text }
 
 // `relation` is what's written before the tests, with its spaces. It's empty for a selector's first
-// compound.
+// compound, unless that's in a :has and begins with a symbol.
 pub data Compound { relation: Text, tests: List<Simple> }
 pub data Complex { compounds: List<Compound> }
 
@@ -128,7 +129,7 @@ fn draw_relation(edit rng: Rng) -> Text {
 
 // Draws any test but a name or a *.
 pub fn draw_simple(edit rng: Rng, nesting: Int) -> Simple {
-  if nesting > 0 and rng.below(2) == 0 { return draw_negation(edit rng, nesting - 1) }
+  if nesting > 0 and rng.below(2) == 0 { return draw_nested(edit rng, nesting - 1) }
 
   word = pick(edit rng, words)
   match rng.below(11) {
@@ -147,11 +148,22 @@ fn built_in(edit rng: Rng, name: Str) -> Text {
   ":{spell_name(edit rng, cased)}"
 }
 
-fn draw_negation(edit rng: Rng, nesting: Int) -> Simple {
+// Draws a :not or a :has.
+fn draw_nested(edit rng: Rng, nesting: Int) -> Simple {
+  is_has = rng.below(2) == 0
   var choices = List<Complex>()
-  for _ in 0..1 + rng.below(3) { choices.push(draw_complex(edit rng, nesting)) }
-  text = "{built_in(edit rng, "not")}({write_list(edit rng, choices).0})"
-  Simple { meaning: :negation(choices), text }
+  for _ in 0..1 + rng.below(3) {
+    var choice = draw_complex(edit rng, nesting)
+    if is_has {
+      choice.compounds[0].relation = draw_relation(edit rng).trim_start()
+    }
+
+    choices.push(choice)
+  }
+
+  name = built_in(edit rng, if is_has { "has" } else { "not" })
+  text = "{name}({write_list(edit rng, choices).0})"
+  Simple { meaning: if is_has { :has(choices) } else { :negation(choices) }, text }
 }
 
 fn draw_attribute(edit rng: Rng, name: Str) -> Simple {

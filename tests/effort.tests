@@ -8,14 +8,19 @@ import ./spelling { pick }
 
 port Meter {
   add_link()
+  add_child_link()
 }
 
-type Budget { links_left: Int }
+type Budget { links_left: Int, allows_children: Bool = true }
 
 Budget is Meter {
   fn add_link(edit self) {
     if @links_left == 0 { panic("the match followed too many links") }
     @links_left -= 1
+  }
+
+  fn add_child_link(edit self) {
+    if not @allows_children { panic("the match asked for a child") }
   }
 }
 
@@ -32,8 +37,12 @@ Metered is Tree {
   fn parent(self, node: Int) -> Int? { metered(@tree.parent(node)) }
   fn previous_sibling(self, node: Int) -> Int? { metered(@tree.previous_sibling(node)) }
   fn next_sibling(self, node: Int) -> Int? { metered(@tree.next_sibling(node)) }
-  fn first_child(self, node: Int) -> Int? { metered(@tree.first_child(node)) }
   fn place(self, node: Int) -> Place? { @tree.place(node) }
+
+  fn first_child(self, node: Int) -> Int? {
+    Meter.add_child_link()
+    metered(@tree.first_child(node))
+  }
 }
 
 fn metered(link: Int?) -> Int? {
@@ -101,6 +110,21 @@ test "picking doesn't search a long list again from under each of its rows" {
   }
 }
 
+test "a :has doesn't search again for each node that asks" {
+  text = each(
+    ":has(.absent) > row",
+    ":has(> .absent) label",
+    ":has(~ .absent)",
+    ":has(~ * ~ * > .absent)",
+    ":has(+ * :not(:not(.absent ~ * *)))",
+  )
+
+  with Meter = Budget { links_left: 30 * size } {
+    expect selector.parse(text).pick(labeled_rows(), 0) == []
+    expect not selector.parse(":has({text})").matches(labeled_rows(), 0)
+  }
+}
+
 test "picking the first node stops the walk" {
   with Meter = Budget { links_left: 6 } {
     expect selector.parse("label").pick_first(labeled_rows(), 0) == 2
@@ -141,11 +165,11 @@ fn draw_bushy_tree(edit rng: Rng) -> Outline {
   nested(rows)
 }
 
-// Counts relations and tests, with those inside negations.
+// Counts relations and tests, with those inside :not and :has.
 fn count_parts(complex: Complex) -> Int {
   complex.compounds.sum(
     compound => 1 + compound.tests.sum(simple => match simple.meaning {
-      :negation(choices) => 1 + choices.sum(count_parts)
+      :negation(choices) | :has(choices) => 1 + choices.sum(count_parts)
       else => 1
     })
   )
@@ -174,6 +198,41 @@ test "any pick follows each link only a few times for each part" (seed: Int) {
     complex = draw_complex(edit rng, nesting: rng.below(2))
     with Meter = Budget { links_left: (12 + 3 * count_parts(complex)) * nodes } {
       _ = selector.parse(write(complex.compounds), words).pick(tree, 0)
+    }
+  }
+}
+
+test "any :has follows each link only a few times for each part" (seed: Int) {
+  var rng = random.new(seed)
+  tree = Metered { tree: draw_bushy_tree(edit rng) }
+  nodes = tree.tree.items.size
+  for _ in 0..5 {
+    complex = draw_complex(edit rng, nesting: rng.below(2))
+    with Meter = Budget { links_left: (12 + 3 * count_parts(complex)) * nodes } {
+      expect not selector.parse(":has({write(complex.compounds)}.absent)", words).matches(tree, 0)
+    }
+  }
+}
+
+fn looks_down(complex: Complex) -> Bool {
+  complex.compounds.any(compound => compound.tests.any(simple => match simple.meaning {
+    :has(_) | :empty => true
+    :negation(choices) => choices.any(looks_down)
+    else => false
+  }))
+}
+
+test "a match only asks for children if its selector has :has or :empty" (seed: Int) {
+  var rng = random.new(seed)
+  rows = draw_rows(edit rng)
+  tree = Metered { tree: nested(rows.map(row => (row.level, Item { name: row.name }))) }
+  for _ in 0..30 {
+    complex = draw_complex(edit rng, nesting: rng.below(3))
+    parsed = selector.parse(write(complex.compounds), words)
+    with Meter = Budget { links_left: Int.max_value(), allows_children: looks_down(complex) } {
+      for node in 0..rows.size {
+        expect parsed.matches(tree, node) == (parsed.mismatch(tree, node) is none)
+      }
     }
   }
 }

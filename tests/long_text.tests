@@ -10,6 +10,8 @@ test "a long run of any piece is parsed and matched" {
     "a" + ".b".repeat(times),
     "a" + ":nth-child(n)".repeat(times),
     "a" + ":not(c)".repeat(times),
+    "a" + ":not(:has(c))".repeat(times),
+    "a:not(:has(c" + ", > c d".repeat(times) + "))",
     "a:not(c" + ", c d".repeat(times) + ")",
     "a:not(" + `\41 `.repeat(times) + ")",
     "a:not([x=" + "b.".repeat(times) + "])",

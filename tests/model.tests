@@ -84,6 +84,17 @@ fn passes(rows: [Row], node: Int, meaning: Meaning) -> Bool {
         and (not by_name or rows[other].name == row.name)
     }
     :negation(choices) => not choices.any(choice => fits(rows, node, choice.compounds))
+    :has(choices) => choices.any(choice => fits_after(rows, node, choice.compounds))
+  }
+}
+
+// Whether the compounds fit, with this node on the left of the first one's relation.
+fn fits_after(rows: [Row], left: Int, compounds: [Compound]) -> Bool {
+  first = compounds.first() else return true
+  any node in left + 1..rows.size {
+    is_related(rows, left, first.relation, node)
+      and first.tests.all(simple => passes(rows, node, simple.meaning))
+      and fits_after(rows, node, compounds[1..])
   }
 }
 
@@ -152,7 +163,7 @@ fn specificity(complex: Complex) -> (Int, Int, Int) {
       :anything => (0, 0, 0)
       :id(_) => (1, 0, 0)
       :name(_) => (0, 0, 1)
-      :negation(choices) => choices.map(specificity).sorted()[choices.size - 1]
+      :negation(choices) | :has(choices) => choices.map(specificity).sorted()[choices.size - 1]
       else => (0, 1, 0)
     }
 
@@ -212,8 +223,8 @@ test "each test agrees with the model by itself" (seed: Int) {
   var rng = random.new(seed)
   rows = draw_rows(edit rng)
   tree = draw_tree(edit rng, rows)
-  for _ in 0..30 {
-    simple = draw_simple(edit rng, nesting: 0)
+  for _ in 0..60 {
+    simple = draw_simple(edit rng, nesting: rng.below(3))
     complex = Complex { compounds: [Compound { relation: "", tests: [simple] }] }
     expect_agreement(selector.parse(simple.text, words), complex, tree, rows)
   }

@@ -76,4 +76,6 @@ test "a search that fails doesn't try every combination" {
 test "a long selector needs no stack" {
   deep = nested(List.filled_by(50_000, level => (level, Item { name: "a" })))
   expect selector.parse("a" + " > a".repeat(49_999)).matches(deep, 49_999)
+  expect selector.parse(":has(" + "> a".repeat(49_999) + ")").matches(deep, 0)
+  expect selector.parse(":has(" + " a".repeat(49_999) + ")").matches(deep, 0)
 }
