@@ -34,9 +34,12 @@ pub fn Counting.selects<T: Tree>(self, tree: T, node: T.Node, edit tally: Tally<
 
   if try_selects(tree, self, node, edit tally) is some(is_selected) { return is_selected }
 
-  var passed: Size = 0, others: Size = 0, current = node, is_exact = true
+  name = if @among == :same_name { some(tree.name(node)) } else { none }
+  var passed: Size = 0, others: Size = 0, current = node
   spec var links_left = too_far
-  while neighbor(tree, current, @from) is some(sibling) {
+
+  // Stopping at the formula's end is what keeps :first-child from walking a long list.
+  while not @formula.ends_before(passed + 1) and neighbor(tree, current, @from) is some(sibling) {
     // Each pass uses up a link, so the loop ends.
     invariant if is_sound {
       links_left > 0 and reaches_end(tree, @from, current, links_left)
@@ -50,24 +53,11 @@ pub fn Counting.selects<T: Tree>(self, tree: T, node: T.Node, edit tally: Tally<
     proof peers_are_never_negative(tree, @from, @among, node, current, links_left)
     spec links_left -= 1
 
-    // This is what keeps :first-child from walking a long list.
-    if @formula.ends_before(passed + 1) {
-      is_exact = false
-      break
-    }
-
-    if @is_peer(tree, node, sibling) {
-      passed += 1
-    } else {
-      others += 1
-      if others == long_walk and tally.recall(self, node) is some(known) {
-        return known.is_selected(self)
-      }
-    }
-
+    if name is not some(own) or tree.name(sibling) == own { passed += 1 } else { others += 1 }
     current = sibling
   }
 
+  is_exact = not @formula.ends_before(passed + 1)
   if others >= long_walk {
     tally.record(self, node, Count { position: passed + 1, is_exact })
   }

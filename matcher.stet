@@ -2,6 +2,7 @@
 
 must only panic explicitly
 
+import hint
 import ./proofs/ending { is_on_time, most_passes, reach, stays_on_time }
 import ./proofs/links { is_in_tree, links_stay_in_tree }
 import ./meaning { fails_on, fits, is_verdict }
@@ -11,13 +12,15 @@ import ./proofs/search { decides, fits_from, is_first, is_inside, is_on_track, s
 import ./selector { Tree }
 import ./survey { Survey, matches_any }
 import ./syntax { Syntax }
-import ./tally { has_right_counts }
+import ./tally { Tally, has_right_counts }
 
 // What one match has worked out so far. Without it, each candidate of a search would repeat the
 // counts and the searches in its negations, and each level of nesting would multiply the time.
 type Memory<Node: Key + Owned> {
-  // This has the counts, and what each :has has found.
-  survey: Survey<Node> = Survey {},
+  tally: Tally<Node> = Tally(),
+
+  // What each :has has found. Most selectors have none, so it's only made when it's needed.
+  survey: Survey<Node>? = none,
 
   // The chains that have been searched. Most are searched just once, so that time isn't recorded.
   searched: Set<Size> = Set(),
@@ -27,7 +30,7 @@ type Memory<Node: Key + Owned> {
 }
 
 spec fn are_right<T: Tree>(tree: T, syntax: Syntax, memory: Memory<T.Node>) -> Bool {
-  has_right_counts(tree, memory.survey.tally)
+  has_right_counts(tree, memory.tally)
     and every key, answer in memory.answers { answer == fits_from(tree, syntax, key.0, key.1) }
 }
 
@@ -173,7 +176,7 @@ fn take_step<T: Tree>(
 
   node = now.node
   match syntax.chains[index].parts[now.part].step {
-    :test(test) => if passes(tree, test, node, edit memory.survey.tally) { node } else { none }
+    :test(test) => if passes(tree, test, node, edit memory.tally) { node } else { none }
     :none_of(choices) => {
       for done, choice in choices {
         invariant if is_sound { are_right(tree, syntax, memory) }
@@ -188,7 +191,7 @@ fn take_step<T: Tree>(
 
       node
     }
-    :has(choices) => if matches_any(tree, syntax, choices, :rightward, node, edit memory.survey) {
+    :has(choices) => if has_any(tree, syntax, choices, node, edit memory.survey) {
       node
     } else {
       none
@@ -196,4 +199,20 @@ fn take_step<T: Tree>(
     :follow(:parent | :ancestor) => tree.parent(node)
     :follow(:previous_sibling | :earlier_sibling) => tree.previous_sibling(node)
   }
+}
+
+fn has_any<T: Tree>(
+  tree: T,
+  syntax: Syntax,
+  choices: [Size],
+  node: T.Node,
+  edit kept: Survey<T.Node>?,
+) -> Bool {
+  // Inlining this would slow the selectors that have no :has.
+  hint.no_inline()
+
+  var survey = kept.take() else Survey<T.Node> {}
+  is_match = matches_any(tree, syntax, choices, :rightward, node, edit survey)
+  kept = survey
+  is_match
 }

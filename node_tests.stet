@@ -9,7 +9,13 @@ import ./selector { Tree }
 import ./syntax { Test }
 import ./tally { Tally, has_right_counts }
 
-pub fn passes<T: Tree>(tree: T, test: Test, node: T.Node, edit tally: Tally<T.Node>) -> Bool {
+// A call for each test would slow a small match by a tenth.
+pub inline fn passes<T: Tree>(
+  tree: T,
+  test: Test,
+  node: T.Node,
+  edit tally: Tally<T.Node>,
+) -> Bool {
   claim if is_countable(tree, node) and has_right_counts(tree, old tally) {
     result == satisfies(tree, test, node) and has_right_counts(tree, tally)
   }

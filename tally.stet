@@ -75,7 +75,11 @@ pub fn try_selects<T: Tree>(
       == counting.formula.describes(position_of(tree, counting.from, counting.among, node))
   }
 
-  if counting.formula.ends_before(short_count) { return none }
+  if counting.formula.ends_before(short_count) {
+    if counting.among == :all_siblings or tally.counts.is_empty() { return none }
+    return (try tally.recall(counting, node)).is_selected(counting)
+  }
+
   if tally.skips_left > 0 {
     tally.skips_left -= 1
     return none
