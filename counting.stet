@@ -35,34 +35,33 @@ pub fn Counting.selects<T: Tree>(self, tree: T, node: T.Node, edit tally: Tally<
   if try_selects(tree, self, node, edit tally) is some(is_selected) { return is_selected }
 
   name = if @among == :same_name { some(tree.name(node)) } else { none }
-  var passed: Size = 0, others: Size = 0, current = node
+  var position: Size = 1, others: Size = 0, current = node
   spec var links_left = too_far
 
   // Stopping at the formula's end is what keeps :first-child from walking a long list.
-  while not @formula.ends_before(passed + 1) and neighbor(tree, current, @from) is some(sibling) {
+  while not @formula.ends_before(position) and neighbor(tree, current, @from) is some(sibling) {
     // Each pass uses up a link, so the loop ends.
     invariant if is_sound {
       links_left > 0 and reaches_end(tree, @from, current, links_left)
     }
 
     invariant if is_sound {
-      1 + passed + peers_beyond(tree, @from, @among, node, current, links_left)
+      position + peers_beyond(tree, @from, @among, node, current, links_left)
         == position_of(tree, @from, @among, node)
     }
 
     proof peers_are_never_negative(tree, @from, @among, node, current, links_left)
     spec links_left -= 1
 
-    if name is not some(own) or tree.name(sibling) == own { passed += 1 } else { others += 1 }
+    if name is not some(own) or tree.name(sibling) == own { position += 1 } else { others += 1 }
     current = sibling
   }
 
-  is_exact = not @formula.ends_before(passed + 1)
-  if others >= long_walk {
-    tally.record(self, node, Count { position: passed + 1, is_exact })
-  }
+  proof peers_are_never_negative(tree, @from, @among, node, current, links_left)
+  is_exact = not @formula.ends_before(position)
+  if others >= long_walk { tally.record(self, node, Count { position, is_exact }) }
 
-  is_exact and @formula.selects(passed + 1)
+  is_exact and @formula.selects(position)
 }
 
 // Whether a sibling counts toward the node's position.

@@ -5,10 +5,11 @@ must only panic explicitly
 import hint
 import ./proofs/ending { is_on_time, most_passes, reach, stays_on_time }
 import ./proofs/links { is_in_tree, links_stay_in_tree }
-import ./meaning { fails_on, fits, is_verdict }
+import ./meaning { fails_on, fits, fits_rightward, is_verdict }
 import ./node_tests { passes }
 import ./progress { Attempt, Progress }
 import ./proofs/search { decides, fits_from, is_first, is_inside, is_on_track, stepping }
+import ./proofs/tasks { is_right }
 import ./selector { Tree }
 import ./survey { Survey, matches_any }
 import ./syntax { Syntax }
@@ -31,7 +32,12 @@ type Memory<Node: Key + Owned> {
 
 spec fn are_right<T: Tree>(tree: T, syntax: Syntax, memory: Memory<T.Node>) -> Bool {
   has_right_counts(tree, memory.tally)
+    and is_kept_right(tree, syntax, memory.survey)
     and every key, answer in memory.answers { answer == fits_from(tree, syntax, key.0, key.1) }
+}
+
+spec fn is_kept_right<T: Tree>(tree: T, syntax: Syntax, kept: Survey<T.Node>?) -> Bool {
+  kept is not some(survey) or is_right(tree, syntax, survey)
 }
 
 // Returns none if the node matches. Otherwise it returns where the attempt that got farthest
@@ -175,6 +181,7 @@ fn take_step<T: Tree>(
   }
 
   node = now.node
+  proof if is_sound { links_stay_in_tree(tree, node) }
   match syntax.chains[index].parts[now.part].step {
     :test(test) => if passes(tree, test, node, edit memory.tally) { node } else { none }
     :none_of(choices) => {
@@ -191,7 +198,7 @@ fn take_step<T: Tree>(
 
       node
     }
-    :has(choices) => if has_any(tree, syntax, choices, node, edit memory.survey) {
+    :has(choices) => if has_any(tree, syntax, index, choices, node, edit memory.survey) {
       node
     } else {
       none
@@ -204,15 +211,22 @@ fn take_step<T: Tree>(
 fn has_any<T: Tree>(
   tree: T,
   syntax: Syntax,
+  index: Size,
   choices: [Size],
   node: T.Node,
   edit kept: Survey<T.Node>?,
 ) -> Bool {
+  require index < syntax.chains.size, choices.all(choice => choice < index)
+  claim if is_in_tree(tree, node) and is_kept_right(tree, syntax, old kept) {
+    is_kept_right(tree, syntax, kept)
+      and result == any choice in choices { fits_rightward(tree, syntax, choice, 0, node) }
+  }
+
   // Inlining this would slow the selectors that have no :has.
   hint.no_inline()
 
   var survey = kept.take() else Survey<T.Node> {}
-  is_match = matches_any(tree, syntax, choices, :rightward, node, edit survey)
+  is_match = matches_any(tree, syntax, index, choices, :rightward, node, edit survey)
   kept = survey
   is_match
 }

@@ -3,7 +3,9 @@
 
 import ./counting { End }
 import ./position { reaches_end }
-import ./proofs/links { is_in_tree, reaches_first, reaches_top, too_far }
+import ./proofs/links {
+  Route, is_in_tree, is_sound_along, reaches_bottom, reaches_first, reaches_top, too_far,
+}
 import ./selector { Selector, Tree }
 
 pub data Widget {
@@ -35,7 +37,12 @@ Window is Tree {
 pub spec fn Window.is_in_order(self) -> Bool {
   every node, widget in @widgets {
     (widget.parent is not some(parent) or 0 <= parent < node)
-      and (widget.next is not some(next) or node < next < @widgets.size)
+      and (widget.next is not some(next)
+        or (node < next < @widgets.size and @widgets[next].previous == node))
+      and (widget.child is not some(child)
+        or (node < child < @widgets.size
+          and @widgets[child].parent == node
+          and @widgets[child].previous is none))
       and (widget.previous is not some(previous)
         or (0 <= previous < node and @widgets[previous].parent == widget.parent))
   }
@@ -45,7 +52,9 @@ pub proof fn every_widget_is_in_tree(window: Window, node: Int) {
   require window.is_in_order(), 0 <= node < window.widgets.size
   claim is_in_tree(window, node)
 
-  parents_end(window, node, too_far)
+  prove every route: Route { is_sound_along(window, node, route) } by {
+    routes_are_sound(window, node, route)
+  }
 }
 
 // Calling them in a claim also has the package's own claims proved for this type of tree.
@@ -55,6 +64,30 @@ pub proof fn matches_exactly_what_fits(parsed: Selector, window: Window, node: I
   claim if parsed.mismatch(window, node) returns why { (why is none) == parsed.fits(window, node) }
 
   every_widget_is_in_tree(window, node)
+}
+
+proof fn routes_are_sound(window: Window, start: Int?, route: Route) {
+  require window.is_in_order(), start is not some(first) or 0 <= first < window.widgets.size
+  claim is_sound_along(window, start, route)
+
+  if start is some(node) {
+    parents_end(window, node, too_far)
+    children_end(window, node, too_far)
+    widget = window.widgets[node]
+    if route is :up(rest) { routes_are_sound(window, widget.parent, rest) }
+    if route is :back(rest) { routes_are_sound(window, widget.previous, rest) }
+    if route is :down(rest) { routes_are_sound(window, widget.child, rest) }
+    if route is :forward(rest) { routes_are_sound(window, widget.next, rest) }
+  }
+}
+
+proof fn children_end(window: Window, node: Int, limit: Int) {
+  require window.is_in_order(), 0 <= node < window.widgets.size, window.widgets.size - node <= limit
+  decreases limit
+  claim reaches_bottom(window, node, limit)
+
+  if window.widgets[node].child is some(child) { children_end(window, child, limit - 1) }
+  if window.widgets[node].next is some(next) { children_end(window, next, limit - 1) }
 }
 
 proof fn parents_end(window: Window, node: Int, limit: Int) {

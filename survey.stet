@@ -7,6 +7,11 @@
 must only panic explicitly
 
 import ./node_tests { passes }
+import ./proofs/links { is_in_tree, links_stay_in_tree }
+import ./proofs/tasks {
+  all_passes, attempting, belongs, come_to, finds, is_right, link_leads_on, most_passes, rest_fits,
+  planned, planning,
+}
 import ./progress { Attempt }
 import ./selector { Tree }
 import ./syntax { Heading, Relation, Syntax }
@@ -19,7 +24,7 @@ pub data Candidate<Node: Owned> {
   part: Size,
   relation: Relation,
   node: Node,
-}
+} where part < Size.largest()
 
 // `answers` says whether the rest of the chain fits from a candidate, or from any beyond it.
 pub data Survey<Node: Key + Owned> {
@@ -42,10 +47,25 @@ pub fn is_match<T: Tree>(
   edit survey: Survey<T.Node>,
 ) -> Bool {
   require index < syntax.chains.size
+  decreases (index, 2)
+  spec is_sound = is_in_tree(tree, subject) and is_right(tree, syntax, old survey)
+  spec fits = rest_fits(tree, syntax, index, heading, 0, subject)
+  claim if is_sound { result == fits and is_right(tree, syntax, survey) }
 
   var tasks: List<Task<T.Node>> = [:attempt(Attempt { part: 0, node: subject })]
   var is_found = false
+  spec parts = syntax.chains[index].parts.size
+  spec var passes_left = most_passes(tree, heading, parts, tasks[0])
   while tasks.pop() is some(task) {
+    invariant if is_sound {
+      come_to(tree, syntax, index, heading, tasks, is_found, fits)
+        and is_right(tree, syntax, survey)
+    }
+
+    // Each pass uses one up, so the loop ends.
+    invariant if is_sound { 0 <= all_passes(tree, heading, parts, tasks) <= passes_left }
+
+    spec passes_left -= 1
     match task {
       :record(candidate) => survey.answers[candidate] = is_found
       _ if is_found => {}
@@ -57,6 +77,8 @@ pub fn is_match<T: Tree>(
       :search(candidate) => if survey.answers.get(candidate) is some(answer) {
         is_found = answer
       } else {
+        proof if is_sound { planning(tree, syntax, tasks, candidate, fits) }
+
         plan_search(tree, candidate, edit tasks)
       }
     }
@@ -75,14 +97,51 @@ fn take_step<T: Tree>(
   edit survey: Survey<T.Node>,
 ) -> Task<T.Node>? {
   require index < syntax.chains.size, now.part < syntax.chains[index].parts.size
+  decreases (index, 1)
+  spec is_sound = is_in_tree(tree, now.node) and is_right(tree, syntax, old survey)
+  spec parts = syntax.chains[index].parts.size
+  claim if is_sound { is_right(tree, syntax, survey) }
+  claim if is_sound {
+    rest_fits(tree, syntax, index, heading, now.part, now.node)
+      == (result is some(next) and finds(tree, syntax, index, heading, next))
+  }
+
+  claim if is_sound and result is some(next) {
+    next is not :record(_)
+      and belongs(tree, syntax, index, heading, next)
+      and most_passes(tree, heading, parts, next) < most_passes(tree, heading, parts, :attempt(now))
+  }
 
   Attempt { part, node } = now
+  proof if is_sound {
+    links_stay_in_tree(tree, node)
+    attempting(tree, syntax, index, heading, part, node)
+    link_leads_on(tree, heading, :parent, node, parts - part)
+    link_leads_on(tree, heading, :previous_sibling, node, parts - part)
+  }
+
   match syntax.chains[index].parts[part].step {
     :test(test) => if not passes(tree, test, node, edit survey.tally) { return none }
-    :none_of(choices) => if matches_any(tree, syntax, choices, :leftward, node, edit survey) {
+    :none_of(choices) => if matches_any(
+      tree,
+      syntax,
+      index,
+      choices,
+      :leftward,
+      node,
+      edit survey,
+    ) {
       return none
     }
-    :has(choices) => if not matches_any(tree, syntax, choices, :rightward, node, edit survey) {
+    :has(choices) => if not matches_any(
+      tree,
+      syntax,
+      index,
+      choices,
+      :rightward,
+      node,
+      edit survey,
+    ) {
       return none
     }
     :follow(relation) => {
@@ -98,15 +157,30 @@ fn take_step<T: Tree>(
   :attempt(Attempt { part: part + 1, node })
 }
 
+// `choices` are held by the chain at `index`.
 pub fn matches_any<T: Tree>(
   tree: T,
   syntax: Syntax,
+  index: Size,
   choices: [Size],
   heading: Heading,
   node: T.Node,
   edit survey: Survey<T.Node>,
 ) -> Bool {
-  for choice in choices {
+  require index < syntax.chains.size, choices.all(choice => choice < index)
+  decreases (index, 0)
+  spec is_sound = is_in_tree(tree, node) and is_right(tree, syntax, old survey)
+  claim if is_sound { is_right(tree, syntax, survey) }
+  claim if is_sound {
+    result == any choice in choices { rest_fits(tree, syntax, choice, heading, 0, node) }
+  }
+
+  for done, choice in choices {
+    invariant if is_sound { is_right(tree, syntax, survey) }
+    invariant if is_sound {
+      every tried in choices[..done] { not rest_fits(tree, syntax, tried, heading, 0, node) }
+    }
+
     // allow(deep-input): it only recurses into a nested selector, and the parser limits their depth.
     if is_match(tree, syntax, choice, heading, node, edit survey) { return true }
   }
@@ -133,6 +207,8 @@ fn nearest<T: Tree>(tree: T, heading: Heading, relation: Relation, node: T.Node)
 
 // The last task is done first, so this tries the candidate itself, and then those beyond it.
 fn plan_search<T: Tree>(tree: T, candidate: Candidate<T.Node>, edit tasks: List<Task<T.Node>>) {
+  claim identical(tasks[..], planned(tree, old tasks, candidate))
+
   Candidate { heading, part, relation, node, .. } = candidate
   tasks.push(:record(candidate))
 

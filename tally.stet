@@ -43,6 +43,8 @@ fn Count.settles(self, counting: Counting) -> Bool {
 }
 
 pub fn Count.is_selected(self, counting: Counting) -> Bool {
+  require @position > 0
+
   @is_exact and counting.formula.selects(@position)
 }
 

@@ -1,5 +1,5 @@
 import system { FakeEnv, FakeLog, FakeStdout }
-import ../proofs/links { is_in_tree }
+import ../proofs/links { is_in_tree, is_well_linked }
 
 test "with no arguments, only the first button of the panel matches" {
   var stdout = FakeStdout.new()
@@ -37,7 +37,7 @@ fn Widget.has(self, path: [Int]) -> Bool {
 }
 
 fn is_covered(window: Widget, path: Path) -> Bool {
-  tested claim if result { is_in_tree(window, path) }
+  tested claim if result { is_well_linked(window, path) and is_in_tree(window, path) }
 
   window.has(path)
 }

@@ -3,7 +3,7 @@
 // `claim terminates` can't say this. It takes no condition, and a search needn't end if the tree's
 // links lead in a circle. So the search counts its passes, and has the limit as an invariant.
 
-import ./links { is_in_tree, reaches_first, reaches_top, too_far }
+import ./links { is_in_tree, links_stay_in_tree, reaches_first, reaches_top, too_far }
 import ./search { is_first }
 import ../progress { Progress }
 import ../reading { parent_of, previous_of }
@@ -53,11 +53,12 @@ proof fn earlier_is_complete<T: Tree>(tree: T, node: T.Node, limit: Int) {
   if previous_of(tree, node) is some(sibling) { earlier_is_complete(tree, sibling, limit - 1) }
 }
 
-proof fn links_lessen_reach<T: Tree>(tree: T, node: T.Node) {
+pub proof fn links_lessen_reach<T: Tree>(tree: T, node: T.Node) {
   require is_in_tree(tree, node)
   claim if parent_of(tree, node) is some(parent) { reach(tree, parent) < reach(tree, node) }
   claim if previous_of(tree, node) is some(sibling) { reach(tree, sibling) < reach(tree, node) }
 
+  links_stay_in_tree(tree, node)
   if parent_of(tree, node) is some(parent) { upward_is_complete(tree, parent, too_far - 1) }
 
   if previous_of(tree, node) is some(sibling) { earlier_is_complete(tree, sibling, too_far - 1) }

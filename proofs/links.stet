@@ -2,7 +2,7 @@
 // Nothing here is compiled.
 
 import ../position { is_countable }
-import ../reading { parent_of, previous_of }
+import ../reading { first_child_of, next_of, parent_of, previous_of }
 import ../selector { Tree }
 
 pub type Direction = up | back
@@ -44,12 +44,41 @@ pub spec fn leads_to<T: Tree>(tree: T, direction: Direction, start: T.Node, end:
   any distance: Distance { is_at(tree, direction, start, distance, end) }
 }
 
-// This is all that the proofs ask of a tree: that from this node, links end, siblings have the same
-// parent, and places are right. It only reads the nodes that links lead to, so the tree's functions
+// This is all that the proofs ask of a tree: that from this node, links end and agree with each
+// other, and places are right. It only reads the nodes that links lead to, so the tree's functions
 // may do anything with other values, such as an index that's out of range.
 pub spec fn is_in_tree<T: Tree>(tree: T, node: T.Node) -> Bool {
   opaque
+  every route: Route { is_sound_along(tree, node, route) }
+}
+
+// Any number of links, of any kinds.
+pub type Route = here | up(Route) | back(Route) | down(Route) | forward(Route)
+
+pub spec fn is_sound_along<T: Tree>(tree: T, start: T.Node?, route: Route) -> Bool {
+  node = start else return true
+  match route {
+    :here => is_well_linked(tree, node)
+    :up(rest) => is_sound_along(tree, parent_of(tree, node), rest)
+    :back(rest) => is_sound_along(tree, previous_of(tree, node), rest)
+    :down(rest) => is_sound_along(tree, first_child_of(tree, node), rest)
+    :forward(rest) => is_sound_along(tree, next_of(tree, node), rest)
+  }
+}
+
+pub spec fn is_well_linked<T: Tree>(tree: T, node: T.Node) -> Bool {
   reaches_top(tree, node, too_far)
+    and reaches_bottom(tree, node, too_far)
+    and (first_child_of(tree, node) is not some(child)
+      or (parent_of(tree, child) == some(node) and previous_of(tree, child) is none))
+    and (next_of(tree, node) is not some(sibling) or previous_of(tree, sibling) == some(node))
+}
+
+pub spec fn reaches_bottom<T: Tree>(tree: T, first: T.Node?, limit: Int) -> Bool {
+  node = first else return true
+  limit > 0
+    and reaches_bottom(tree, first_child_of(tree, node), limit - 1)
+    and reaches_bottom(tree, next_of(tree, node), limit - 1)
 }
 
 pub spec fn reaches_top<T: Tree>(tree: T, node: T.Node, limit: Int) -> Bool {
@@ -84,14 +113,30 @@ proof fn first_is_reached<T: Tree>(tree: T, node: T.Node, limit: Int) {
 
 pub proof fn links_stay_in_tree<T: Tree>(tree: T, node: T.Node) {
   require is_in_tree(tree, node)
-  claim is_countable(tree, node)
+  claim is_countable(tree, node) and is_well_linked(tree, node)
+  claim if first_child_of(tree, node) is some(child) { is_in_tree(tree, child) }
+  claim if next_of(tree, node) is some(sibling) { is_in_tree(tree, sibling) }
   claim if parent_of(tree, node) is some(parent) { is_in_tree(tree, parent) }
   claim if previous_of(tree, node) is some(sibling) {
     is_in_tree(tree, sibling) and parent_of(tree, sibling) == parent_of(tree, node)
   }
 
-  if parent_of(tree, node) is some(parent) { top_is_reached(tree, parent, too_far - 1) }
-  if previous_of(tree, node) is some(sibling) { first_is_reached(tree, sibling, too_far - 1) }
+  prove is_sound_along(tree, node, :here)
+  prove every route: Route { is_sound_along(tree, parent_of(tree, node), route) } by {
+    prove is_sound_along(tree, node, :up(route))
+  }
+
+  prove every route: Route { is_sound_along(tree, previous_of(tree, node), route) } by {
+    prove is_sound_along(tree, node, :back(route))
+  }
+
+  prove every route: Route { is_sound_along(tree, first_child_of(tree, node), route) } by {
+    prove is_sound_along(tree, node, :down(route))
+  }
+
+  prove every route: Route { is_sound_along(tree, next_of(tree, node), route) } by {
+    prove is_sound_along(tree, node, :forward(route))
+  }
 }
 
 pub proof fn first_link<T: Tree>(tree: T, direction: Direction, start: T.Node, end: T.Node) {
@@ -181,6 +226,7 @@ pub proof fn is_in_reach<T: Tree>(tree: T, direction: Direction, start: T.Node, 
   require is_in_tree(tree, start), leads_to(tree, direction, start, end)
   claim any links in 0..too_far { walk(tree, direction, start, links) == some(end) }
 
+  links_stay_in_tree(tree, start)
   top_is_reached(tree, start, too_far)
   first_is_reached(tree, start, too_far)
   prove every distance: Distance {

@@ -280,6 +280,37 @@ proof fn earlier_goes_on<T: Tree>(
   }
 }
 
+// A search that's resumed from `next` brings us to a higher node, or to an earlier one.
+proof fn resuming<T: Tree>(tree: T, goal: Goal, part: Int, step: Step, node: T.Node, next: T.Node) {
+  require is_in_tree(tree, node), is_step(goal, part, step)
+  require is_first(tree, goal.syntax, goal.index, step, node, next)
+  claim if step is :follow(:ancestor) and succeeds_from(tree, goal, part, next) {
+    succeeds_higher(tree, goal, part + 1, next)
+  }
+
+  claim if step is :follow(:earlier_sibling) and succeeds_from(tree, goal, part, next) {
+    succeeds_earlier(tree, goal, part + 1, next)
+  }
+
+  claim if step is :follow(:earlier_sibling) and succeeds_higher(tree, goal, part, node) {
+    succeeds_higher(tree, goal, part, next)
+  }
+
+  links_stay_in_tree(tree, node)
+  expand(tree, goal, part, step, next)
+  prove every other: T.Node {
+    if leads_to(tree, :up, next, other) { is_by_ancestor(tree, next, other, other) }
+  }
+
+  prove every other: T.Node {
+    if step is :follow(:earlier_sibling) and is_higher(tree, node, other) {
+      is_higher(tree, next, other)
+    }
+  } by {
+    stays_higher(tree, node, other, next, other)
+  }
+}
+
 proof fn advancing<T: Tree>(
   tree: T,
   goal: Goal,
@@ -308,6 +339,8 @@ proof fn advancing<T: Tree>(
     if succeeds_earlier(tree, goal, part, node) {
       earlier_goes_on(tree, goal, part, step, node, next)
     }
+
+    resuming(tree, goal, part, step, node, next)
   }
 }
 
@@ -388,6 +421,34 @@ pub spec fn fits_from<T: Tree>(
   goal = Goal { syntax, index, end: chain.parts.size }
   succeeds_from(tree, goal, candidate.part + 1, candidate.node)
     or succeeds_from(tree, goal, candidate.part, candidate.node)
+}
+
+// A step of a whole chain succeeds by its first node, or for a search, from that candidate.
+pub proof fn first_step<T: Tree>(
+  tree: T,
+  syntax: Syntax,
+  index: Size,
+  part: Size,
+  node: T.Node,
+  first: T.Node?,
+) {
+  require is_in_tree(tree, node), index < syntax.chains.size
+
+  end = syntax.chains[index].parts.size
+
+  require part < end
+
+  step = syntax.chains[index].parts[part].step
+
+  require is_first(tree, syntax, index, step, node, first)
+
+  claim fits_parts(tree, syntax, index, part, end, node)
+    == (first is some(next)
+      and (fits_parts(tree, syntax, index, part + 1, end, next)
+        or (step is :follow(:ancestor | :earlier_sibling)
+          and fits_parts(tree, syntax, index, part, end, next))))
+
+  one_step(tree, Goal { syntax, index, end }, part, step, node, first)
 }
 
 // The chain fits exactly if what's left to try does.

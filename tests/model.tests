@@ -3,7 +3,7 @@
 
 import random { Rng }
 import selector { Mismatch, Place, Reason, Selector }
-import ../proofs/links { is_in_tree }
+import ../proofs/links { is_in_tree, is_well_linked }
 import ./drawing {
   Attribute, Complex, Compound, Counting, Meaning, Row, draw_complex, draw_rows, draw_simple, words,
   write, write_list,
@@ -275,7 +275,7 @@ test "picking agrees with the model, from any start" (seed: Int) {
 }
 
 fn draw_node(seed: Int) -> (Outline, Int) {
-  tested claim is_in_tree(result.0, result.1)
+  tested claim is_well_linked(result.0, result.1) and is_in_tree(result.0, result.1)
 
   var rng = random.new(seed)
   rows = draw_rows(edit rng)

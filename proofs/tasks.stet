@@ -1,0 +1,382 @@
+// Shows that a survey's tasks come to the right answer, and that they end. Nothing here is
+// compiled.
+
+import ./ending { links_lessen_reach, reach }
+import ./links { is_in_tree, links_stay_in_tree, too_far }
+import ./search { first_step }
+import ../meaning { allows, fits_parts, fits_rightward, right_of }
+import ../outlines { outline_from, outline_unfolds, row_from }
+import ../progress { Attempt }
+import ../reading { first_child_of, next_of, parent_of, previous_of }
+import ../selector { Tree }
+import ../survey { Candidate, Survey, Task, is_search }
+import ../syntax { Heading, Relation, Syntax }
+import ../tally { has_right_counts }
+
+// Whether some nodes, starting at this one, fit a chain from `part` on.
+pub spec fn rest_fits<T: Tree>(
+  tree: T,
+  syntax: Syntax,
+  index: Int,
+  heading: Heading,
+  part: Int,
+  node: T.Node,
+) -> Bool {
+  chain = syntax.chains.get(index) else return false
+  match heading {
+    :leftward => fits_parts(tree, syntax, index, part, chain.parts.size, node)
+    :rightward => fits_rightward(tree, syntax, index, part, node)
+  }
+}
+
+// Whether the rest of the chain fits from a candidate, or from any beyond it.
+pub spec fn answer_for<T: Tree>(tree: T, syntax: Syntax, candidate: Candidate<T.Node>) -> Bool {
+  opaque
+
+  Candidate { index, heading, part, relation, node } = candidate
+  if heading is :leftward {
+    return rest_fits(tree, syntax, index, heading, part + 1, node)
+      or rest_fits(tree, syntax, index, heading, part, node)
+  }
+
+  nodes = if relation is :ancestor {
+    outline_from(tree, node, too_far)
+  } else {
+    row_from(tree, node, too_far)
+  }
+
+  any next in nodes { fits_rightward(tree, syntax, index, part + 1, next) }
+}
+
+pub spec fn is_right<T: Tree>(tree: T, syntax: Syntax, survey: Survey<T.Node>) -> Bool {
+  has_right_counts(tree, survey.tally)
+    and every candidate, answer in survey.answers { answer == answer_for(tree, syntax, candidate) }
+}
+
+pub spec fn nearest_of<T: Tree>(
+  tree: T,
+  heading: Heading,
+  relation: Relation,
+  node: T.Node,
+) -> T.Node? {
+  if relation is :parent | :ancestor {
+    if heading is :leftward { parent_of(tree, node) } else { first_child_of(tree, node) }
+  } else {
+    if heading is :leftward { previous_of(tree, node) } else { next_of(tree, node) }
+  }
+}
+
+// Whether a task belongs to this chain, and its node is in the tree.
+pub spec fn belongs<T: Tree>(
+  tree: T,
+  syntax: Syntax,
+  index: Int,
+  heading: Heading,
+  task: Task<T.Node>,
+) -> Bool {
+  chain = syntax.chains.get(index) else return false
+  match task {
+    :attempt(now) => is_in_tree(tree, now.node) and now.part <= chain.parts.size
+    :search(candidate) => is_in_tree(tree, candidate.node)
+      and candidate.index == index
+      and candidate.heading == heading
+      and chain.parts.get(candidate.part)?.step is some(:follow(relation))
+      and relation == candidate.relation
+      and is_search(heading, relation)
+    :record(_) => true
+  }
+}
+
+pub spec fn finds<T: Tree>(
+  tree: T,
+  syntax: Syntax,
+  index: Int,
+  heading: Heading,
+  task: Task<T.Node>,
+) -> Bool {
+  match task {
+    :attempt(now) => rest_fits(tree, syntax, index, heading, now.part, now.node)
+    :search(candidate) => answer_for(tree, syntax, candidate)
+    :record(_) => false
+  }
+}
+
+// Whether doing these tasks would give this answer, and record only right ones on the way.
+pub spec fn come_to<T: Tree>(
+  tree: T,
+  syntax: Syntax,
+  index: Int,
+  heading: Heading,
+  tasks: [Task<T.Node>],
+  is_found: Bool,
+  answer: Bool,
+) -> Bool {
+  task = tasks.last() else return is_found == answer
+  will_be_found = is_found or finds(tree, syntax, index, heading, task)
+  belongs(tree, syntax, index, heading, task)
+    and (task is not :record(candidate) or is_found == answer_for(tree, syntax, candidate))
+    and come_to(tree, syntax, index, heading, tasks[..tasks.size - 1], will_be_found, answer)
+}
+
+// How many nodes a chain could get to from this one.
+pub spec fn room<T: Tree>(tree: T, heading: Heading, node: T.Node) -> Int {
+  claim result >= 0
+
+  if heading is :leftward { reach(tree, node) } else { outline_from(tree, node, too_far).size }
+}
+
+// A task leads to at most four others, and each has fewer parts or less room left. This limit is
+// only for showing that they end, and leaves out the answers that make them quick.
+pub spec fn most_passes<T: Tree>(tree: T, heading: Heading, parts: Int, task: Task<T.Node>) -> Int {
+  claim result >= 1
+
+  match task {
+    :attempt(now) => passes_for(parts - now.part + room(tree, heading, now.node))
+    :search(candidate) => passes_for(parts - candidate.part + room(tree, heading, candidate.node))
+    :record(_) => 1
+  }
+}
+
+pub spec fn all_passes<T: Tree>(
+  tree: T,
+  heading: Heading,
+  parts: Int,
+  tasks: [Task<T.Node>],
+) -> Int {
+  claim result >= 0
+
+  tasks.sum(task => most_passes(tree, heading, parts, task))
+}
+
+spec fn passes_for(levels: Int) -> Int {
+  claim result >= 1
+
+  if levels <= 0 { 1 } else { 5 * passes_for(levels - 1) }
+}
+
+proof fn fewer_levels(fewer: Int, levels: Int) {
+  decreases levels
+  claim if 0 <= fewer < levels { 5 * passes_for(fewer) <= passes_for(levels) }
+
+  if 0 <= fewer < levels { fewer_levels(fewer, levels - 1) }
+}
+
+// Following a link stays in the tree, and leaves fewer passes.
+pub proof fn link_leads_on<T: Tree>(
+  tree: T,
+  heading: Heading,
+  relation: Relation,
+  node: T.Node,
+  parts_left: Int,
+) {
+  require is_in_tree(tree, node), parts_left > 0
+
+  passes = passes_for(parts_left + room(tree, heading, node))
+  claim 5 * passes_for(parts_left - 1 + room(tree, heading, node)) <= passes
+  claim if nearest_of(tree, heading, relation, node) is some(next) {
+    is_in_tree(tree, next)
+      and 5 * passes_for(parts_left + room(tree, heading, next)) <= passes
+      and 5 * passes_for(parts_left - 1 + room(tree, heading, next)) <= passes
+  }
+
+  links_stay_in_tree(tree, node)
+  links_lessen_reach(tree, node)
+  outline_unfolds(tree, node)
+  if nearest_of(tree, heading, relation, node) is some(next) {
+    fewer_levels(parts_left + room(tree, heading, next), parts_left + room(tree, heading, node))
+  }
+}
+
+// What the rest of a chain comes to, after its next step.
+pub proof fn attempting<T: Tree>(
+  tree: T,
+  syntax: Syntax,
+  index: Size,
+  heading: Heading,
+  part: Size,
+  node: T.Node,
+) {
+  require is_in_tree(tree, node), index < syntax.chains.size, part < syntax.chains[index].parts.size
+
+  step = syntax.chains[index].parts[part].step
+  claim rest_fits(tree, syntax, index, heading, part, node)
+    == if step is :follow(relation) {
+      nearest_of(tree, heading, relation, node) is some(next)
+        and if is_search(heading, relation) {
+          answer_for(tree, syntax, Candidate { index, heading, part, relation, node: next })
+        } else {
+          rest_fits(tree, syntax, index, heading, part + 1, next)
+        }
+    } else {
+      allows(tree, syntax, index, step, node, node)
+        and rest_fits(tree, syntax, index, heading, part + 1, node)
+    }
+
+  if step is :follow(relation) {
+    first_step(tree, syntax, index, part, node, nearest_of(tree, :leftward, relation, node))
+  } else {
+    first_step(
+      tree,
+      syntax,
+      index,
+      part,
+      node,
+      if allows(tree, syntax, index, step, node, node) { some(node) } else { none },
+    )
+  }
+}
+
+// A search succeeds by its candidate, by a later child, or by following its relation again.
+proof fn searching<T: Tree>(tree: T, syntax: Syntax, candidate: Candidate<T.Node>) {
+  require belongs(tree, syntax, candidate.index, candidate.heading, :search(candidate))
+
+  (index, heading, part) = (candidate.index, candidate.heading, candidate.part)
+  claim answer_for(tree, syntax, candidate)
+    == (rest_fits(tree, syntax, index, heading, part + 1, candidate.node)
+      or finds_from(tree, syntax, candidate, later_child(tree, candidate))
+      or finds_from(tree, syntax, candidate, farther(tree, candidate)))
+
+  attempting(tree, syntax, index, heading, part, candidate.node)
+  outline_unfolds(tree, candidate.node)
+}
+
+spec fn finds_from<T: Tree>(
+  tree: T,
+  syntax: Syntax,
+  candidate: Candidate<T.Node>,
+  beyond: T.Node?,
+) -> Bool {
+  beyond is some(node) and answer_for(tree, syntax, Candidate { ..candidate, node })
+}
+
+// The candidate's next sibling, if the search came from above and so covers that too.
+spec fn later_child<T: Tree>(tree: T, candidate: Candidate<T.Node>) -> T.Node? {
+  if candidate.heading is :rightward and candidate.relation is :parent | :ancestor {
+    next_of(tree, candidate.node)
+  } else {
+    none
+  }
+}
+
+spec fn farther<T: Tree>(tree: T, candidate: Candidate<T.Node>) -> T.Node? {
+  if candidate.relation is :ancestor | :earlier_sibling {
+    nearest_of(tree, candidate.heading, candidate.relation, candidate.node)
+  } else {
+    none
+  }
+}
+
+spec fn with_search<Node: Owned + Copy>(
+  tasks: [Task<Node>],
+  candidate: Candidate<Node>,
+  beyond: Node?,
+) -> [Task<Node>] {
+  node = beyond else return tasks
+  tasks + [Task<Node>.search(Candidate { ..candidate, node })]
+}
+
+// The tasks, once those for a candidate's search have been added.
+pub spec fn planned<T: Tree>(
+  tree: T,
+  tasks: [Task<T.Node>],
+  candidate: Candidate<T.Node>,
+) -> [Task<T.Node>] {
+  opaque
+
+  first = tasks + [Task<T.Node>.record(candidate)]
+  second = with_search(first, candidate, later_child(tree, candidate))
+  third = with_search(second, candidate, farther(tree, candidate))
+  third + [Task<T.Node>.attempt(Attempt { part: candidate.part + 1, node: candidate.node })]
+}
+
+proof fn pushing<T: Tree>(
+  tree: T,
+  syntax: Syntax,
+  index: Int,
+  heading: Heading,
+  tasks: [Task<T.Node>],
+  task: Task<T.Node>,
+  is_found: Bool,
+  answer: Bool,
+) {
+  require belongs(tree, syntax, index, heading, task)
+  require task is not :record(candidate) or is_found == answer_for(tree, syntax, candidate)
+  require come_to(
+    tree,
+    syntax,
+    index,
+    heading,
+    tasks,
+    is_found or finds(tree, syntax, index, heading, task),
+    answer,
+  )
+  claim come_to(tree, syntax, index, heading, tasks + [task], is_found, answer)
+}
+
+// The tasks that replace a search come to the same answer, in fewer passes.
+pub proof fn planning<T: Tree>(
+  tree: T,
+  syntax: Syntax,
+  tasks: [Task<T.Node>],
+  candidate: Candidate<T.Node>,
+  answer: Bool,
+) {
+  (index, heading) = (candidate.index, candidate.heading)
+
+  require index < syntax.chains.size, belongs(tree, syntax, index, heading, :search(candidate))
+  require come_to(tree, syntax, index, heading, tasks, answer_for(tree, syntax, candidate), answer)
+
+  parts = syntax.chains[index].parts.size
+  claim come_to(tree, syntax, index, heading, planned(tree, tasks, candidate), false, answer)
+  claim all_passes(tree, heading, parts, planned(tree, tasks, candidate))
+    < all_passes(tree, heading, parts, tasks)
+      + most_passes(tree, heading, parts, :search(candidate))
+
+  searching(tree, syntax, candidate)
+  link_leads_on(tree, heading, :parent, candidate.node, parts - candidate.part)
+  link_leads_on(tree, heading, :previous_sibling, candidate.node, parts - candidate.part)
+
+  attempt = Task<T.Node>.attempt(Attempt { part: candidate.part + 1, node: candidate.node })
+  by_itself = finds(tree, syntax, index, heading, attempt)
+  by_farther = by_itself or finds_from(tree, syntax, candidate, farther(tree, candidate))
+  first = tasks + [Task<T.Node>.record(candidate)]
+  second = with_search(first, candidate, later_child(tree, candidate))
+  third = with_search(second, candidate, farther(tree, candidate))
+  pushing(
+    tree,
+    syntax,
+    index,
+    heading,
+    tasks,
+    :record(candidate),
+    answer_for(tree, syntax, candidate),
+    answer,
+  )
+  if later_child(tree, candidate) is some(node) {
+    pushing(
+      tree,
+      syntax,
+      index,
+      heading,
+      first,
+      :search(Candidate { ..candidate, node }),
+      by_farther,
+      answer,
+    )
+  }
+
+  if farther(tree, candidate) is some(node) {
+    pushing(
+      tree,
+      syntax,
+      index,
+      heading,
+      second,
+      :search(Candidate { ..candidate, node }),
+      by_itself,
+      answer,
+    )
+  }
+
+  pushing(tree, syntax, index, heading, third, attempt, false, answer)
+}
