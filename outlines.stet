@@ -21,6 +21,11 @@ pub spec fn outline_from<T: Tree>(tree: T, first: T.Node?, limit: Int) -> [T.Nod
     + outline_from(tree, next_of(tree, node), limit - 1)
 }
 
+// A node and everything under it, in outline order.
+pub spec fn outline_of<T: Tree>(tree: T, start: T.Node) -> [T.Node] {
+  [start] + outline_from(tree, first_child_of(tree, start), too_far)
+}
+
 // The limit leaves no node out.
 pub proof fn outline_unfolds<T: Tree>(tree: T, node: T.Node) {
   require is_in_tree(tree, node)

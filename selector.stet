@@ -7,6 +7,7 @@ import ./proofs/links { is_in_tree }
 import ./matcher
 import ./meaning { fails_on, fits, is_reason, is_verdict }
 import ./mismatch
+import ./outlines { outline_of }
 import ./parse_error
 import ./parser
 import ./picking
@@ -84,8 +85,7 @@ fn from_syntax(take syntax: Syntax) -> Selector {
   Selector { specificity: specificity.of(syntax), syntax }
 }
 
-// For claims: whether some chain of ancestors and siblings fits the selector, starting at this
-// node.
+// For claims: whether some chain of nodes fits the selector, starting at this one.
 pub spec fn Selector.fits<T: Tree>(self, tree: T, node: T.Node) -> Bool {
   fits(tree, @syntax, @syntax.chains.size - 1, node)
 }
@@ -120,19 +120,39 @@ pub fn Selector.mismatch<T: Tree>(self, tree: T, node: T.Node) -> Mismatch<T.Nod
 // Returns the nodes that match, among `start` and everything under it. They're in outline order: a
 // node, then all that's under it, then its next sibling. Matching still sees the whole tree.
 pub fn Selector.pick<T: Tree>(self, tree: T, start: T.Node) -> List<T.Node> {
+  claim if is_in_tree(tree, start) {
+    result == outline_of(tree, start).filter(node => @fits(tree, node))
+  }
+
   picking.pick(tree, [@syntax], start, stops_at_first: false)
 }
 
 // Returns the first node that `pick` would, and walks no farther.
 pub fn Selector.pick_first<T: Tree>(self, tree: T, start: T.Node) -> T.Node? {
+  claim if is_in_tree(tree, start) {
+    result == outline_of(tree, start).filter(node => @fits(tree, node)).first()
+  }
+
   picking.pick(tree, [@syntax], start, stops_at_first: true).first()
 }
 
 // The same for a list of selectors. A node is picked once if any of them matches it.
 pub fn pick<T: Tree>(list: [Selector], tree: T, start: T.Node) -> List<T.Node> {
+  claim if is_in_tree(tree, start) {
+    result == outline_of(tree, start).filter(node => any_fits(list, tree, node))
+  }
+
   picking.pick(tree, list.map(each => each.syntax), start, stops_at_first: false)
 }
 
 pub fn pick_first<T: Tree>(list: [Selector], tree: T, start: T.Node) -> T.Node? {
+  claim if is_in_tree(tree, start) {
+    result == outline_of(tree, start).filter(node => any_fits(list, tree, node)).first()
+  }
+
   picking.pick(tree, list.map(each => each.syntax), start, stops_at_first: true).first()
+}
+
+spec fn any_fits<T: Tree>(list: [Selector], tree: T, node: T.Node) -> Bool {
+  any each in list { each.fits(tree, node) }
 }
