@@ -2,10 +2,12 @@
 // aren't empty, for the README's tree, whose functions panic on an index that's out of range.
 
 import ./counting { End }
+import ./outlines { outline_of }
 import ./position { reaches_end }
 import ./proofs/links {
-  Route, is_in_tree, is_sound_along, reaches_bottom, reaches_first, reaches_top, too_far,
+  Route, is_in_tree, is_sound_along, leads_to, reaches_bottom, reaches_first, reaches_top, too_far,
 }
+import ./proofs/once { outline_has_each_once }
 import ./selector { Selector, Tree }
 
 pub data Widget {
@@ -64,6 +66,40 @@ pub proof fn matches_exactly_what_fits(parsed: Selector, window: Window, node: I
   claim if parsed.mismatch(window, node) returns why { (why is none) == parsed.fits(window, node) }
 
   every_widget_is_in_tree(window, node)
+}
+
+// A pick has a widget once if it's in the start's outline and matches, and otherwise doesn't.
+pub proof fn picks_exactly_what_matches(parsed: Selector, window: Window, start: Int, node: Int) {
+  require window.is_in_order(), 0 <= start < window.widgets.size, 0 <= node < window.widgets.size
+  claim if parsed.pick(window, start) returns picked
+      and parsed.matches(window, node) returns is_match {
+    picked.count_of(node) == if is_match and outline_of(window, start).has(node) { 1 } else { 0 }
+  }
+
+  claim if parsed.pick(window, start) returns picked
+      and parsed.pick_first(window, start) returns first {
+    first == picked.first()
+  }
+
+  every_widget_is_in_tree(window, start)
+  every_widget_is_in_tree(window, node)
+  outline_has_each_once(window, start, node)
+}
+
+// Even with many selectors, no widget is picked twice, or from outside the start.
+pub proof fn picks_stay_inside(list: [Selector], window: Window, start: Int, node: Int) {
+  require window.is_in_order(), 0 <= start < window.widgets.size
+  claim if selector.pick(list, window, start) returns picked and picked.has(node) {
+    picked.count_of(node) == 1 and (node == start or leads_to(window, :up, node, start))
+  }
+
+  claim if selector.pick(list, window, start) returns picked
+      and selector.pick_first(list, window, start) returns first {
+    first == picked.first()
+  }
+
+  every_widget_is_in_tree(window, start)
+  outline_has_each_once(window, start, node)
 }
 
 proof fn routes_are_sound(window: Window, start: Int?, route: Route) {

@@ -1,5 +1,5 @@
 // A program that uses the package. It tries each of its arguments as a selector on a small window,
-// and says why each widget does or doesn't match.
+// says why each widget does or doesn't match, and lists the paths of those that it picks.
 
 import selector { Tree }
 
@@ -84,6 +84,7 @@ fn main() -> u8 {
 
     Console.print("{text} has specificity {parsed.specificity}")
     print_verdicts(sample_window(), parsed, [])
+    Console.print("picked {parsed.pick(sample_window(), [])}")
   }
 
   0

@@ -14,12 +14,14 @@ test "with no arguments, only the first button of the panel matches" {
     "      button Save       MATCHES",
     "      button Save as    no: :nth-child(2n+1) doesn't match",
     "      button Cancel     no: .primary doesn't match",
+    "picked [[1, 0, 0]]",
   ]
 }
 
 test "the widgets' other functions" {
   parsed = selector.parse("* + row #actions > [label=Save]:focus:nth-last-child(3)", ["focus"])
   expect parsed.matches(sample_window(), [1, 0, 0])
+  expect selector.parse(":has(> :empty)").pick(sample_window(), []) == [[], [1, 0]]
 }
 
 test "a bad selector ends the program with 1" {
