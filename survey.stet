@@ -9,8 +9,8 @@ must only panic explicitly
 import ./node_tests { passes }
 import ./proofs/links { is_in_tree, links_stay_in_tree }
 import ./proofs/tasks {
-  all_passes, attempting, belongs, come_to, finds, is_right, link_leads_on, most_passes, rest_fits,
-  planned, planning,
+  all_passes, attempting, belongs, come_to, finds, is_right, link_leads_on, most_passes, planned,
+  planning, rest_fits,
 }
 import ./progress { Attempt }
 import ./selector { Tree }
@@ -122,27 +122,13 @@ fn take_step<T: Tree>(
 
   match syntax.chains[index].parts[part].step {
     :test(test) => if not passes(tree, test, node, edit survey.tally) { return none }
-    :none_of(choices) => if matches_any(
-      tree,
-      syntax,
-      index,
-      choices,
-      :leftward,
-      node,
-      edit survey,
-    ) {
-      return none
+    :none_of(choices) => {
+      is_negated = matches_any(tree, syntax, index, choices, :leftward, node, edit survey)
+      if is_negated { return none }
     }
-    :has(choices) => if not matches_any(
-      tree,
-      syntax,
-      index,
-      choices,
-      :rightward,
-      node,
-      edit survey,
-    ) {
-      return none
+    :has(choices) => {
+      is_held = matches_any(tree, syntax, index, choices, :rightward, node, edit survey)
+      if not is_held { return none }
     }
     :follow(relation) => {
       next = try nearest(tree, heading, relation, node)
@@ -181,7 +167,7 @@ pub fn matches_any<T: Tree>(
       every tried in choices[..done] { not rest_fits(tree, syntax, tried, heading, 0, node) }
     }
 
-    // allow(deep-input): it only recurses into a nested selector, and the parser limits their depth.
+    // allow(deep-input): it only recurses into a :not or a :has, whose depth the parser limits.
     if is_match(tree, syntax, choice, heading, node, edit survey) { return true }
   }
 
