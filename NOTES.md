@@ -1,7 +1,7 @@
 # Notes
 
 ## Open questions
-- **Should a pick's memory be limited?** It isn't, since the ticket gives no limit. Like its time, it can grow with the selector's parts times the tree's nodes, so limit the length of text from strangers if your tree is very large.
+- **Should a pick's memory be limited?** It isn't, since the ticket gives no limit. Like its time, it can grow with the selector's parts times the tree's nodes, at about 60 bytes for each node that each search passes. So limit the length of text from strangers if your tree is very large.
 
 ## Rules that must always hold
 1. A pseudo-class that nobody knows is an error that points at it. It never matches silently, even inside `:not` or `:has`.
