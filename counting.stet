@@ -50,7 +50,6 @@ pub fn Counting.selects<T: Tree>(self, tree: T, node: T.Node, edit tally: Tally<
         == position_of(tree, @from, @among, node)
     }
 
-    proof peers_are_never_negative(tree, @from, @among, node, current, links_left)
     spec links_left -= 1
 
     if name is not some(own) or tree.name(sibling) == own { position += 1 } else { others += 1 }

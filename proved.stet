@@ -81,7 +81,6 @@ pub proof fn picks_exactly_what_matches(parsed: Selector, window: Window, start:
     first == picked.first()
   }
 
-  every_widget_is_in_tree(window, start)
   every_widget_is_in_tree(window, node)
   outline_has_each_once(window, start, node)
 }

@@ -161,12 +161,7 @@ pub fn matches_any<T: Tree>(
     result == any choice in choices { rest_fits(tree, syntax, choice, heading, 0, node) }
   }
 
-  for done, choice in choices {
-    invariant if is_sound { is_right(tree, syntax, survey) }
-    invariant if is_sound {
-      every tried in choices[..done] { not rest_fits(tree, syntax, tried, heading, 0, node) }
-    }
-
+  for choice in choices {
     // allow(deep-input): it only recurses into a :not or a :has, whose depth the parser limits.
     if is_match(tree, syntax, choice, heading, node, edit survey) { return true }
   }

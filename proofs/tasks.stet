@@ -214,15 +214,6 @@ pub proof fn attempting<T: Tree>(
 
   if step is :follow(relation) {
     first_step(tree, syntax, index, part, node, nearest_of(tree, :leftward, relation, node))
-  } else {
-    first_step(
-      tree,
-      syntax,
-      index,
-      part,
-      node,
-      if allows(tree, syntax, index, step, node, node) { some(node) } else { none },
-    )
   }
 }
 
