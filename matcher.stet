@@ -2,7 +2,6 @@
 
 must only panic explicitly
 
-import hint
 import ./proofs/ending { is_on_time, most_passes, reach, stays_on_time }
 import ./proofs/links { is_in_tree, links_stay_in_tree }
 import ./meaning { fails_on, fits, fits_rightward, is_verdict }
@@ -221,9 +220,6 @@ fn has_any<T: Tree>(
     is_kept_right(tree, syntax, kept)
       and result == any choice in choices { fits_rightward(tree, syntax, choice, 0, node) }
   }
-
-  // Inlining this would slow the selectors that have no :has.
-  hint.no_inline()
 
   var survey = kept.take() else Survey<T.Node> {}
   is_match = matches_any(tree, syntax, index, choices, :rightward, node, edit survey)
