@@ -2,7 +2,8 @@
 
 import scan { Scanner }
 import ./formula { Formula }
-import ./tokens { eat_no_case, error_at, expected, skip_spaces, stays_aligned }
+import ./parse_error { Flaw }
+import ./tokens { eat_no_case, expected, skip_spaces, stays_aligned }
 
 const decimal_digits = ascii_set("0123456789")
 
@@ -17,15 +18,15 @@ pub fn read_formula(edit input: Scanner) -> Formula {
   sign = read_sign(edit input) else "+"
   digits = input.eat_while(decimal_digits)
   if eat_no_case(edit input, "n") {
-    step = number_at(input, start, sign, if digits.is_empty() { "1" } else { digits })
+    step = number_at(start, sign, if digits.is_empty() { "1" } else { digits })
     return Formula { step, offset: read_offset(edit input) }
   }
 
   if digits.is_empty() {
-    fail error_at(input, start, :expected("a formula such as 2n+1"))
+    fail Flaw { problem: :expected("a formula such as 2n+1"), offset: start }
   }
 
-  Formula { step: 0, offset: number_at(input, start, sign, digits) }
+  Formula { step: 0, offset: number_at(start, sign, digits) }
 }
 
 // Reads what follows the n, which may be nothing.
@@ -36,13 +37,13 @@ fn read_offset(edit input: Scanner) -> Int {
   skip_spaces(edit input)
   digits = input.eat_while(decimal_digits)
   if digits.is_empty() { fail expected(input, "a number") }
-  number_at(input, start, sign, digits)
+  number_at(start, sign, digits)
 }
 
 fn read_sign(edit input: Scanner) -> Text? {
   if input.eat("+") { "+" } else if input.eat("-") { "-" } else { none }
 }
 
-fn number_at(input: Scanner, start: Size, sign: Str, digits: Str) -> Int {
-  "{sign}{digits}".to_int() else fail error_at(input, start, :number_too_large)
+fn number_at(start: Size, sign: Str, digits: Str) -> Int {
+  "{sign}{digits}".to_int() else fail Flaw { problem: :number_too_large, offset: start }
 }

@@ -1,9 +1,19 @@
 // What's wrong with a selector's text, and where.
 
+import scan
 import ./syntax { max_nesting }
 
 // `offset` counts bytes from 0. `line` and `column` count from 1, and a column is a character.
 pub data ParseError { problem: Problem, offset: Size, line: Int, column: Int }
+
+// What the parser fails with. Finding a line and a column reads all the text before them, so that's
+// left until the whole parse has failed.
+pub data Flaw { problem: Problem, offset: Size }
+
+pub fn Flaw.located(take self, text: Str) -> ParseError {
+  position = scan.position(text, @offset)
+  ParseError { problem: @problem, offset: @offset, line: position.line, column: position.column }
+}
 
 pub type Problem =
   | expected(Text)  // Says in words what should have come here.

@@ -4,13 +4,13 @@ import scan { Scanner }
 import ./comparison { Comparison, Operator }
 import ./counting { Among, Counting, End, at_end }
 import ./formula_parser { read_formula }
-import ./parse_error { ParseError }
+import ./parse_error { Flaw }
 import ./proofs/widths { are_parsed, are_wide_enough, fit_in, width }
-import ./pseudo_classes { has_read_only_known, is_built_in_test, is_fair, reports_any_unknown }
+import ./pseudo_classes { has_read_only_known, is_built_in_test, is_right_about_unknown }
 import ./syntax { Chain, Choices, Heading, Part, Step, Syntax, Test, max_nesting }
 import ./tokens {
-  eat_no_case, error_at, expected, is_aligned, is_at_name, read_name, read_symbol, read_value,
-  skip_spaces, stays_aligned,
+  eat_no_case, expected, is_aligned, is_at_name, read_name, read_symbol, read_value, skip_spaces,
+  stays_aligned,
 }
 
 // How many of :not and :has a selector is inside.
@@ -24,8 +24,8 @@ type Parser { input: Scanner, states: [Text], chains: List<Chain> = [] }
     if succeeds { has_read_only_known(old @states) }
   }
   claim every method {
-    if fails error {
-      reports_any_unknown(error, old @states) and is_fair(error, old @input.text, old @states)
+    if fails flaw {
+      is_right_about_unknown(flaw.problem, flaw.offset, old @input.text, old @states)
     }
   }
 
@@ -43,8 +43,8 @@ pub fn parse_list(text: Str, states: [Text]) -> List<Syntax> {
 
   claim terminates
   claim if succeeds { has_read_only_known(states) }
-  claim if fails error {
-    reports_any_unknown(error, states) and is_fair(error, text, states)
+  claim if fails flaw {
+    is_right_about_unknown(flaw.problem, flaw.offset, text, states)
   }
 
   var parser = Parser { input: scan.new(text), states }
@@ -168,13 +168,13 @@ fn Parser.read_pseudo_class(edit self, depth: Depth) -> Step {
 
   is_has = name.equals_no_case_ascii("has")
   if is_has or name.equals_no_case_ascii("not") {
-    if depth >= max_nesting { fail error_at(@input, start, :nested_too_deeply) }
+    if depth >= max_nesting { fail Flaw { problem: :nested_too_deeply, offset: start } }
     choices = @read_choices(if is_has { :rightward } else { :leftward }, depth + 1)
     return if is_has { :has(choices) } else { :none_of(choices) }
   }
 
-  test =
-    read_built_in(edit @input, name) else fail error_at(@input, start, :unknown_pseudo_class(name))
+  test = read_built_in(edit @input, name)
+    else fail Flaw { problem: :unknown_pseudo_class(name), offset: start }
 
   :test(test)
 }
@@ -252,7 +252,7 @@ fn part_since(input: Scanner, start: Size, take step: Step) -> Part {
 
 // A name or a * can only be a node's first test.
 fn read_simple_test(edit input: Scanner, is_first: Bool) -> Test? {
-  claim never fails ParseError { problem: :unknown_pseudo_class(_), .. }
+  claim never fails Flaw { problem: :unknown_pseudo_class(_), .. }
   claim input.remaining() <= old input.remaining() and stays_aligned(old input, input)
   claim if succeeds and result is not none { input.remaining() < old input.remaining() }
 

@@ -2,7 +2,7 @@
 // is compiled.
 
 import scan
-import ./parse_error { ParseError }
+import ./parse_error { ParseError, Problem }
 import ./parser
 
 pub spec fn is_known(name: Str, states: [Text]) -> Bool {
@@ -19,21 +19,32 @@ pub spec fn has_read_only_known(states: [Text]) -> Bool {
   every parser.read_pseudo_name returned found { is_known(found.name, states) }
 }
 
+pub spec fn is_right_about_unknown(
+  problem: Problem,
+  offset: Int,
+  text: Str,
+  states: [Text],
+) -> Bool {
+  reports_any_unknown(problem, offset, states) and is_fair(problem, offset, text, states)
+}
+
 // Whether an error points at any unknown pseudo-class that's been read.
-pub spec fn reports_any_unknown(error: ParseError, states: [Text]) -> Bool {
+spec fn reports_any_unknown(problem: Problem, offset: Int, states: [Text]) -> Bool {
   every parser.read_pseudo_name returned found {
     is_known(found.name, states)
-      or (error.problem == :unknown_pseudo_class(found.name) and error.offset == found.offset)
+      or (problem == :unknown_pseudo_class(found.name) and offset == found.offset)
   }
 }
 
 // An error that calls a pseudo-class unknown has to be right, and to point at its colon.
-pub spec fn is_fair(error: ParseError, text: Str, states: [Text]) -> Bool {
+spec fn is_fair(problem: Problem, offset: Int, text: Str, states: [Text]) -> Bool {
   opaque
 
-  error.problem is not :unknown_pseudo_class(name)
-    or (not is_known(name, states)
-      and text.bytes.get(error.offset) == ':'
-      and scan.position(text, error.offset)
-        == scan.Position { line: error.line, column: error.column })
+  problem is not :unknown_pseudo_class(name)
+    or (not is_known(name, states) and text.bytes.get(offset) == ':')
+}
+
+// Whether an error's line and column are those of its offset.
+pub spec fn is_located(error: ParseError, text: Str) -> Bool {
+  scan.position(text, error.offset) == scan.Position { line: error.line, column: error.column }
 }

@@ -11,7 +11,7 @@ import ./outlines { outline_of }
 import ./parse_error
 import ./parser
 import ./picking
-import ./pseudo_classes { has_read_only_known, is_fair, reports_any_unknown }
+import ./pseudo_classes { has_read_only_known, is_located, is_right_about_unknown }
 import ./ranking { rank }
 import ./specificity
 import ./syntax { Syntax }
@@ -63,10 +63,10 @@ pub fn parse(text: Str, states: [Text] = []) -> Selector fails ParseError {
   claim never panics except ["deep recursion"]
   claim if succeeds { has_read_only_known(states) }
   claim if fails error {
-    reports_any_unknown(error, states) and is_fair(error, text, states)
+    is_right_about_unknown(error.problem, error.offset, text, states) and is_located(error, text)
   }
 
-  from_syntax(parser.parse(text, states))
+  from_syntax(parser.parse(text, states) catch flaw { fail flaw.located(text) })
 }
 
 // Parses selectors that are separated by commas. If any of them is wrong, the whole list fails.
@@ -75,10 +75,11 @@ pub fn parse_list(text: Str, states: [Text] = []) -> List<Selector> fails ParseE
   claim never panics except ["deep recursion"]
   claim if succeeds { has_read_only_known(states) }
   claim if fails error {
-    reports_any_unknown(error, states) and is_fair(error, text, states)
+    is_right_about_unknown(error.problem, error.offset, text, states) and is_located(error, text)
   }
 
-  parser.parse_list(text, states).map(syntax => from_syntax(syntax))
+  list = parser.parse_list(text, states) catch flaw { fail flaw.located(text) }
+  list.map(syntax => from_syntax(syntax))
 }
 
 fn from_syntax(take syntax: Syntax) -> Selector {

@@ -1,7 +1,7 @@
 // Reads the small pieces that a selector is written in.
 
 import scan { Scanner }
-import ./parse_error { ParseError, Problem }
+import ./parse_error { Flaw }
 
 const spaces = ascii_set(" \t\n\r\u{c}")
 
@@ -14,13 +14,8 @@ pub spec fn stays_aligned(before: Scanner, after: Scanner) -> Bool {
   after.text == before.text and (not is_aligned(before) or is_aligned(after))
 }
 
-pub fn error_at(input: Scanner, offset: Size, take problem: Problem) -> ParseError {
-  position = scan.position(input.text, offset)
-  ParseError { problem, offset, line: position.line, column: position.column }
-}
-
-pub fn expected(input: Scanner, what: Str) -> ParseError {
-  error_at(input, input.offset(), :expected(what))
+pub fn expected(input: Scanner, what: Str) -> Flaw {
+  Flaw { problem: :expected(what), offset: input.offset() }
 }
 
 pub fn skip_spaces(edit input: Scanner) {
@@ -94,7 +89,7 @@ fn read_string(edit input: Scanner, quote: Char) -> Text {
     if not eat_line_continuation(edit input) { value.push_char(read_escape(edit input)) }
   }
 
-  if input.next() != quote { fail error_at(input, start, :unclosed_string) }
+  if input.next() != quote { fail Flaw { problem: :unclosed_string, offset: start } }
   value
 }
 
@@ -143,7 +138,7 @@ fn read_escape(edit input: Scanner) -> Char {
     return char
   }
 
-  fail error_at(input, start, :invalid_escape)
+  fail Flaw { problem: :invalid_escape, offset: start }
 }
 
 fn is_line_break(char: Char) -> Bool { char is '\n' | '\r' | '\u{c}' }
