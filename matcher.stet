@@ -15,7 +15,7 @@ import ./syntax { Syntax }
 import ./tally { Tally, has_right_counts }
 
 // What one match has worked out so far. Without it, each candidate of a search would repeat the
-// counts and the searches in its negations, and each level of nesting would multiply the time.
+// counts and the searches in its choices, and each level of nesting would multiply the time.
 type Memory<Node: Key + Owned> {
   tally: Tally<Node> = Tally(),
 
@@ -25,7 +25,7 @@ type Memory<Node: Key + Owned> {
   // The chains that have been searched. Most are searched just once, so that time isn't recorded.
   searched: Set<Size> = Set(),
 
-  // How the search of a negated chain ends, once it has come to this candidate.
+  // How the search of a choice ends, once it has come to this candidate.
   answers: Map<(Size, Attempt<Node>), Bool> = Map(),
 }
 
@@ -56,8 +56,8 @@ pub fn find_failure<T: Tree>(tree: T, syntax: Syntax, node: T.Node) -> Attempt<T
   search(tree, syntax, syntax.main_index(), node, edit memory)
 }
 
-// Looks for nodes that fit a chain, and returns what `find_failure` does. A negated chain's search
-// may be cut short by an earlier one's answer, so there only whether it fails means anything.
+// Looks for nodes that fit a chain, and returns what `find_failure` does. A choice's search may be
+// cut short by an earlier one's answer, so there only whether it fails means anything.
 fn search<T: Tree>(
   tree: T,
   syntax: Syntax,
@@ -122,7 +122,7 @@ fn search<T: Tree>(
     now = progress.now
     step = parts[now.part].step
 
-    // allow(deep-input): it only recurses into a negation, and the parser limits their depth.
+    // allow(deep-input): it only recurses into choices, and the parser limits their depth.
     reached = take_step(tree, syntax, index, now, edit memory)
     proof if is_sound {
       links_stay_in_tree(tree, now.node)
@@ -181,9 +181,10 @@ fn take_step<T: Tree>(
 
   node = now.node
   proof if is_sound { links_stay_in_tree(tree, node) }
-  match syntax.chains[index].parts[now.part].step {
+  step = syntax.chains[index].parts[now.part].step
+  match step {
     :test(test) => if passes(tree, test, node, edit memory.tally) { node } else { none }
-    :none_of(choices) => {
+    :none_of(choices) | :any_of(choices, _) => {
       for done, choice in choices {
         invariant if is_sound { are_right(tree, syntax, memory) }
         invariant if is_sound {
@@ -192,10 +193,12 @@ fn take_step<T: Tree>(
 
         // This is why the recursion ends.
         prove choice < index
-        if search(tree, syntax, choice, node, edit memory) is none { return none }
+        if search(tree, syntax, choice, node, edit memory) is none {
+          return if step is :none_of(_) { none } else { node }
+        }
       }
 
-      node
+      if step is :none_of(_) { node } else { none }
     }
     :has(choices) => if has_any(tree, syntax, index, choices, node, edit memory.survey) {
       node

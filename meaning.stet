@@ -105,6 +105,8 @@ pub spec fn allows<T: Tree>(
     :has(choices) => next == node and any choice in choices {
       choice < index and fits_rightward(tree, syntax, choice, 0, node)
     }
+    :any_of(choices, _) => next == node
+      and any choice in choices { choice < index and fits(tree, syntax, choice, node) }
     :follow(:parent) => parent_of(tree, node) == some(next)
     :follow(:ancestor) => leads_to(tree, :up, node, next)
     :follow(:previous_sibling) => previous_of(tree, node) == some(next)

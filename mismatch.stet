@@ -23,7 +23,7 @@ Mismatch<Node: Owned> is Shown {
 
 pub fn of<Node: Owned>(part: Part, take node: Node) -> Mismatch<Node> {
   reason: Reason = match part.step {
-    :test(_) | :none_of(_) | :has(_) => :failed_test
+    :test(_) | :none_of(_) | :has(_) | :any_of(_, _) => :failed_test
     :follow(:parent | :ancestor) => :no_parent
     :follow(:previous_sibling | :earlier_sibling) => :no_earlier_sibling
   }

@@ -33,7 +33,8 @@ Problem is Shown {
       :expected(what) => "expected {what}"
       :unknown_pseudo_class(name) => "unknown pseudo-class :{name}"
       :number_too_large => "this number doesn't fit in 64 bits"
-      :nested_too_deeply => ":not and :has can't be nested more than {max_nesting} deep in all"
+      :nested_too_deeply =>
+        ":not, :has, :is and :where can't be nested more than {max_nesting} deep in all"
       :invalid_escape => "this backslash isn't followed by a character or a valid code for one"
       :unclosed_string => "this string isn't closed on its line"
     }

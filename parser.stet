@@ -7,13 +7,16 @@ import ./formula_parser { read_formula }
 import ./parse_error { Flaw }
 import ./proofs/widths { are_parsed, are_wide_enough, fit_in, width }
 import ./pseudo_classes { has_read_only_known, is_built_in_test, is_right_about_unknown }
-import ./syntax { Chain, Choices, Heading, Part, Step, Syntax, Test, max_nesting }
+import ./syntax { Chain, Choices, Heading, Part, Step, Syntax, Test, Weight, max_nesting }
 import ./tokens {
   eat_no_case, expected, is_aligned, is_at_name, read_name, read_symbol, read_value, skip_spaces,
   stays_aligned,
 }
 
-// How many of :not and :has a selector is inside.
+// The pseudo-classes that hold selectors.
+type Holder = negation | relative | group(Weight)
+
+// How many of those a selector is inside.
 type Depth = Int where 0 <= it <= max_nesting
 
 type Parser { input: Scanner, states: [Text], chains: List<Chain> = [] }
@@ -141,7 +144,7 @@ fn Parser.read_compound(edit self, depth: Depth) -> List<Part> {
 // Returns none if no test starts here.
 fn Parser.read_step(edit self, is_first: Bool, depth: Depth) -> Step? {
   decreases 5 * (max_nesting - depth) + 1
-  claim if succeeds and result is some(:none_of(choices) | :has(choices)) {
+  claim if succeeds and result is some(:none_of(choices) | :has(choices) | :any_of(choices, _)) {
     fit_in(choices, @chains, old @input.remaining() - @input.remaining())
   }
 
@@ -154,7 +157,7 @@ fn Parser.read_step(edit self, is_first: Bool, depth: Depth) -> Step? {
 
 fn Parser.read_pseudo_class(edit self, depth: Depth) -> Step {
   decreases 5 * (max_nesting - depth)
-  claim if succeeds and result is :none_of(choices) | :has(choices) {
+  claim if succeeds and result is :none_of(choices) | :has(choices) | :any_of(choices, _) {
     fit_in(choices, @chains, old @input.remaining() - @input.remaining())
   }
 
@@ -166,17 +169,28 @@ fn Parser.read_pseudo_class(edit self, depth: Depth) -> Step {
   // The caller's states come first, so that adding a pseudo-class can't change their meaning.
   if @states.has(name) { return :test(:state(name)) }
 
-  is_has = name.equals_no_case_ascii("has")
-  if is_has or name.equals_no_case_ascii("not") {
+  if holder_named(name) is some(holder) {
     if depth >= max_nesting { fail Flaw { problem: :nested_too_deeply, offset: start } }
-    choices = @read_choices(if is_has { :rightward } else { :leftward }, depth + 1)
-    return if is_has { :has(choices) } else { :none_of(choices) }
+    choices = @read_choices(holder, depth + 1)
+    return match holder {
+      :negation => :none_of(choices)
+      :relative => :has(choices)
+      :group(weight) => :any_of(choices, weight)
+    }
   }
 
   test = read_built_in(edit @input, name)
     else fail Flaw { problem: :unknown_pseudo_class(name), offset: start }
 
   :test(test)
+}
+
+fn holder_named(name: Str) -> Holder? {
+  if name.equals_no_case_ascii("not") { return :negation }
+  if name.equals_no_case_ascii("has") { return :relative }
+  if name.equals_no_case_ascii("is") { return :group(:most_specific) }
+  if name.equals_no_case_ascii("where") { return :group(:nothing) }
+  none
 }
 
 pub data PseudoName { name: Text, offset: Size }
@@ -194,8 +208,8 @@ pub fn read_pseudo_name(edit input: Scanner) -> PseudoName {
   PseudoName { name: read_name(edit input, "a pseudo-class"), offset }
 }
 
-// Reads the parentheses after a :not or a :has.
-fn Parser.read_choices(edit self, heading: Heading, depth: Depth) -> Choices {
+// Reads the parentheses after a pseudo-class that holds selectors.
+fn Parser.read_choices(edit self, holder: Holder, depth: Depth) -> Choices {
   decreases 5 * (max_nesting - depth) + 4
   claim if succeeds {
     fit_in(result, @chains, old @input.remaining() - @input.remaining())
@@ -204,6 +218,7 @@ fn Parser.read_choices(edit self, heading: Heading, depth: Depth) -> Choices {
   claim terminates
   claim @input.remaining() <= old @input.remaining()
 
+  heading: Heading = if holder == :relative { :rightward } else { :leftward }
   read_symbol(edit @input, "(")
   var choices: List<Size> = [@read_chain(heading, depth)]
   while @input.eat(",") {

@@ -33,7 +33,10 @@ pub fn Progress.advanced(take self, step: Step, node: Node) -> Progress<Node> {
       now,
       sibling_search: Attempt { part: @now.part, node },
     }
-    :follow(:previous_sibling) | :test(_) | :none_of(_) | :has(_) => Progress { ..self, now }
+    :follow(:previous_sibling) | :test(_) | :none_of(_) | :has(_) | :any_of(_, _) => Progress {
+      ..self,
+      now,
+    }
   }
 }
 

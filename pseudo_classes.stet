@@ -6,7 +6,7 @@ import ./parse_error { ParseError, Problem }
 import ./parser
 
 pub spec fn is_known(name: Str, states: [Text]) -> Bool {
-  states.has(name) or name.lower_ascii() is "not" | "has" or is_built_in_test(name)
+  states.has(name) or name.lower_ascii() is "not" | "has" | "is" | "where" or is_built_in_test(name)
 }
 
 pub spec fn is_built_in_test(name: Str) -> Bool {

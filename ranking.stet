@@ -46,7 +46,9 @@ pub spec fn rank_of_step(chains: [Chain], index: Int, step: Step) -> Rank {
     :test(:id(_)) => Rank { ids: 1 }
     :test(:name(_)) => Rank { names: 1 }
     :test(_) => Rank { classes: 1 }
-    :none_of(choices) | :has(choices) => highest(chains, index, choices)
+    :any_of(_, :nothing) => Rank {}
+    :none_of(choices) | :has(choices) | :any_of(choices, :most_specific) =>
+      highest(chains, index, choices)
   }
 }
 

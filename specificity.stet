@@ -69,14 +69,17 @@ fn of_next_chain(syntax: Syntax, earlier: [Specificity]) -> Specificity {
 
     added = match part.step {
       :test(test) => of_test(test)
-      :none_of(choices) | :has(choices) => choices.map(index => earlier[index]).max() else never
-      :follow(_) => Specificity {}
+      :none_of(choices) | :has(choices) | :any_of(choices, :most_specific) => choices
+          .map(index => earlier[index])
+          .max()
+        else Specificity {}
+      :any_of(_, :nothing) | :follow(_) => Specificity {}
     }
 
     prove if is_sound {
       rank_of_step(syntax.chains, earlier.size, part.step).equals_counted(added)
     } by {
-      if part.step is :none_of(choices) | :has(choices) {
+      if part.step is :none_of(choices) | :has(choices) | :any_of(choices, _) and choices.size > 0 {
         highest_is_a_maximum(syntax.chains, earlier.size, choices)
       }
     }

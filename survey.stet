@@ -130,6 +130,10 @@ fn take_step<T: Tree>(
       is_held = matches_any(tree, syntax, index, choices, :rightward, node, edit survey)
       if not is_held { return none }
     }
+    :any_of(choices, _) => {
+      is_chosen = matches_any(tree, syntax, index, choices, :leftward, node, edit survey)
+      if not is_chosen { return none }
+    }
     :follow(relation) => {
       next = try nearest(tree, heading, relation, node)
       if not is_search(heading, relation) {
@@ -162,7 +166,7 @@ pub fn matches_any<T: Tree>(
   }
 
   for choice in choices {
-    // allow(deep-input): it only recurses into a :not or a :has, whose depth the parser limits.
+    // allow(deep-input): it only recurses into choices, whose depth the parser limits.
     if is_match(tree, syntax, choice, heading, node, edit survey) { return true }
   }
 

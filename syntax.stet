@@ -3,8 +3,8 @@
 import ./comparison { Comparison }
 import ./counting { Among, Counting }
 
-// Parsing and matching take a few stack frames for each :not or :has inside another. This many
-// fit on the smallest stack that the package may run on, which is a browser's.
+// Parsing and matching take a few stack frames for each :not, :has, :is or :where inside another.
+// This many fit on the smallest stack that the package may run on, which is a browser's.
 pub const max_nesting = 32
 
 // Something that's asked of one node.
@@ -27,10 +27,18 @@ pub type Relation = parent | ancestor | previous_sibling | earlier_sibling
 // Which way a chain is followed. Only those in a :has go rightward, to children and later siblings.
 pub type Heading = leftward | rightward
 
-// What a :not or a :has holds, as indexes of Syntax.chains.
-pub type Choices = List<Size> where it.size > 0
+// What a :not, a :has, an :is or a :where holds, as indexes of Syntax.chains.
+pub type Choices = List<Size>
 
-pub type Step = test(Test) | none_of(Choices) | has(Choices) | follow(Relation)
+// What choices add to a specificity. It's the only difference between :is and :where.
+pub type Weight = most_specific | nothing
+
+pub type Step =
+  | test(Test)
+  | none_of(Choices)
+  | has(Choices)
+  | any_of(Choices, Weight)
+  | follow(Relation)
 
 // A step, with the text that it was written as and the byte where that starts.
 pub data Part { step: Step, text: Text, offset: Size }
@@ -40,14 +48,14 @@ pub data Part { step: Step, text: Text, offset: Size }
 // and .d.
 pub data Chain { parts: List<Part> }
 
-// The selector itself is the last chain, and the others are inside a :not or a :has. Each comes
-// before the chain that holds it.
+// The selector itself is the last chain, and the others are choices. Each comes before the chain
+// that holds it.
 pub data Syntax { chains: List<Chain> }
   where chains.size > 0 and every index, chain in chains { chain.only_holds_before(index) }
 
 pub fn Chain.only_holds_before(self, index: Int) -> Bool {
   @parts.all(part => match part.step {
-    :none_of(choices) | :has(choices) => choices.all(choice => choice < index)
+    :none_of(choices) | :has(choices) | :any_of(choices, _) => choices.all(choice => choice < index)
     :test(_) | :follow(_) => true
   })
 }

@@ -92,7 +92,7 @@ pub spec fn is_first<T: Tree>(
   match step {
     :follow(:parent | :ancestor) => next == parent_of(tree, node)
     :follow(:previous_sibling | :earlier_sibling) => next == previous_of(tree, node)
-    :test(_) | :none_of(_) | :has(_) => next
+    :test(_) | :none_of(_) | :has(_) | :any_of(_, _) => next
       == if allows(tree, syntax, index, step, node, node) { some(node) } else { none }
   }
 }

@@ -9,11 +9,12 @@ pub spec fn width(parts: [Part]) -> Int {
   parts.sum(part => part.text.size)
 }
 
-// A test takes at least a byte, and a :not or a :has as many as any of the chains that it holds.
+// A test takes at least a byte, and a part that holds chains as many as any of them.
 pub spec fn is_wide_enough(part: Part, chains: [Chain]) -> Bool {
   match part.step {
     :test(_) => part.text.size > 0
-    :none_of(choices) | :has(choices) => fit_in(choices, chains, part.text.size)
+    :none_of(choices) | :has(choices) | :any_of(choices, _) =>
+      fit_in(choices, chains, part.text.size)
     :follow(_) => true
   }
 }

@@ -29,6 +29,8 @@ pub type Meaning =
   | only(Bool)  // Whether it only counts siblings of the same name.
   | negation(List<Complex>)
   | has(List<Complex>)
+  | is_any(List<Complex>)
+  | where_any(List<Complex>)
 
 // `operator` is empty if the attribute only has to be there.
 pub data Attribute { name: Text, operator: Text, wanted: Text, ignores_case: Bool }
@@ -148,22 +150,29 @@ fn built_in(edit rng: Rng, name: Str) -> Text {
   ":{spell_name(edit rng, cased)}"
 }
 
-// Draws a :not or a :has.
+// Draws a pseudo-class that holds selectors.
 fn draw_nested(edit rng: Rng, nesting: Int) -> Simple {
-  is_has = rng.below(2) == 0
+  word = pick(edit rng, ["not", "not", "has", "has", "is", "where"])
   var choices = List<Complex>()
   for _ in 0..1 + rng.below(3) {
     var choice = draw_complex(edit rng, nesting)
-    if is_has {
+    if word == "has" {
       choice.compounds[0].relation = draw_relation(edit rng).trim_start()
     }
 
     choices.push(choice)
   }
 
-  name = built_in(edit rng, if is_has { "has" } else { "not" })
+  name = built_in(edit rng, word)
   text = "{name}({write_list(edit rng, choices).0})"
-  Simple { meaning: if is_has { :has(choices) } else { :negation(choices) }, text }
+  meaning: Meaning = match word {
+    "not" => :negation(choices)
+    "has" => :has(choices)
+    "is" => :is_any(choices)
+    else => :where_any(choices)
+  }
+
+  Simple { meaning, text }
 }
 
 fn draw_attribute(edit rng: Rng, name: Str) -> Simple {

@@ -165,11 +165,12 @@ fn draw_bushy_tree(edit rng: Rng) -> Outline {
   nested(rows)
 }
 
-// Counts relations and tests, with those inside :not and :has.
+// Counts relations and tests, with those inside their choices.
 fn count_parts(complex: Complex) -> Int {
   complex.compounds.sum(
     compound => 1 + compound.tests.sum(simple => match simple.meaning {
-      :negation(choices) | :has(choices) => 1 + choices.sum(count_parts)
+      :negation(choices) | :has(choices) | :is_any(choices) | :where_any(choices) =>
+        1 + choices.sum(count_parts)
       else => 1
     })
   )
@@ -217,7 +218,7 @@ test "any :has follows each link only a few times for each part" (seed: Int) {
 fn looks_down(complex: Complex) -> Bool {
   complex.compounds.any(compound => compound.tests.any(simple => match simple.meaning {
     :has(_) | :empty => true
-    :negation(choices) => choices.any(looks_down)
+    :negation(choices) | :is_any(choices) | :where_any(choices) => choices.any(looks_down)
     else => false
   }))
 }

@@ -64,7 +64,7 @@ fn nested_32_deep(inner: Str) -> Text { ":has(:not(".repeat(16) + inner + ")".re
 test ":has and :not share one limit on nesting" {
   expect outline("a\n  a").pick(nested_32_deep("a")) == [0]
   expect refusal(nested_32_deep(each(":has(a)", ":not(a)")))
-    == "line 1, column 161: :not and :has can't be nested more than 32 deep in all"
+    == "line 1, column 161: :not, :has, :is and :where can't be nested more than 32 deep in all"
   expect selector.parse(":has(".repeat(each(33, 100_000))) fails ParseError {
     problem: :nested_too_deeply,
     offset: 160,

@@ -85,6 +85,8 @@ fn passes(rows: [Row], node: Int, meaning: Meaning) -> Bool {
     }
     :negation(choices) => not choices.any(choice => fits(rows, node, choice.compounds))
     :has(choices) => choices.any(choice => fits_after(rows, node, choice.compounds))
+    :is_any(choices) | :where_any(choices) =>
+      choices.any(choice => fits(rows, node, choice.compounds))
   }
 }
 
@@ -160,10 +162,11 @@ fn specificity(complex: Complex) -> (Int, Int, Int) {
   var total = (0, 0, 0)
   for simple in complex.compounds.flat_map(compound => compound.tests) {
     added = match simple.meaning {
-      :anything => (0, 0, 0)
+      :anything | :where_any(_) => (0, 0, 0)
       :id(_) => (1, 0, 0)
       :name(_) => (0, 0, 1)
       :negation(choices) | :has(choices) => choices.map(specificity).sorted()[choices.size - 1]
+      :is_any(choices) => choices.map(specificity).sorted().last() else (0, 0, 0)
       else => (0, 1, 0)
     }
 

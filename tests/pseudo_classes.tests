@@ -7,7 +7,7 @@ import ./spelling { any_case, pick, spell_name }
 test "an unknown pseudo-class is an error that points at it" {
   expect refusal("a >\n  é:hovr.b") == "line 2, column 4: unknown pseudo-class :hovr"
 
-  name = each("first", "first-childs", "nth", "is", "blank", "Rööt")
+  name = each("first", "first-childs", "nth", "matches", "blank", "Rööt")
   expect selector.parse("a:{name}{each("", "(1)", " b")}") fails ParseError {
     problem: :unknown_pseudo_class(name),
     offset: 1,
@@ -51,9 +51,10 @@ test "no name is accepted unless it's built in or declared" (letters: List<u8>) 
 const built_in: List<Text> = [
   "not", "has", "root", "first-child", "last-child", "only-child", "nth-child", "nth-last-child",
   "first-of-type", "last-of-type", "only-of-type", "nth-of-type", "nth-last-of-type", "empty",
+  "is", "where",
 ]
 
-const rest_of_css: List<Text> = ["is", "where", "blank", "hover", "scope", "nth-col", "before"]
+const rest_of_css: List<Text> = ["matches", "any", "blank", "hover", "scope", "nth-col", "before"]
 
 // Most of these are one slip away from a name that's known.
 fn draw_unknown_name(edit rng: Rng) -> Text {
@@ -75,11 +76,14 @@ fn draw_unknown_name(edit rng: Rng) -> Text {
   }
 }
 
-// Returns valid text for each side of a pseudo-class, which is inside this many of :not and :has.
+// Returns valid text for each side of a pseudo-class, which is nested this deep.
 fn draw_surroundings(edit rng: Rng, depth: Int) -> (Text, Text) {
   var before = "", after = ""
   for level in 0..=depth {
-    if level > 0 { before.add(pick(edit rng, [":not(", ":has("])) }
+    if level > 0 {
+      before.add(pick(edit rng, [":not(", ":has(", ":is(", ":where("]))
+    }
+
     if rng.below(4) > 0 {
       before.add(write(draw_complex(edit rng, nesting: 1).compounds))
       before.add(pick(edit rng, ["", "", " ", "\n> ", "~", if level > 0 { ",\n" } else { "+" }]))
