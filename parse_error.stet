@@ -23,6 +23,15 @@ pub type Problem =
   | invalid_escape
   | unclosed_string
 
+// Whether an :is or a :where skips a choice that has this problem, and doesn't fail.
+pub fn Problem.is_forgiven(self) -> Bool {
+  match self {
+    :expected(_) | :number_too_large | :invalid_escape | :unclosed_string => true
+    // If a misspelled state were skipped, :not(:is(:hovr)) would silently match every node.
+    :unknown_pseudo_class(_) | :nested_too_deeply => false
+  }
+}
+
 ParseError is Shown {
   fn text(self) -> Text { "line {@line}, column {@column}: {@problem}" }
 }

@@ -7,6 +7,7 @@ import ./formula_parser { read_formula }
 import ./parse_error { Flaw }
 import ./proofs/widths { are_parsed, are_wide_enough, fit_in, width }
 import ./pseudo_classes { has_read_only_known, is_built_in_test, is_right_about_unknown }
+import ./skipping { is_at_end_of_choice, skip_choice }
 import ./syntax { Chain, Choices, Heading, Part, Step, Syntax, Test, Weight, max_nesting }
 import ./tokens {
   eat_no_case, expected, is_aligned, is_at_name, read_name, read_symbol, read_value, skip_spaces,
@@ -71,9 +72,9 @@ fn Parser.read_selector(edit self) -> Syntax {
 }
 
 // Reads one selector and the spaces around it, and returns its index in `chains`. Each level of
-// nesting takes five calls to get back here, which is what `decreases` counts.
+// nesting takes up to six calls to get back here, which is what `decreases` counts.
 fn Parser.read_chain(edit self, heading: Heading, depth: Depth) -> Size {
-  decreases 5 * (max_nesting - depth) + 3
+  decreases 6 * (max_nesting - depth) + 3
   claim if succeeds {
     result == @chains.size - 1
       and width(@chains[result].parts) <= old @input.remaining() - @input.remaining()
@@ -118,7 +119,7 @@ fn Parser.read_chain(edit self, heading: Heading, depth: Depth) -> Size {
 
 // Reads the tests of one node, such as button.primary#save.
 fn Parser.read_compound(edit self, depth: Depth) -> List<Part> {
-  decreases 5 * (max_nesting - depth) + 2
+  decreases 6 * (max_nesting - depth) + 2
   claim if succeeds {
     are_wide_enough(result, @chains)
       and width(result) <= old @input.remaining() - @input.remaining()
@@ -143,7 +144,7 @@ fn Parser.read_compound(edit self, depth: Depth) -> List<Part> {
 
 // Returns none if no test starts here.
 fn Parser.read_step(edit self, is_first: Bool, depth: Depth) -> Step? {
-  decreases 5 * (max_nesting - depth) + 1
+  decreases 6 * (max_nesting - depth) + 1
   claim if succeeds and result is some(:none_of(choices) | :has(choices) | :any_of(choices, _)) {
     fit_in(choices, @chains, old @input.remaining() - @input.remaining())
   }
@@ -156,7 +157,7 @@ fn Parser.read_step(edit self, is_first: Bool, depth: Depth) -> Step? {
 }
 
 fn Parser.read_pseudo_class(edit self, depth: Depth) -> Step {
-  decreases 5 * (max_nesting - depth)
+  decreases 6 * (max_nesting - depth)
   claim if succeeds and result is :none_of(choices) | :has(choices) | :any_of(choices, _) {
     fit_in(choices, @chains, old @input.remaining() - @input.remaining())
   }
@@ -210,7 +211,7 @@ pub fn read_pseudo_name(edit input: Scanner) -> PseudoName {
 
 // Reads the parentheses after a pseudo-class that holds selectors.
 fn Parser.read_choices(edit self, holder: Holder, depth: Depth) -> Choices {
-  decreases 5 * (max_nesting - depth) + 4
+  decreases 6 * (max_nesting - depth) + 5
   claim if succeeds {
     fit_in(result, @chains, old @input.remaining() - @input.remaining())
   }
@@ -218,21 +219,51 @@ fn Parser.read_choices(edit self, holder: Holder, depth: Depth) -> Choices {
   claim terminates
   claim @input.remaining() <= old @input.remaining()
 
-  heading: Heading = if holder == :relative { :rightward } else { :leftward }
   read_symbol(edit @input, "(")
-  var choices: List<Size> = [@read_chain(heading, depth)]
-  while @input.eat(",") {
+  var choices = List<Size>()
+  loop {
     // This can be inferred, but only slowly.
     invariant @input.text == old @input.text
       and @states == old @states
       and has_read_only_known(old @states)
     invariant fit_in(choices, @chains, old @input.remaining() - @input.remaining())
 
-    choices.push(@read_chain(heading, depth))
+    match holder {
+      :negation => choices.push(@read_chain(:leftward, depth))
+      :relative => choices.push(@read_chain(:rightward, depth))
+      :group(_) => if @read_or_skip_choice(depth) is some(choice) { choices.push(choice) }
+    }
+
+    if not @input.eat(",") { break }
   }
 
   read_symbol(edit @input, ")")
   choices
+}
+
+// Reads one choice of an :is or a :where, as `read_chain` does. Returns none if it's skipped.
+fn Parser.read_or_skip_choice(edit self, depth: Depth) -> Size? {
+  decreases 6 * (max_nesting - depth) + 4
+  claim if succeeds and result is some(choice) {
+    fit_in([choice], @chains, old @input.remaining() - @input.remaining())
+  }
+
+  claim @input.remaining() <= old @input.remaining()
+
+  start = @input
+  earlier_chains = @chains.size
+  choice = some(@read_chain(:leftward, depth)) catch flaw {
+    if not flaw.problem.is_forgiven() { fail flaw }
+    none
+  }
+
+  if choice is not none and is_at_end_of_choice(@input) { return choice }
+
+  // Reading may have stopped inside quotes or brackets, so the end is looked for from the start.
+  @input = start
+  @chains.truncate(earlier_chains)
+  skip_choice(edit @input)
+  none
 }
 
 // Reads how a selector in a :has begins, and the spaces after that. With no symbol, it's looking

@@ -43,7 +43,7 @@ test "any text" (text: Text) { try_text(text) }
 // A thorough run damages this sample, so it has every part of the syntax.
 const sample =
   `a#b.\e9 [c][d^="e\"" i] > *:not(f ~ g, :hover) + :nth-last-of-type(-2n + 5), [h=0.5]:root`
-    + ":has(> i j, k:empty)"
+    + ":has(> i j, k:empty):is(l, [m>')'], :where(> n, o))"
 
 test "a sample, and each piece of it" {
   expect selector.parse_list(sample, states: ["hover"]).size == 2

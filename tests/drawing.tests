@@ -154,7 +154,8 @@ fn built_in(edit rng: Rng, name: Str) -> Text {
 fn draw_nested(edit rng: Rng, nesting: Int) -> Simple {
   word = pick(edit rng, ["not", "not", "has", "has", "is", "where"])
   var choices = List<Complex>()
-  for _ in 0..1 + rng.below(3) {
+  is_forgiving = word is "is" | "where"
+  for _ in 0..if is_forgiving { rng.below(4) } else { 1 + rng.below(3) } {
     var choice = draw_complex(edit rng, nesting)
     if word == "has" {
       choice.compounds[0].relation = draw_relation(edit rng).trim_start()
@@ -164,7 +165,13 @@ fn draw_nested(edit rng: Rng, nesting: Int) -> Simple {
   }
 
   name = built_in(edit rng, word)
-  text = "{name}({write_list(edit rng, choices).0})"
+  list = if is_forgiving {
+    write_with_slips(edit rng, choices)
+  } else {
+    write_list(edit rng, choices).0
+  }
+
+  text = "{name}({list})"
   meaning: Meaning = match word {
     "not" => :negation(choices)
     "has" => :has(choices)
@@ -173,6 +180,63 @@ fn draw_nested(edit rng: Rng, nesting: Int) -> Simple {
   }
 
   Simple { meaning, text }
+}
+
+// Writes choices, and among them some that are to be skipped.
+fn write_with_slips(edit rng: Rng, choices: [Complex]) -> Text {
+  var texts = List<Text>()
+  for choice in choices { texts.push(padded(edit rng, write(choice.compounds))) }
+  while rng.below(3) == 0 {
+    at = rng.below(texts.size + 1)
+    texts.insert(at, draw_unusable_choice(edit rng))
+  }
+
+  texts.join(",")
+}
+
+// Each of these spoils any choice that it's in. A selector in one would match if it were let out.
+const slips: List<Text> = [
+  "$",
+  "]",
+  "> >",
+  "::before",
+  "[a>1]",
+  ":nth-child(two)",
+  ":nth-child(99999999999999999999)",
+  ":not(*,)",
+  ":not(> *)",
+  ":has()",
+  ":root()",
+  ":is ()",
+  `.\0 `,
+  `$\,*\)`,
+  `$\\`,
+  `$\(\[\"`,
+  "(,*,(,*,),*,)",
+  "[,*,),[,*,],*,]",
+  "(],*,)",
+  `",*,)'(["`,
+  `',*,\',*,\\'`,
+  "[a=',\n*,']",
+  `[a="],*,)" x]`,
+  "[a:b]",
+  "':b'",
+  `$\:b`,
+  "[(:b)]",
+]
+
+fn draw_unusable_choice(edit rng: Rng) -> Text {
+  valid = write(draw_complex(edit rng, nesting: 0).compounds)
+  slip = pick(edit rng, slips)
+  pick(edit rng, [
+    "",
+    " ",
+    "> {valid}",
+    "{valid} +",
+    "{valid} {slip}",
+    "{slip} {valid}",
+    ":is({valid}) {slip}",
+  ])
 }
 
 fn draw_attribute(edit rng: Rng, name: Str) -> Simple {

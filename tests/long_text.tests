@@ -16,6 +16,11 @@ test "a long run of any piece is parsed and matched" {
     "a:not(" + `\41 `.repeat(times) + ")",
     "a:not([x=" + "b.".repeat(times) + "])",
     "a:not([x='" + "b\\\n".repeat(times) + "'])",
+    "a" + ":is(c, a)".repeat(times),
+    "a" + ":where($, a)".repeat(times),
+    ":is(" + "c >,\n".repeat(times) + "a)",
+    ":is(" + "([".repeat(times) + "])".repeat(times) + ", a)",
+    ":is(".repeat(32) + "c ".repeat(times) + "$) ".repeat(31) + "$, a)",
     "a" + " \n".repeat(times),
   )
 

@@ -1,0 +1,87 @@
+import selector { Mismatch, Specificity }
+import ./outline { outline, refusal, two_panels }
+
+fn pick(text: Str) -> List<Int> { outline(two_panels).pick(text) }
+
+test "a choice that can't be used is skipped, and the others still count" {
+  text = each(
+    ":is(label,)",
+    ":is(button >, label)",
+    ":where(> row, label)",
+    ":is([width>100], label)",
+    ":is(:nth-child(two), label)",
+    ":is(:not(row,), label)",
+    `:is([title="a, b)" x], label)`,
+    ":is(,, label, ,)",
+    ":is(row$, label, row])",
+    ":is(row:has(label,), row:has(), label)",
+    ":is(:is(row) >, :where(row >, label))",
+    `:is(:nth-child(99999999999999999999), \0, label)`,
+  )
+
+  expect pick(text) == [3]
+}
+
+test "a skipped choice doesn't end at what's escaped, quoted or in brackets" {
+  skipped = each(
+    `\, row`,
+    `\) \( \[ \" \\`,
+    `", row, ')"`,
+    `', row, \', row, \\'`,
+    "'\n, row, '",
+    "[, row, ), [, row, ], row, ]",
+    "(, row, ], (, row, ), row, )",
+  )
+
+  expect pick(":is($ {skipped}, label)") == [3]
+  expect pick(":is(label, $ {skipped})") == [3]
+}
+
+test "a choice can't begin with a relation, even in a :has" {
+  expect pick(":has(:is(> label))") == []
+  expect pick(":has(> :is(+ row, label))") == [2]
+}
+
+test "with no choices left, nothing matches" {
+  part = each(":is()", ":where( )", ":is(#left >, $)")
+  expect pick(part) == []
+  expect pick("label:not({part})") == [3]
+
+  parsed = selector.parse(part)
+  expect parsed.specificity == Specificity {}
+  expect parsed.mismatch(outline(two_panels), 3)
+    == Mismatch { part, offset: 0, node: 3, reason: :failed_test }
+}
+
+test "a skipped choice adds nothing to a specificity" {
+  expect selector.parse(each(":is(#left >, .primary)", ":is(.primary, :not(#a) #b$)")).specificity
+    == Specificity { classes: 1 }
+}
+
+test "a choice that never ends is an error" {
+  text = each(
+    ":is(",
+    ":is(a,",
+    ":is(a >",
+    ":is([a), b)",
+    ":is((a, b)",
+    `:is("a, b)`,
+    `:is(a, $\)`,
+    `:is(\`,
+    ":is([a=(], b)",
+    ":is(:where(a, b)",
+  )
+  expect refusal(text) == "line 1, column {text.size + 1}: expected )"
+}
+
+test "what's around a group isn't forgiven" {
+  expect refusal(":not(:is(a),)") == "line 1, column 13: expected a selector"
+  expect refusal(":has(:is(a,) >)") == "line 1, column 15: expected a selector"
+  expect selector.parse_list(":is(a,),") fails _
+  expect selector.parse_list(":is(a >, b), :where(,)").size == 2
+}
+
+test "an unknown pseudo-class isn't forgiven" {
+  expect refusal(":is(:hovr, label)") == "line 1, column 5: unknown pseudo-class :hovr"
+  expect refusal(":not(:where($, :is(a:hovr)))") == "line 1, column 21: unknown pseudo-class :hovr"
+}
