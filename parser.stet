@@ -15,10 +15,10 @@ import ./tokens {
 }
 
 // The pseudo-classes that hold selectors.
-type Holder = negation | relative | group(Weight)
+pub type Holder = negation | relative | group(Weight)
 
 // How many of those a selector is inside.
-type Depth = Int where 0 <= it <= max_nesting
+pub type Depth = Int where 0 <= it <= max_nesting
 
 type Parser { input: Scanner, states: [Text], chains: List<Chain> = [] }
   claim is_aligned(@input) and are_parsed(@chains)
@@ -186,7 +186,7 @@ fn Parser.read_pseudo_class(edit self, depth: Depth) -> Step {
   :test(test)
 }
 
-fn holder_named(name: Str) -> Holder? {
+pub fn holder_named(name: Str) -> Holder? {
   if name.equals_no_case_ascii("not") { return :negation }
   if name.equals_no_case_ascii("has") { return :relative }
   if name.equals_no_case_ascii("is") { return :group(:most_specific) }
@@ -262,7 +262,7 @@ fn Parser.read_or_skip_choice(edit self, depth: Depth) -> Size? {
   // Reading may have stopped inside quotes or brackets, so the end is looked for from the start.
   @input = start
   @chains.truncate(earlier_chains)
-  skip_choice(edit @input)
+  skip_choice(edit @input, @states, depth)
   none
 }
 
@@ -311,7 +311,7 @@ fn read_simple_test(edit input: Scanner, is_first: Bool) -> Test? {
 }
 
 // Reads what follows a pseudo-class's name. Returns none if the name is unknown.
-fn read_built_in(edit input: Scanner, name: Str) -> Test? {
+pub fn read_built_in(edit input: Scanner, name: Str) -> Test? {
   claim is_built_in_test(name) == (fails or result is not none)
   claim input.remaining() <= old input.remaining() and stays_aligned(old input, input)
 

@@ -1,4 +1,5 @@
-import selector { Mismatch, Specificity }
+import random
+import selector { Mismatch, ParseError, Selector, Specificity }
 import ./outline { outline, refusal, two_panels }
 
 fn pick(text: Str) -> List<Int> { outline(two_panels).pick(text) }
@@ -84,4 +85,85 @@ test "what's around a group isn't forgiven" {
 test "an unknown pseudo-class isn't forgiven" {
   expect refusal(":is(:hovr, label)") == "line 1, column 5: unknown pseudo-class :hovr"
   expect refusal(":not(:where($, :is(a:hovr)))") == "line 1, column 21: unknown pseudo-class :hovr"
+}
+
+test "nor is one that comes after another problem in its choice" {
+  before =
+    each(":is(> ", ":is([a>1]", ":is(:nth-child(2 of ", ":where(:not(a,) ", ":is(a::b", ":is($ ([]")
+  expect refusal("{before}:hovr), a)")
+    == "line 1, column {before.size + 1}: unknown pseudo-class :hovr"
+}
+
+test "a skipped choice may have known pseudo-classes, and colons that don't start one" {
+  skipped = each(
+    "> :hover:ROOT:nth-child(x):not",
+    `$ :\72oot`,
+    "a::before",
+    "[a:b]",
+    "[a=f(:b)]",
+    "':b'",
+    `$\:b`,
+    "a: b",
+  )
+  expect outline(two_panels).pick(":is({skipped}, label)", states: ["hover"]) == [3]
+}
+
+test "nesting too deeply is an error in a choice that would be skipped" {
+  deepest = ":not(".repeat(31) + "(a)" + ")".repeat(31)
+  expect pick(":is(> {deepest} {deepest}, label)") == [3]
+  expect selector.parse(":is(> :has({deepest}), label)") fails ParseError {
+    problem: :nested_too_deeply,
+    offset: 161,
+    ..,
+  }
+}
+
+// Pieces that leave no quote or bracket open, so a choice that's made of them ends at its comma.
+const pieces: List<Text> = [
+  "row",
+  "button",
+  "*",
+  "#left",
+  ".primary",
+  " ",
+  " ",
+  ">",
+  "+",
+  "~",
+  "$",
+  ".",
+  "[a]",
+  "[a>1]",
+  "','",
+  `\,`,
+  "(,)",
+  ":first-child ",
+  ":nth-child(2)",
+  ":nth-child(b)",
+  ":not(row)",
+  ":not(row,)",
+  ":has(> row)",
+  ":is(row,)",
+  ":where(#left)",
+]
+
+test "a group is the choices that can be parsed by themselves" (seed: Int) {
+  var rng = random.new(seed)
+  tree = outline(two_panels)
+  for _ in 0..50 {
+    var texts = List<Text>(), usable = List<Selector>()
+    for _ in 0..rng.below(5) {
+      var text = ""
+      for _ in 0..rng.below(4) { text.add(pieces[rng.below(pieces.size)]) }
+      texts.push(text)
+      usable.push(selector.parse(text) catch _ { continue })
+    }
+
+    list = texts.join(",")
+    expect pick(":is({list})") == selector.pick(usable, tree, 0)
+    expect pick(":where({list})") == selector.pick(usable, tree, 0)
+    expect selector.parse(":is({list})").specificity
+      == (usable.map(each => each.specificity).max() else Specificity {})
+    expect selector.parse("a.b:where({list})").specificity == Specificity { classes: 1, names: 1 }
+  }
 }
