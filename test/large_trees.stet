@@ -76,6 +76,9 @@ fn main() {
   check_pick(Wide {}, 0, "row:has(~ row)", 99_999)
   check_pick(Wide {}, 0, ".first ~ row", 0)
   check_pick(Wide {}, 0, ":has(.first) > row", 0)
+  check_pick(Wide {}, 0, ":is(.first ~ row, :has(~ .last))", 0)
+  check_pick(Wide {}, 0, ":where(row ~ row)", 99_999)
+  check_pick(Deep {}, 0, ":has(:is(label *, :where(label box) *))", 0)
   check_pick(Deep {}, 0, "box:has(box)", 99_999)
   check_pick(Deep {}, 0, ":has(label)", 0)
   check_pick(Deep {}, 0, "label box", 0)

@@ -68,6 +68,13 @@ test "a negation doesn't search a long list again for each candidate" {
   expect not matches_last_row("row:not(.absent ~ row).absent ~ row")
 }
 
+test "nor does an :is or a :where" {
+  group = each(":is", ":where")
+  expect not matches_last_row("{group}(.absent ~ row, .absent ~ *) ~ row")
+  expect not matches_last_row("{group}({group}(.absent *) *) row", are_nested: true)
+  expect matches_last_row("{group}(.first ~ row, .first).first ~ row")
+}
+
 test "a long list isn't counted again for each candidate" {
   count = each("nth-of-type(odd)", "nth-last-child(even)", "nth-child(-n+500)")
   expect matches_last_row("row:{count}.first ~ row")
@@ -104,7 +111,13 @@ fn labeled_rows() -> Metered {
 }
 
 test "picking doesn't search a long list again from under each of its rows" {
-  text = each(".absent ~ row label", ".absent ~ row > label", "label:not(:not(.absent ~ * *))")
+  text = each(
+    ".absent ~ row label",
+    ".absent ~ row > label",
+    "label:not(:not(.absent ~ * *))",
+    ":is(.absent ~ row) > label",
+    ":where(.absent ~ * *)",
+  )
   with Meter = Budget { links_left: 20 * size } {
     expect selector.parse(text).pick(labeled_rows(), 0) == []
   }
@@ -117,6 +130,7 @@ test "a :has doesn't search again for each node that asks" {
     ":has(~ .absent)",
     ":has(~ * ~ * > .absent)",
     ":has(+ * :not(:not(.absent ~ * *)))",
+    ":has(> :is(.absent ~ *, :has(~ .absent)))",
   )
 
   with Meter = Budget { links_left: 30 * size } {
