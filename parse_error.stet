@@ -1,6 +1,7 @@
 // What's wrong with a selector's text, and where.
 
 import scan
+import ./pseudo_classes { is_located }
 import ./syntax { max_nesting }
 
 // `offset` counts bytes from 0. `line` and `column` count from 1, and a column is a character.
@@ -11,6 +12,9 @@ pub data ParseError { problem: Problem, offset: Size, line: Int, column: Int }
 pub data Flaw { problem: Problem, offset: Size }
 
 pub fn Flaw.located(take self, text: Str) -> ParseError {
+  claim result.problem == (old self).problem and result.offset == (old self).offset
+  claim is_located(result, text)
+
   position = scan.position(text, @offset)
   ParseError { problem: @problem, offset: @offset, line: position.line, column: position.column }
 }

@@ -6,7 +6,7 @@ import ./counting { Among, Counting, End, at_end }
 import ./formula_parser { read_formula }
 import ./parse_error { Flaw }
 import ./proofs/widths { are_parsed, are_wide_enough, fit_in, width }
-import ./pseudo_classes { has_read_only_known, is_built_in_test, is_right_about_unknown }
+import ./pseudo_classes { has_read_only_known, is_built_in_test, is_holder, is_right_about_unknown }
 import ./skipping { is_at_end_of_choice, skip_choice }
 import ./syntax { Chain, Choices, Heading, Part, Step, Syntax, Test, Weight, max_nesting }
 import ./tokens {
@@ -187,6 +187,8 @@ fn Parser.read_pseudo_class(edit self, depth: Depth) -> Step {
 }
 
 pub fn holder_named(name: Str) -> Holder? {
+  claim is_holder(name) == (result is not none)
+
   if name.equals_no_case_ascii("not") { return :negation }
   if name.equals_no_case_ascii("has") { return :relative }
   if name.equals_no_case_ascii("is") { return :group(:most_specific) }

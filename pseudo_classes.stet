@@ -6,8 +6,10 @@ import ./parse_error { ParseError, Problem }
 import ./parser
 
 pub spec fn is_known(name: Str, states: [Text]) -> Bool {
-  states.has(name) or name.lower_ascii() is "not" | "has" | "is" | "where" or is_built_in_test(name)
+  states.has(name) or is_holder(name) or is_built_in_test(name)
 }
+
+pub spec fn is_holder(name: Str) -> Bool { name.lower_ascii() is "not" | "has" | "is" | "where" }
 
 pub spec fn is_built_in_test(name: Str) -> Bool {
   name.lower_ascii() is "root" | "first-child" | "last-child" | "only-child" | "nth-child"
@@ -46,5 +48,7 @@ spec fn is_fair(problem: Problem, offset: Int, text: Str, states: [Text]) -> Boo
 
 // Whether an error's line and column are those of its offset.
 pub spec fn is_located(error: ParseError, text: Str) -> Bool {
+  opaque
+
   scan.position(text, error.offset) == scan.Position { line: error.line, column: error.column }
 }

@@ -69,10 +69,8 @@ fn of_next_chain(syntax: Syntax, earlier: [Specificity]) -> Specificity {
 
     added = match part.step {
       :test(test) => of_test(test)
-      :none_of(choices) | :has(choices) | :any_of(choices, :most_specific) => choices
-          .map(index => earlier[index])
-          .max()
-        else Specificity {}
+      :none_of(choices) | :has(choices) | :any_of(choices, :most_specific) =>
+        most_specific(choices.map(index => earlier[index]))
       :any_of(_, :nothing) | :follow(_) => Specificity {}
     }
 
@@ -91,6 +89,9 @@ fn of_next_chain(syntax: Syntax, earlier: [Specificity]) -> Specificity {
 
   total
 }
+
+// An :is may have no choices left.
+fn most_specific(choices: [Specificity]) -> Specificity { choices.max() else Specificity {} }
 
 fn of_test(test: Test) -> Specificity {
   match test {
