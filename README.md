@@ -70,18 +70,18 @@ demo/main.stet does the same for nested widgets that don't know their parents. `
 | `parse(text)` | One selector. It fails with a `ParseError`, which has a `problem`, a byte `offset`, a `line` and a `column`. |
 | `parse_list(text)` | The selectors in a list such as `a, b`. One bad selector fails the whole list. |
 | `parse(text, states: ["hover"])` | The same, with your own pseudo-classes, which `has_state` answers. One that's named like a built-in one replaces it. |
-| `s.specificity` | Its `ids`, `classes` and `names`, which `<` compares in that order. Attribute tests and pseudo-classes count as classes, but a `:not` or a `:has` counts as its most specific selector. |
+| `s.specificity` | Its `ids`, `classes` and `names`, which `<` compares in that order. Attribute tests and pseudo-classes count as classes, but a `:not`, a `:has` or an `:is` counts as its most specific selector, and a `:where` as nothing. |
 | `s.pick(tree, start)` | The nodes that match, among `start` and everything under it. They're in outline order: a node, then all that's under it, then its next sibling. Matching still sees the whole tree. |
 | `s.pick_first(tree, start)` | The first of those, or none. The walk stops there. |
 | `pick(list, tree, start)` `pick_first(list, tree, start)` | The same for a list of selectors. A node is picked once if any of them matches it. |
 | `s.matches(tree, node)` | Whether the node matches. |
 | `s.mismatch(tree, node)` | None if it matches. Otherwise, the `part` that failed as it was written, its `offset`, the `node` that it failed on, and a `reason`. |
 
-Parts are tried from the node outward, so `a.b > c.d` goes `c`, `.d`, `>`, `a`, `.b`. A mismatch names the first part that no choice of ancestors and siblings gets past, and the nearest node that got that far. A `:not` or a `:has` is one part.
+Parts are tried from the node outward, so `a.b > c.d` goes `c`, `.d`, `>`, `a`, `.b`. A mismatch names the first part that no choice of ancestors and siblings gets past, and the nearest node that got that far. A `:not`, a `:has`, an `:is` or a `:where` is one part.
 
 A node's children are its `first_child` and that one's later siblings. Siblings must have the same parent, or all have none, your links must agree with each other and not lead in a circle, and your tree must not change during a call. Nothing checks these, so a circle can hang a match or a pick.
 
-At worst, a pick takes time and memory in proportion to the selector's parts times the tree's nodes, with or without `place`, and so does one match with `:has`. Each relation that searches keeps about 60 bytes for each node that it passes, so a hundred of them over 100,000 nodes can take 600 MB. A deep or wide tree takes no more stack than a small one.
+At worst, a pick takes time and memory in proportion to the selector's parts times the tree's nodes, with or without `place`, and so does one match with `:has`. Each relation that searches keeps about 60 bytes for each node that it passes, so a hundred of them over 100,000 nodes can take 600 MB. Nothing limits that, so limit the length of text from strangers if your tree is very large. A deep or wide tree takes no more stack than a small one.
 
 Any other match takes at worst time and memory in proportion to the selector's parts times the node's ancestors, its siblings and theirs. It only asks for children if it has `:empty`. In all of these, the `-of-type` counts take that for each different name among the siblings. Nothing is kept between calls, so pick from a long list, since testing its nodes one by one can take the square of its length. For `:nth-child` and `:nth-last-child` you can avoid that by supplying `place`, which says how many siblings are on each side of a node. It has to be right, since it's believed.
 
@@ -95,31 +95,34 @@ Any other match takes at worst time and memory in proportion to the selector's p
 | `[a="v w" i]` | A value in single or double quotes, and the flag that ignores ASCII case |
 | `a > b` `a b` `a + b` `a ~ b` | A child, a descendant, the next sibling, any later sibling |
 | `:not(a, b > c)` | A node that matches none of these |
+| `:is(a, b > c)` `:where(a, b > c)` | A node that matches any of these. They differ only in specificity. |
 | `:has(a, > b c)` | A node from which any of these fits. With `>`, `+` or `~` first, the leftmost node is its child, its next sibling or any later one, and otherwise any descendant. |
 | `:empty` | A node with no children |
 | `:nth-child(2n+1)` `:nth-last-child(-n+3)` | Positions from the first or the last sibling, which is 1. `odd`, `even` and `3` work too, and numbers have 64 bits. |
 | `:first-child` `:last-child` `:only-child` `:root` | A node at an end, with no siblings, or with no parent |
 | `:nth-of-type()` `:nth-last-of-type()` `:first-of-type` `:last-of-type` `:only-of-type` | The same counts, among siblings with the node's name |
 
-`:not` and `:has` nest in themselves and in each other, 32 deep in all. A `:not` always sees the whole tree, and its selectors can't begin with a relation.
+`:not`, `:has`, `:is` and `:where` nest in themselves and in each other, 32 deep in all. Those other than `:has` always see the whole tree, and their selectors can't begin with a relation.
+
+`:is` and `:where` skip a choice that can't be used, so `:is(button >, label)` means `label`, and with no choices left they match nothing. A skipped choice runs to the next comma or closing parenthesis that isn't escaped or inside quotes, square brackets or inner parentheses, and it's an error if none comes. `:not`, `:has` and lists skip nothing, so a bad `:not` or `:has` spoils the whole choice that it's in. Nesting too deeply is an error even in a skipped choice. Unlike in browsers, so is an unknown pseudo-class, so declare the states that a pasted selector uses.
 
 Case matters, except in built-in pseudo-classes, formulas and flags. Escapes are as in CSS, such as `\:` and `\e9`, but one that names no character is an error. Unlike in CSS, a name may start with a digit, and `[opacity=0.5]` needs no quotes. There are no comments, namespaces or pseudo-elements.
 
 ## What's proved
 Of any text:
 - Parsing ends, and never panics, except by running out of stack.
-- If the parser reads a pseudo-class that's neither built in nor declared, the whole parse fails with that name, and with the offset, line and column of its colon. That includes one in a `:not`, a `:has` or a list. No known one is called unknown. Seeing where a name starts and ends, and resolving its escapes, are only tested.
+- If the parser reads a pseudo-class that's neither built in nor declared, the whole parse fails with that name, and with the offset, line and column of its colon. That includes one in a `:not`, a `:has`, an `:is`, a `:where` or a list. No known one is called unknown. Finding the pseudo-classes in a skipped choice, seeing where a name starts and ends, and resolving its escapes, are only tested.
 
 Of a selector, once it's been parsed:
-- Its specificity is the count of its identifiers, classes and names, where a `:not` or a `:has` counts as its most specific selector. In comparing two, no number of classes makes up for an identifier, and no number of names for a class.
+- Its specificity is the count of its identifiers, classes and names, where a `:not`, a `:has` or an `:is` counts as its most specific selector, and a `:where` as nothing, whatever it holds. In comparing two, no number of classes makes up for an identifier, and no number of names for a class.
 - A formula selects exactly the positions that it describes, for any step and offset.
 - No index or sum in matching or picking can fail, short of counting 2^56 siblings.
 
 Of a selector and a node:
-- The node matches exactly when some chain of nodes fits, through any nesting of `:not` and `:has`. What an attribute's operator and flag accept is only tested.
+- The node matches exactly when some chain of nodes fits, through any nesting of `:not`, `:has`, `:is` and `:where`. The last two fit exactly when one of their remaining choices does. What an attribute's operator and flag accept is only tested.
 - A formula is given the node's real position, from either end, among all siblings or those of its name, and with or without `place`.
 - There's a mismatch exactly when the node doesn't match. Its part is the first that no chain gets past, that part does fail on its node, and its reason fits the part. That a chain leads to that node, and to no nearer one, is only tested.
-- Matching ends. One search takes at most (2r + 2)² × (p + 1) steps, for p parts, where r counts the node's ancestors, its earlier siblings and theirs. A `:not`, a `:has` or a count of siblings is one step there, however far it walks, so the time for a whole match is only tested.
+- Matching ends. One search takes at most (2r + 2)² × (p + 1) steps, for p parts, where r counts the node's ancestors, its earlier siblings and theirs. A pseudo-class that holds selectors or counts siblings is one step there, however far it walks, so the time for a whole match is only tested.
 
 Of a selector or a list, and a start:
 - A pick is exactly the nodes of the start's outline that match, in that order, and `pick_first` is the first of them. No node is picked twice, and each is the start or has it as an ancestor. The outline is what `first_child` and `next_sibling` lead to.
@@ -130,6 +133,6 @@ Those last six suppose that links end and agree with each other, that siblings s
 `stet add` counts guards and loops without reading the claims, so it still lists some. And since a circle of links would never end, the five loops that follow links are limited by proved invariants, and not by `claim terminates`.
 
 ## What's only tested
-No claim says that valid text is accepted, that it's read into the right parts, or where the other errors point. Nor does one say that parsing takes linear time, or that the limit on nesting keeps parsing, matching and picking within the stack, or that a match without `:has` or `:empty` never asks for children.
+No claim says that valid text is accepted, that it's read into the right parts, which choices are skipped, or where the other errors point. Nor does one say that parsing takes linear time, or that the limit on nesting keeps parsing, matching and picking within the stack, or that a match without `:has` or `:empty` never asks for children.
 
-Besides examples, the tests compare matches, picks from every start, whole mismatches and specificities with a model that tries every chain. They draw random trees, with and without places, and random selectors and lists, with every kind of test and varied escapes, quotes, spaces and case. Others put near misses of known pseudo-classes anywhere in a selector, or try arbitrary and very long text. To check the time that a match or a pick takes, they count the links that random selectors follow in long lists and deep trees. The scripts in test/ time picks from 100,000 nodes, and check that a tree without `first_child` doesn't build.
+Besides examples, the tests compare matches, picks from every start, whole mismatches and specificities with a model that tries every chain. They draw random trees, with and without places, and random selectors and lists, with every kind of test choices that have to be skipped, and varied escapes, quotes, spaces and case. Others compare an `:is` or a `:where` with its choices parsed one by one, put near misses of known pseudo-classes anywhere in a selector, or try arbitrary and very long text. To check the time that a match or a pick takes, they count the links that random selectors follow in long lists and deep trees. The scripts in test/ time picks from 100,000 nodes, and check that a tree without `first_child` doesn't build.
