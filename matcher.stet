@@ -154,11 +154,7 @@ fn search<T: Tree>(
   }
 
   prove if is_sound { is_match == fits(tree, syntax, index, subject) }
-  for candidate in trail {
-    invariant if is_sound { are_right(tree, syntax, memory) }
-
-    memory.answers[(index, candidate)] = is_match
-  }
+  for candidate in trail { memory.answers[(index, candidate)] = is_match }
 
   if is_match { none } else { farthest }
 }

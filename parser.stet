@@ -106,7 +106,6 @@ fn Parser.read_chain(edit self, heading: Heading, depth: Depth) -> Size {
   var parts = List<Part>()
   while groups.pop() is some(group) {
     invariant are_wide_enough(parts, @chains)
-    invariant every rest in groups { are_wide_enough(rest, @chains) }
     invariant width(parts) + groups.sum(rest => width(rest))
       <= old @input.remaining() - @input.remaining()
 
@@ -228,7 +227,6 @@ fn Parser.read_choices(edit self, holder: Holder, depth: Depth) -> Choices {
     invariant @input.text == old @input.text
       and @states == old @states
       and has_read_only_known(old @states)
-    invariant fit_in(choices, @chains, old @input.remaining() - @input.remaining())
 
     match holder {
       :negation => choices.push(@read_chain(:leftward, depth))
