@@ -113,26 +113,35 @@ Of any text:
 - Parsing ends, and never panics, except by running out of stack.
 - If the parser reads a pseudo-class that's neither built in nor declared, the whole parse fails with that name, and with the offset, line and column of its colon. That includes one in a `:not`, a `:has`, an `:is`, a `:where` or a list. No known one is called unknown. Finding the pseudo-classes in a skipped choice, seeing where a name starts and ends, and resolving its escapes, are only tested.
 
-Of a selector, once it's been parsed:
-- Its specificity is the count of its identifiers, classes and names, where a `:not`, a `:has` or an `:is` counts as its most specific selector, and a `:where` as nothing, whatever it holds. In comparing two, no number of classes makes up for an identifier, and no number of names for a class.
+The other proofs start from the parts that the parser made. That those parts say what your text says is only tested. That includes telling `:is` from `:where`, which choices are skipped, a formula's numbers, the order of the parts, and the text and offset that a mismatch gives for one.
+
+Of a selector:
+- Its specificity is the count of its identifiers, classes and names. A `:not`, a `:has` or an `:is` counts as its most specific selector, and a `:where` as nothing. In comparing two, no number of classes makes up for an identifier, and no number of names for a class.
 - A formula selects exactly the positions that it describes, for any step and offset.
-- No index or sum in matching or picking can fail, short of counting 2^56 siblings.
+- Matching and picking never overflow or use a bad index, short of counting 2^56 siblings.
 
-Of a selector and a node:
-- The node matches exactly when some chain of nodes fits, through any nesting of `:not`, `:has`, `:is` and `:where`. The last two fit exactly when one of their remaining choices does. What an attribute's operator and flag accept is only tested.
+Of testing a node:
+- The node matches exactly when some chain of nodes fits, through any nesting of `:not`, `:has`, `:is` and `:where`. An `:is` or a `:where` fits exactly when one of its remaining choices does. Comparing an attribute's value, as in `[a^=v i]`, is only tested.
 - A formula is given the node's real position, from either end, among all siblings or those of its name, and with or without `place`.
-- There's a mismatch exactly when the node doesn't match. Its part is the first that no chain gets past, that part does fail on its node, and its reason fits the part. That a chain leads to that node, and to no nearer one, is only tested.
-- Matching ends. One search takes at most (2r + 2)² × (p + 1) steps, for p parts, where r counts the node's ancestors, its earlier siblings and theirs. A pseudo-class that holds selectors or counts siblings is one step there, however far it walks, so the time for a whole match is only tested.
+- There's a mismatch exactly when the node doesn't match. It blames the first part that no chain gets past, gives a node on which that part fails, and has the right reason. That this is the nearest node that the selector led to is only tested.
+- Matching ends. It takes at most (2r + 2)² × (p + 1) steps for p parts, where r counts the node's ancestors, its earlier siblings and theirs. But a pseudo-class is just one step there, however far it walks, so this doesn't limit the time.
 
-Of a selector or a list, and a start:
-- A pick is exactly the nodes of the start's outline that match, in that order, and `pick_first` is the first of them. No node is picked twice, and each is the start or has it as an ancestor. The outline is what `first_child` and `next_sibling` lead to.
-- Picking ends. How long it takes, and that `pick_first` stops early, are only tested.
+Of picking, with a selector or a list:
+- A pick is exactly the nodes that match, in the order that `first_child` and `next_sibling` lead to them from the start, and `pick_first` is the first of them.
+- No node is picked twice, and each is the start or is under it. This one is proved only for the example's `Window`.
+- Picking ends.
 
-Those last six suppose that links end and agree with each other, that siblings share a parent, that `place` is right and that the tree doesn't change. They suppose it only of the node and those that its links lead to, so your functions may panic on other values, such as an index that's out of range. They're proved for a stand-in tree whose functions are only supposed to return, and again for the one above and for the calls that the demo makes on its own, but not for your own type. proved.stet also proves that each widget of the one above qualifies, if they're listed as in an outline. For the demo's, that's only tested.
+The proofs about testing and picking suppose that your tree keeps the rules under [Calls](#calls): its links agree and don't lead in a circle, siblings share a parent, `place` is right, and nothing changes during a call. Your functions have to return for every node that the links lead to, but may panic on other values, such as an index that's out of range.
 
-`stet add` counts guards and loops without reading the claims, so it still lists some. And since a circle of links would never end, the five loops that follow links are limited by proved invariants, and not by `claim terminates`.
+Those proofs are checked for a stand-in for any such tree, for the example's `Window` and for the demo's calls, but not for your own type. A `Window` is also proved to keep the rules if its widgets are listed in outline order, with links that agree. That the demo's tree keeps them is only tested.
+
+`stet add` still lists some guards and loops as unproved, since it doesn't read the claims. Five of those loops follow your links, so they can only be proved to end for a tree that keeps the rules.
 
 ## What's only tested
-No claim says that valid text is accepted, that it's read into the right parts, which choices are skipped, or where the other errors point. Nor does one say that parsing takes linear time, or that the limit on nesting keeps parsing, matching and picking within the stack, or that a match without `:has` or `:empty` never asks for children.
+Besides the gaps above, no proof covers:
+- That valid text is accepted and other text is refused, or where an error points, apart from an unknown pseudo-class.
+- How much time or memory parsing, matching and picking take, or that `pick_first` stops early.
+- That the limit on nesting keeps them within the stack.
+- That a match without `:has` or `:empty` never asks for children.
 
-Besides examples, the tests compare matches, picks from every start, whole mismatches and specificities with a model that tries every chain. They draw random trees, with and without places, and random selectors and lists, with every kind of test choices that have to be skipped, and varied escapes, quotes, spaces and case. Others compare an `:is` or a `:where` with its choices parsed one by one, put near misses of known pseudo-classes anywhere in a selector, or try arbitrary and very long text. To check the time that a match or a pick takes, they count the links that random selectors follow in long lists and deep trees. The scripts in test/ time picks from 100,000 nodes, and check that a tree without `first_child` doesn't build.
+Besides examples, the tests compare matches, picks from every start, whole mismatches and specificities with a model that tries every chain. They draw random trees, with and without places, and random selectors and lists, with every kind of test, choices that have to be skipped, and varied escapes, quotes, spaces and case. Others compare an `:is` or a `:where` with its choices parsed one by one, put near misses of known pseudo-classes anywhere in a selector, or try arbitrary and very long text. To check the time that a match or a pick takes, they count the links that random selectors follow in long lists and deep trees. The scripts in test/ time picks from 100,000 nodes, and check that a tree without `first_child` doesn't build.
