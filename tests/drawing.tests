@@ -276,3 +276,24 @@ fn draw_counting(edit rng: Rng) -> Simple {
     }
   }
 }
+
+// Returns valid text for each side of a pseudo-class, which is nested this deep.
+pub fn draw_surroundings(edit rng: Rng, depth: Int) -> (Text, Text) {
+  var before = "", after = ""
+  for level in 0..=depth {
+    holder = if level > 0 { pick(edit rng, [":not(", ":has(", ":is(", ":where("]) } else { "" }
+    before.add(holder)
+    if rng.below(4) > 0 {
+      before.add(write(draw_complex(edit rng, nesting: 1).compounds))
+      before.add(pick(edit rng, ["", "", " ", "\n> ", "~", if level > 0 { ",\n" } else { "+" }]))
+    }
+
+    // What's in a choice that's skipped is still checked.
+    if holder is ":is(" | ":where(" { before.add(pick(edit rng, ["", "", "$", "[a>1]", "> > "])) }
+
+    rest = pick(edit rng, ["", ".a", ":root", " b", ">b", "[a]"])
+    after = if level > 0 { "{rest}){after}" } else { rest }
+  }
+
+  (before, after)
+}

@@ -1,8 +1,11 @@
 // Comments and `of` clauses are valid CSS that the package doesn't read. Skipping a choice that has
 // one would silently change what a pasted selector means.
 
+import random { Rng }
 import selector { ParseError }
+import ./drawing { draw_complex, draw_surroundings, words, write }
 import ./outline { outline }
+import ./spelling { any_case, padded, pick, spaces, spell_formula, spell_name }
 
 test "a comment is an error at its slash, even in a choice that would be skipped" {
   (text, column) = each(
@@ -61,4 +64,63 @@ test "what only looks like one of them is still skipped" {
 
   tree = outline("a\n  b\n  c\n  d")
   expect tree.pick(":is({skipped}, b)", states: ["hover", "nth-of-type"]) == [1]
+}
+
+// Returns each offset that's neither in quotes nor just after a backslash that escapes it.
+fn bare_offsets(text: Str) -> List<Int> {
+  var offsets = List<Int>(), quote: Char? = none, is_escaped = false, offset = 0
+  for char in text.chars {
+    if quote is none and not is_escaped { offsets.push(offset) }
+    if is_escaped or char == '\\' {
+      is_escaped = not is_escaped
+    } else if quote == char {
+      quote = none
+    } else if quote is none and char is '"' | '\'' {
+      quote = char
+    }
+
+    offset += char.utf8_size()
+  }
+
+  offsets + [offset]
+}
+
+test "no selector is accepted with a comment anywhere in it" (seed: Int) {
+  var rng = random.new(seed)
+  text = ":is({write(draw_complex(edit rng, nesting: 1).compounds)})"
+  expect selector.parse(text, words) succeeds
+  for at in bare_offsets(text) {
+    comment = pick(edit rng, ["/**/", "/* a, b, */", "/* don't */", "/*)*/", "/*"])
+    expect selector.parse(text[..at] + comment + text[at..], words) fails _
+  }
+}
+
+// Returns text with an error that can't be skipped, and that error's offset in it.
+fn draw_unskippable(edit rng: Rng) -> (Text, Int) {
+  name =
+    any_case(edit rng, "nth-{pick(edit rng, ["", "last-"])}{pick(edit rng, ["child", "of-type"])}")
+  formula = spell_formula(edit rng, rng.between(-3, 3), rng.between(-3, 5))
+  counting = ":{spell_name(edit rng, name)}({padded(edit rng, formula)}{spaces(edit rng)}"
+  word = any_case(edit rng, "of")
+  match rng.below(4) {
+    0 => (":hovr ", 0)
+    1 => (pick(edit rng, ["/* a, b, */", "/* don't */", "/*"]), 0)
+    2 => ("{counting}/**/)", counting.size)
+    else => {
+      selectors = pick(edit rng, [" a", " a, b", ".a", "[a]", "*", ""])
+      ("{counting}{spell_name(edit rng, word)}{selectors})", counting.size)
+    }
+  }
+}
+
+test "of two errors that can't be skipped, the first is reported wherever they stand" (seed: Int) {
+  var rng = random.new(seed)
+  for _ in 0..20 {
+    (before, after) = draw_surroundings(edit rng, depth: [0, 1, 1, 2, 3, 30][rng.below(6)])
+    (first, offset) = draw_unskippable(edit rng)
+    second = if rng.below(2) == 0 { draw_unskippable(edit rng).0 } else { "" }
+    text = before + first + pick(edit rng, ["", " a", "$", ", "]) + second + after
+    expect selector.parse(text, words) fails ParseError { offset: (before.size + offset), .. }
+    expect selector.parse_list(text, words) fails ParseError { offset: (before.size + offset), .. }
+  }
 }

@@ -1,6 +1,6 @@
 import random { Rng }
 import selector { ParseError }
-import ./drawing { draw_complex, words, write }
+import ./drawing { draw_surroundings, words }
 import ./outline { outline, refusal }
 import ./spelling { any_case, pick, spell_name }
 
@@ -74,27 +74,6 @@ fn draw_unknown_name(edit rng: Rng) -> Text {
     name = any_case(edit rng, chars.map(char => "{char}").join(""))
     if name != "" and not words.has(name) and not built_in.has(name.lower_ascii()) { return name }
   }
-}
-
-// Returns valid text for each side of a pseudo-class, which is nested this deep.
-fn draw_surroundings(edit rng: Rng, depth: Int) -> (Text, Text) {
-  var before = "", after = ""
-  for level in 0..=depth {
-    holder = if level > 0 { pick(edit rng, [":not(", ":has(", ":is(", ":where("]) } else { "" }
-    before.add(holder)
-    if rng.below(4) > 0 {
-      before.add(write(draw_complex(edit rng, nesting: 1).compounds))
-      before.add(pick(edit rng, ["", "", " ", "\n> ", "~", if level > 0 { ",\n" } else { "+" }]))
-    }
-
-    // What's in a choice that's skipped is still checked.
-    if holder is ":is(" | ":where(" { before.add(pick(edit rng, ["", "", "$", "[a>1]", "> > "])) }
-
-    rest = pick(edit rng, ["", ".a", ":root", " b", ">b", "[a]"])
-    after = if level > 0 { "{rest}){after}" } else { rest }
-  }
-
-  (before, after)
 }
 
 test "an unknown pseudo-class is an error wherever it stands" (seed: Int) {
