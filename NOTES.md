@@ -1,7 +1,7 @@
 # Notes
 
 ## Open questions
-- **Should `:is` and `:where` forgive an unknown pseudo-class, as browsers do?** They don't. Their ticket skips any choice that can't be used, but SPEC.md and rule 1 make an unknown pseudo-class an error, and the ticket doesn't name that rule. Skipping it would make `:not(:is(:hovr))` silently match every node. So `:is(:hovr, label)` is an error, and a selector that's pasted from the web needs its states declared.
+None.
 
 ## Rules that must always hold
 1. A pseudo-class that nobody knows is an error that points at it. It never matches silently, even inside `:not`, `:has`, `:is` or `:where`, and even in a choice that would be skipped.
@@ -15,13 +15,16 @@
 9. A tree that doesn't say what a node's first child is fails to build.
 10. A node matches `:is` or `:where` exactly when it matches one of the choices that weren't skipped, whether it's tested or picked.
 11. Nothing inside `:where` changes a specificity.
+12. No selector with a comment or an `of` clause is accepted, even in a choice that would be skipped.
 
 ## Other rules
 Where SPEC.md and README.md are silent, the package follows CSS.
 - A declared state replaces only the spelling that was declared. With one named `root`, `:ROOT` still means the built-in one, and so for `has`, `empty`, `is` and `where`.
 - In a skipped choice, a quote runs to the next one of its kind, even on a later line. A `)` or a `]` only closes the latest thing that's open, so the `]` in `[a=(]` closes nothing. If the choice never ends, a `)` is expected at the end of the text.
 - In a skipped choice, a pseudo-class is one colon and a name, outside quotes and square brackets. So `:is(a::before, [b:c], d)` is `d`.
-- Nesting too deeply is an error in a choice that would be skipped, too. Other parentheses there may nest to any depth.
+- In a skipped choice, parentheses that hold no selectors may nest to any depth.
+- An `of` is an error after any well-formed formula, even one whose numbers are too large, and even if it's written with escapes or touches a digit, as in `2of b`. After anything else, as in `:nth-child(two of b)` or `:nth-child(oddof b)`, the choice is skipped.
+- A comment or an `of` clause has the problem `comment` or `of_clause` inside `:is` and `:where`. Elsewhere, the error says what was expected.
 - A byte order mark isn't skipped. As in CSS's syntax, it's a letter of a name, so a selector that starts with one silently matches nothing. Strip it when you read a file.
 - Only a line feed ends a line in an error's position, and not a lone carriage return or a form feed.
 - The claims' condition, `is_in_tree`, isn't exported, since that would make the proofs' terms part of the interface.

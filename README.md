@@ -104,9 +104,15 @@ Any other match takes at worst time and memory in proportion to the selector's p
 
 `:not`, `:has`, `:is` and `:where` nest in themselves and in each other, 32 deep in all. Those other than `:has` always see the whole tree, and their selectors can't begin with a relation.
 
-`:is` and `:where` skip a choice that can't be used, so `:is(button >, label)` means `label`, and with no choices left they match nothing. A skipped choice runs to the next comma or closing parenthesis that isn't escaped or inside quotes, square brackets or inner parentheses, and it's an error if none comes. `:not`, `:has` and lists skip nothing, so a bad `:not` or `:has` spoils the whole choice that it's in. Nesting too deeply is an error even in a skipped choice. Unlike in browsers, so is an unknown pseudo-class, so declare the states that a pasted selector uses.
+`:is` and `:where` skip a choice that can't be used, so `:is(button >, label)` means `label`, and with no choices left they match nothing. A skipped choice runs to the next comma or closing parenthesis that isn't escaped or inside quotes, square brackets or inner parentheses, and it's an error if none comes. `:not`, `:has` and lists skip nothing, so a bad `:not` or `:has` spoils the whole choice that it's in. A choice is skipped even if it's valid CSS, when it has a namespace, a pseudo-element or parentheses after one of your states. So is one with a stray quote, which runs to the next quote of its kind, and takes in any choices on the way.
 
-Case matters, except in built-in pseudo-classes, formulas and flags. Escapes are as in CSS, such as `\:` and `\e9`, but one that names no character is an error. Unlike in CSS, a name may start with a digit, and `[opacity=0.5]` needs no quotes. There are no comments, namespaces or pseudo-elements.
+Four things are errors even in a choice that would be skipped, and the first in the text is reported:
+- A comment, which is a `/*` that isn't in quotes and whose slash isn't escaped.
+- The word `of`, in any case, after a counting formula, as in `:nth-child(1 of b)`.
+- An unknown pseudo-class. Browsers skip those, so declare the states that a pasted selector uses.
+- Nesting too deeply.
+
+Case matters, except in built-in pseudo-classes, formulas and flags. Escapes are as in CSS, such as `\:` and `\e9`, but one that names no character is an error. Unlike in CSS, a name may start with a digit, and `[opacity=0.5]` needs no quotes. There are no comments, `of` clauses, namespaces or pseudo-elements.
 
 ## What's proved
 Of any text:
@@ -139,9 +145,9 @@ Those proofs are checked for a stand-in for any such tree, for the example's `Wi
 
 ## What's only tested
 Besides the gaps above, no proof covers:
-- That valid text is accepted and other text is refused, or where an error points, apart from an unknown pseudo-class.
+- That valid text is accepted and other text is refused, or where an error points, apart from an unknown pseudo-class. That includes refusing comments and `of` clauses.
 - How much time or memory parsing, matching and picking take, or that `pick_first` stops early.
 - That the limit on nesting keeps them within the stack.
 - That a match without `:has` or `:empty` never asks for children.
 
-Besides examples, the tests compare matches, picks from every start, whole mismatches and specificities with a model that tries every chain. They draw random trees, with and without places, and random selectors and lists, with every kind of test, choices that have to be skipped, and varied escapes, quotes, spaces and case. Others compare an `:is` or a `:where` with its choices parsed one by one, put near misses of known pseudo-classes anywhere in a selector, or try arbitrary and very long text. To check the time that a match or a pick takes, they count the links that random selectors follow in long lists and deep trees. The scripts in test/ time picks from 100,000 nodes, and check that a tree without `first_child` doesn't build.
+Besides examples, the tests compare matches, picks from every start, whole mismatches and specificities with a model that tries every chain. They draw random trees, with and without places, and random selectors and lists, with every kind of test, choices that have to be skipped, and varied escapes, quotes, spaces and case. Others compare an `:is` or a `:where` with its choices parsed one by one, put comments, `of` clauses and near misses of known pseudo-classes anywhere in a selector, or try arbitrary and very long text. To check the time that a match or a pick takes, they count the links that random selectors follow in long lists and deep trees. The scripts in test/ time picks from 100,000 nodes, and check that a tree without `first_child` doesn't build.

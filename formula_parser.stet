@@ -29,6 +29,17 @@ pub fn read_formula(edit input: Scanner) -> Formula {
   Formula { step: 0, offset: number_at(start, sign, digits) }
 }
 
+// Reads what `read_formula` would if numbers had no limit, and returns whether there was a formula.
+pub fn skip_formula(edit input: Scanner) -> Bool {
+  if eat_no_case(edit input, "odd") or eat_no_case(edit input, "even") { return true }
+
+  _ = read_sign(edit input)
+  digits = input.eat_while(decimal_digits)
+  if not eat_no_case(edit input, "n") { return not digits.is_empty() }
+  _ = read_offset(edit input) catch flaw { return flaw.problem is :number_too_large }
+  true
+}
+
 // Reads what follows the n, which may be nothing.
 fn read_offset(edit input: Scanner) -> Int {
   skip_spaces(edit input)

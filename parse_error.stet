@@ -27,12 +27,18 @@ pub type Problem =
   | invalid_escape
   | unclosed_string
 
+  // These two are only reported in an :is or a :where. Elsewhere, something else is expected.
+  | comment
+  | of_clause
+
 // Whether an :is or a :where skips a choice that has this problem, and doesn't fail.
 pub fn Problem.is_forgiven(self) -> Bool {
   match self {
     :expected(_) | :number_too_large | :invalid_escape | :unclosed_string => true
     // If a misspelled state were skipped, :not(:is(:hovr)) would silently match every node.
     :unknown_pseudo_class(_) | :nested_too_deeply => false
+    // These are valid CSS, so skipping them would change what a pasted selector means.
+    :comment | :of_clause => false
   }
 }
 
@@ -50,6 +56,8 @@ Problem is Shown {
         ":not, :has, :is and :where can't be nested more than {max_nesting} deep in all"
       :invalid_escape => "this backslash isn't followed by a character or a valid code for one"
       :unclosed_string => "this string isn't closed on its line"
+      :comment => "comments aren't supported"
+      :of_clause => "an of clause isn't supported after a formula"
     }
   }
 }

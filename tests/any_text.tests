@@ -23,10 +23,10 @@ fn try_text(text: Str) {
   }
 }
 
-const punctuation = "*;#; ;\n;>;+;~;,;=;^=;];';\";\\;:;);-;\u{a0}"
+const punctuation = "*;#; ;\n;>;+;~;,;=;^=;];';\";\\;:;);-;/;\u{a0}"
 
 const words =
-  "a;é;.a;[a;:hover;:not(;:has(;:is(;:where(;:empty;:nth-child(;n;2;99999999999999999999"
+  "a;é;.a;[a;:hover;:not(;:has(;:is(;:where(;:empty;:nth-child(;n;2;of;99999999999999999999"
 
 test "pieces of selectors in any order" (seed: Int) {
   pieces = punctuation.split(';').list() + words.split(';').list()

@@ -88,8 +88,14 @@ test "an unknown pseudo-class isn't forgiven" {
 }
 
 test "nor is one that comes after another problem in its choice" {
-  before =
-    each(":is(> ", ":is([a>1]", ":is(:nth-child(2 of ", ":where(:not(a,) ", ":is(a::b", ":is($ ([]")
+  before = each(
+    ":is(> ",
+    ":is([a>1]",
+    ":is(:nth-child(2 off ",
+    ":where(:not(a,) ",
+    ":is(a::b",
+    ":is($ ([]",
+  )
   expect refusal("{before}:hovr), a)")
     == "line 1, column {before.size + 1}: unknown pseudo-class :hovr"
 }

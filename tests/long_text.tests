@@ -22,6 +22,7 @@ test "a long run of any piece is parsed and matched" {
     ":is(" + "([".repeat(times) + "])".repeat(times) + ", a)",
     ":is(".repeat(32) + "c ".repeat(times) + "$) ".repeat(31) + "$, a)",
     ":is($" + ":root:nth-child(".repeat(times) + ")".repeat(times) + ", a)",
+    ":is(" + ":nth-child(2 off/)".repeat(times) + ", a)",
     "a" + " \n".repeat(times),
   )
 
