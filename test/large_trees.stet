@@ -5,35 +5,44 @@ import selector { Tree }
 const count = 100_000
 const time_limit = 2s
 
-// A list, which is node 0, and its rows.
-data Wide {}
+// A list, which is node 0, and its rows. If there's a header, it comes just before the list, and
+// both are in a window. `t` is an attribute of the header, or else of the list.
+data Wide { t: Text? = none, has_header: Bool = false }
+
+const header = -1
+const window = -2
 
 Wide is Tree {
   Node = Int
 
   fn name(self, node: Int) -> Str {
+    if node == window { return "window" }
+    if node == header { return "header" }
     if node == 0 { "list" } else { "row" }
   }
 
   fn id(self, _node: Int) -> Str? { none }
   fn has_class(self, _node: Int, _class: Str) -> Bool { false }
   fn has_state(self, _node: Int, _state: Str) -> Bool { false }
-  fn attribute(self, _node: Int, _name: Str) -> Text? { none }
+
+  fn attribute(self, node: Int, name: Str) -> Text? {
+    if name == "t" and node == (if @has_header { header } else { 0 }) { @t } else { none }
+  }
 
   fn parent(self, node: Int) -> Int? {
-    if node > 0 { 0 } else { none }
+    if node > 0 { 0 } else if @has_header and node != window { window } else { none }
   }
 
   fn previous_sibling(self, node: Int) -> Int? {
-    if node > 1 { node - 1 } else { none }
+    if node > 1 or (@has_header and node == 0) { node - 1 } else { none }
   }
 
   fn next_sibling(self, node: Int) -> Int? {
-    if 0 < node < count { node + 1 } else { none }
+    if 0 < node < count or node == header { node + 1 } else { none }
   }
 
   fn first_child(self, node: Int) -> Int? {
-    if node == 0 { 1 } else { none }
+    if node == 0 or node == window { node + 1 } else { none }
   }
 }
 
@@ -70,7 +79,27 @@ fn check_pick<T: Tree>(tree: T, top: T.Node, text: Str, wanted: Int) {
   }
 }
 
+fn check_last_fails(tree: Wide, text: Str) {
+  started = Clock.monotonic()
+  is_match = selector.parse(text).matches(tree, count)
+  time = Clock.monotonic() - started
+  Console.print("{text} gives {is_match} in {time}")
+  if is_match or time >= time_limit { panic("it should give false, in under {time_limit}") }
+}
+
+fn check_long_attribute() {
+  t = List.filled_by(count, row => "r{row}").join(" ")
+  list = Wide { t }
+  check_pick(list, 0, "list[t~=zzz] > row", 0)
+  check_pick(list, 0, "list[t~=r99999] > row", count)
+  check_pick(list, 0, "row:not([t~=zzz] > *)", count)
+  check_pick(list, 0, "[t][t^=R0 i] > row", count)
+  check_last_fails(list, ":is(list[t~=zzz] > row) ~ row")
+  check_pick(Wide { t, has_header: true }, window, "header[t~=zzz] + list > row", 0)
+}
+
 fn main() {
+  check_long_attribute()
   check_pick(Wide {}, 0, "row:nth-of-type(odd)", 50_000)
   check_pick(Wide {}, 0, "row:nth-last-child(-n+30000)", 30_000)
   check_pick(Wide {}, 0, "row:has(~ row)", 99_999)
