@@ -239,7 +239,7 @@ fn draw_unusable_choice(edit rng: Rng) -> Text {
   ])
 }
 
-fn draw_attribute(edit rng: Rng, name: Str) -> Simple {
+pub fn draw_attribute(edit rng: Rng, name: Str) -> Simple {
   operator = pick(edit rng, ["", "=", "~=", "|=", "^=", "$=", "*="])
   wanted = draw_value(edit rng, 2)
   flag = pick(edit rng, ["", "i", "s"])

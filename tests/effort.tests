@@ -1,4 +1,5 @@
-// Counts the links that a call follows, which says how its time grows without using a clock.
+// Counts the links that a call follows and the long attributes that it reads, which says how its
+// time grows without using a clock.
 
 import random { Rng }
 import selector { Place, Tree }
@@ -9,9 +10,10 @@ import ./spelling { pick }
 port Meter {
   add_link()
   add_child_link()
+  add_long_attribute()
 }
 
-type Budget { links_left: Int, allows_children: Bool = true }
+type Budget { links_left: Int, allows_children: Bool = true, long_attributes_left: Int = 0 }
 
 Budget is Meter {
   fn add_link(edit self) {
@@ -21,6 +23,11 @@ Budget is Meter {
 
   fn add_child_link(edit self) {
     if not @allows_children { panic("the match asked for a child") }
+  }
+
+  fn add_long_attribute(edit self) {
+    if @long_attributes_left == 0 { panic("the match read too many long attributes") }
+    @long_attributes_left -= 1
   }
 }
 
@@ -33,11 +40,16 @@ Metered is Tree {
   fn id(self, node: Int) -> Str? { @tree.id(node) }
   fn has_class(self, node: Int, class: Str) -> Bool { @tree.has_class(node, class) }
   fn has_state(self, node: Int, state: Str) -> Bool { @tree.has_state(node, state) }
-  fn attribute(self, node: Int, name: Str) -> Text? { @tree.attribute(node, name) }
   fn parent(self, node: Int) -> Int? { metered(@tree.parent(node)) }
   fn previous_sibling(self, node: Int) -> Int? { metered(@tree.previous_sibling(node)) }
   fn next_sibling(self, node: Int) -> Int? { metered(@tree.next_sibling(node)) }
   fn place(self, node: Int) -> Place? { @tree.place(node) }
+
+  fn attribute(self, node: Int, name: Str) -> Text? {
+    value = try @tree.attribute(node, name)
+    if value.size >= size { Meter.add_long_attribute() }
+    value
+  }
 
   fn first_child(self, node: Int) -> Int? {
     Meter.add_child_link()
@@ -225,6 +237,48 @@ test "any :has follows each link only a few times for each part" (seed: Int) {
     complex = draw_complex(edit rng, nesting: rng.below(2))
     with Meter = Budget { links_left: (12 + 3 * count_parts(complex)) * nodes } {
       expect not selector.parse(":has({write(complex.compounds)}.absent)", words).matches(tree, 0)
+    }
+  }
+}
+
+// A few nodes whose attributes are long. One of them has many rows, each of which holds a label.
+// Returns the last of those rows too.
+fn draw_wordy_tree(edit rng: Rng) -> (Outline, Int) {
+  drawn = draw_rows(edit rng).first_items(8).list()
+  list = rng.below(drawn.size)
+  var rows: List<(Int, Item)> = [(0, Item { name: "a" })], last_row = 0
+  for at, row in drawn {
+    attributes =
+      Map.of(words, name => (name, (row.attributes.get(name) else "") + " a".repeat(size)))
+    rows.push((row.level + 1, Item { name: row.name, classes: row.classes, attributes }))
+    if at != list { continue }
+    for _ in 0..size / 2 {
+      last_row = rows.size
+      rows += [(row.level + 2, Item { name: "row" }), (row.level + 3, Item { name: "label" })]
+    }
+  }
+
+  (nested(rows), last_row)
+}
+
+test "each part reads a long attribute once, however many nodes lead to it" (seed: Int) {
+  var rng = random.new(seed)
+  (tree, last_row) = draw_wordy_tree(edit rng)
+  wordy_nodes = tree.items.count(item => not item.attributes.is_empty())
+  for _ in 0..5 {
+    complex = draw_complex(edit rng, nesting: rng.below(2))
+    way = pick(edit rng, [" > *", " > * > *", " + * > *", " ~ * > *", " > * + *", " *", " > * ~ *"])
+    chain = "{write(complex.compounds)}{pick(edit rng, ["", "[a]", "[A*=a]"])}{way}"
+    budget = Budget {
+      links_left: Int.max_value(),
+      long_attributes_left: (1 + count_parts(complex)) * wordy_nodes,
+    }
+
+    with Meter = copy budget { _ = selector.parse(chain, words).pick(Metered { tree }, 0) }
+    for text in [":is({chain}, *).absent ~ *", ":has(> :is({chain}, *).absent) *"] {
+      with Meter = copy budget {
+        expect not selector.parse(text, words).matches(Metered { tree }, last_row)
+      }
     }
   }
 }

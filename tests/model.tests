@@ -5,10 +5,11 @@ import random { Rng }
 import selector { Mismatch, Place, Reason, Selector }
 import ../proofs/links { is_in_tree, is_well_linked }
 import ./drawing {
-  Attribute, Complex, Compound, Counting, Meaning, Row, draw_complex, draw_rows, draw_simple, words,
-  write, write_list,
+  Attribute, Complex, Compound, Counting, Meaning, Row, draw_attribute, draw_complex, draw_rows,
+  draw_simple, words, write, write_list,
 }
 import ./outline { Item, Outline, nested }
+import ./spelling { pick }
 
 fn is_ancestor(rows: [Row], upper: Int, node: Int) -> Bool {
   upper < node and rows[upper + 1..node + 1].all(row => row.level > rows[upper].level)
@@ -218,6 +219,31 @@ test "matches and mismatches agree with trying every chain" (seed: Int) {
   for _ in 0..30 {
     complex = draw_complex(edit rng, nesting: 2)
     expect_agreement(selector.parse(write(complex.compounds), words), complex, tree, rows)
+  }
+}
+
+// The package remembers what it finds in a long attribute.
+test "long attributes agree with the model" (seed: Int) {
+  var rng = random.new(seed)
+  var rows = draw_rows(edit rng).first_items(8).list()
+  for edit row in rows {
+    for name in row.attributes.keys() {
+      if rng.below(2) == 0 { row.attributes[name] += " ".repeat(300) + row.name }
+    }
+  }
+
+  tree = draw_tree(edit rng, rows)
+  for _ in 0..10 {
+    var complex = draw_complex(edit rng, nesting: 1)
+    for edit compound in complex.compounds {
+      name = pick(edit rng, words)
+      compound.tests.push(draw_attribute(edit rng, name))
+    }
+
+    text = write(complex.compounds)
+    expect_agreement(selector.parse(text, words), complex, tree, rows)
+    expect tree.pick(text, words)
+      == List.filled_by(rows.size, node => node).filter(node => fits(rows, node, complex.compounds))
   }
 }
 
