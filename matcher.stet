@@ -5,19 +5,18 @@ must only panic explicitly
 import ./proofs/ending { is_on_time, most_passes, reach, stays_on_time }
 import ./proofs/links { is_in_tree, links_stay_in_tree }
 import ./meaning { fails_on, fits, fits_rightward, is_verdict }
-import ./node_tests { passes }
+import ./node_tests { Findings, has_right_findings, passes }
 import ./progress { Attempt, Progress }
 import ./proofs/search { decides, fits_from, is_first, is_inside, is_on_track, stepping }
 import ./proofs/tasks { is_right }
 import ./selector { Tree }
 import ./survey { Survey, matches_any }
 import ./syntax { Syntax }
-import ./tally { Tally, has_right_counts }
 
 // What one match has worked out so far. Without it, each candidate of a search would repeat the
 // counts and the searches in its choices, and each level of nesting would multiply the time.
 type Memory<Node: Key + Owned> {
-  tally: Tally<Node> = Tally(),
+  found: Findings<Node> = Findings {},
 
   // What each :has has found. Most selectors have none, so it's only made when it's needed.
   survey: Survey<Node>? = none,
@@ -30,7 +29,7 @@ type Memory<Node: Key + Owned> {
 }
 
 spec fn are_right<T: Tree>(tree: T, syntax: Syntax, memory: Memory<T.Node>) -> Bool {
-  has_right_counts(tree, memory.tally)
+  has_right_findings(tree, syntax, memory.found)
     and is_kept_right(tree, syntax, memory.survey)
     and every key, answer in memory.answers { answer == fits_from(tree, syntax, key.0, key.1) }
 }
@@ -179,7 +178,11 @@ fn take_step<T: Tree>(
   proof if is_sound { links_stay_in_tree(tree, node) }
   step = syntax.chains[index].parts[now.part].step
   match step {
-    :test(test) => if passes(tree, test, node, edit memory.tally) { node } else { none }
+    :test(test) => if passes(tree, syntax, index, now, test, edit memory.found) {
+      node
+    } else {
+      none
+    }
     :none_of(choices) | :any_of(choices, _) => {
       for done, choice in choices {
         invariant if is_sound { are_right(tree, syntax, memory) }

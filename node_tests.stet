@@ -5,34 +5,91 @@ must only panic explicitly
 import ./counting { at_end }
 import ./meaning { satisfies }
 import ./position { is_countable }
+import ./progress { Attempt }
 import ./selector { Tree }
-import ./syntax { Test }
+import ./syntax { Syntax, Test }
 import ./tally { Tally, has_right_counts }
 
-// A call for each test would slow a small match by a tenth.
+// What the tests have found that would be slow to find again.
+pub data Findings<Node: Key + Owned> {
+  tally: Tally<Node> = Tally(),
+
+  // Whether a node's long attribute passes a test, by that test's chain and part. It's kept even
+  // for [a], since the tree may copy the value each time that it's asked.
+  long_attributes: Map<(Size, Attempt<Node>), Bool> = Map(),
+}
+
+// An attribute with fewer bytes is about as quick to test again as to record.
+const long_attribute = 256
+
+pub spec fn has_right_findings<T: Tree>(tree: T, syntax: Syntax, found: Findings<T.Node>) -> Bool {
+  has_right_counts(tree, found.tally) and every key, answer in found.long_attributes {
+    test_at(syntax, key.0, key.1.part) is some(test) and answer == satisfies(tree, test, key.1.node)
+  }
+}
+
+spec fn test_at(syntax: Syntax, index: Int, part: Int) -> Test? {
+  chain = try syntax.chains.get(index)
+  if (try chain.parts.get(part)).step is :test(test) { test } else { none }
+}
+
+// `test` is the part that `now` has come to, in the chain at `index`. A call for each test would
+// slow a small match by a tenth.
 pub inline fn passes<T: Tree>(
   tree: T,
+  syntax: Syntax,
+  index: Size,
+  now: Attempt<T.Node>,
   test: Test,
-  node: T.Node,
-  edit tally: Tally<T.Node>,
+  edit found: Findings<T.Node>,
 ) -> Bool {
-  claim if is_countable(tree, node) and has_right_counts(tree, old tally) {
-    result == satisfies(tree, test, node) and has_right_counts(tree, tally)
+  require index < syntax.chains.size, now.part < syntax.chains[index].parts.size
+  claim if is_countable(tree, now.node)
+      and test_at(syntax, index, now.part) == test
+      and has_right_findings(tree, syntax, old found) {
+    result == satisfies(tree, test, now.node) and has_right_findings(tree, syntax, found)
   }
 
+  node = now.node
   match test {
     :anything => true
     :name(name) => tree.name(node) == name
     :id(id) => tree.id(node) is some(own) and own == id
     :class(class) => tree.has_class(node, class)
-    :has_attribute(name) => tree.attribute(node, name) is not none
+    :has_attribute(name) => test_attribute(tree, syntax, index, now, name, edit found, _ => true)
     :attribute(name, comparison) =>
-      tree.attribute(node, name) is some(value) and comparison.accepts(value)
+      test_attribute(tree, syntax, index, now, name, edit found, value => comparison.accepts(value))
     :state(state) => tree.has_state(node, state)
     :root => tree.parent(node) is none
     :empty => tree.first_child(node) is none
-    :position(counting) => counting.selects(tree, node, edit tally)
-    :only(among) => at_end(:first, among).selects(tree, node, edit tally)
-      and at_end(:last, among).selects(tree, node, edit tally)
+    :position(counting) => counting.selects(tree, node, edit found.tally)
+    :only(among) => at_end(:first, among).selects(tree, node, edit found.tally)
+      and at_end(:last, among).selects(tree, node, edit found.tally)
   }
+}
+
+// Any number of nodes may lead to this one, as its children do, so a long value is only read once.
+fn test_attribute<T: Tree>(
+  tree: T,
+  syntax: Syntax,
+  index: Size,
+  now: Attempt<T.Node>,
+  name: Str,
+  edit found: Findings<T.Node>,
+  accepts: fn(Str) -> Bool,
+) -> Bool {
+  require index < syntax.chains.size, now.part < syntax.chains[index].parts.size
+
+  if not found.long_attributes.is_empty()
+      and found.long_attributes.get((index, now)) is some(answer) {
+    return answer
+  }
+
+  value = tree.attribute(now.node, name) else return false
+  is_accepted = accepts(value)
+  if value.size >= long_attribute and not syntax.is_tried_once(index, now.part) {
+    found.long_attributes[(index, now)] = is_accepted
+  }
+
+  is_accepted
 }

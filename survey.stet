@@ -6,7 +6,7 @@
 
 must only panic explicitly
 
-import ./node_tests { passes }
+import ./node_tests { Findings, passes }
 import ./proofs/links { is_in_tree, links_stay_in_tree }
 import ./proofs/tasks {
   all_passes, attempting, belongs, come_to, finds, is_right, link_leads_on, most_passes, planned,
@@ -15,7 +15,6 @@ import ./proofs/tasks {
 import ./progress { Attempt }
 import ./selector { Tree }
 import ./syntax { Heading, Relation, Syntax }
-import ./tally { Tally }
 
 // A node that a search has come to. `part` is the search's relation, in the chain at `index`.
 pub data Candidate<Node: Owned> {
@@ -28,7 +27,7 @@ pub data Candidate<Node: Owned> {
 
 // `answers` says whether the rest of the chain fits from a candidate, or from any beyond it.
 pub data Survey<Node: Key + Owned> {
-  tally: Tally<Node> = Tally(),
+  found: Findings<Node> = Findings {},
   answers: Map<Candidate<Node>, Bool> = Map(),
 }
 
@@ -121,7 +120,7 @@ fn take_step<T: Tree>(
   }
 
   match syntax.chains[index].parts[part].step {
-    :test(test) => if not passes(tree, test, node, edit survey.tally) { return none }
+    :test(test) => if not passes(tree, syntax, index, now, test, edit survey.found) { return none }
     :none_of(choices) => {
       is_negated = matches_any(tree, syntax, index, choices, :leftward, node, edit survey)
       if is_negated { return none }

@@ -62,6 +62,15 @@ pub fn Chain.only_holds_before(self, index: Int) -> Bool {
 
 pub fn Syntax.main_index(self) -> Size { @chains.size - 1 }
 
+// Whether a test is only tried on the node that's asked about, which no relation has led to. Those
+// are the selector's first parts, and are written last.
+pub fn Syntax.is_tried_once(self, index: Size, part: Size) -> Bool {
+  require index < @chains.size, part < @chains[index].parts.size
+
+  parts = @chains[index].parts
+  index == @main_index() and parts[part].offset >= parts[0].offset
+}
+
 // Whether the chain may have to try many candidates.
 pub fn Chain.has_search(self) -> Bool {
   @parts.any(part => part.step is :follow(:ancestor | :earlier_sibling))

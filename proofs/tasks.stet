@@ -5,13 +5,13 @@ import ./ending { links_lessen_reach, reach }
 import ./links { is_in_tree, links_stay_in_tree, too_far }
 import ./search { first_step }
 import ../meaning { allows, fits_parts, fits_rightward, right_of }
+import ../node_tests { has_right_findings }
 import ../outlines { outline_from, outline_unfolds, row_from }
 import ../progress { Attempt }
 import ../reading { first_child_of, next_of, parent_of, previous_of }
 import ../selector { Tree }
 import ../survey { Candidate, Survey, Task, is_search }
 import ../syntax { Heading, Relation, Syntax }
-import ../tally { has_right_counts }
 
 // Whether some nodes, starting at this one, fit a chain from `part` on.
 pub spec fn rest_fits<T: Tree>(
@@ -49,7 +49,7 @@ pub spec fn answer_for<T: Tree>(tree: T, syntax: Syntax, candidate: Candidate<T.
 }
 
 pub spec fn is_right<T: Tree>(tree: T, syntax: Syntax, survey: Survey<T.Node>) -> Bool {
-  has_right_counts(tree, survey.tally)
+  has_right_findings(tree, syntax, survey.found)
     and every candidate, answer in survey.answers { answer == answer_for(tree, syntax, candidate) }
 }
 

@@ -283,6 +283,15 @@ test "each part reads a long attribute once, however many nodes lead to it" (see
   }
 }
 
+test "nor does a :has read one again for each child of the node that it's asked of" {
+  footer = Item { name: "footer", attributes: Map.of_pairs([("t", "a".repeat(size))]) }
+  rows = List.filled(size, (1, Item { name: "row" }))
+  tree = Metered { tree: nested([(0, Item { name: "list" })].list() + rows + [(0, footer)]) }
+  with Meter = Budget { links_left: 20 * size, long_attributes_left: 1 } {
+    expect not selector.parse(":is(:has(+ [t*=b]) > row) ~ row").matches(tree, size)
+  }
+}
+
 fn looks_down(complex: Complex) -> Bool {
   complex.compounds.any(compound => compound.tests.any(simple => match simple.meaning {
     :has(_) | :empty => true
