@@ -5,9 +5,10 @@ import selector { Tree }
 const count = 100_000
 const time_limit = 2s
 
-// A list, which is node 0, and its rows. If there's a header, it comes just before the list, and
-// both are in a window. `t` is an attribute of the header, or else of the list.
-data Wide { t: Text? = none, has_header: Bool = false }
+// A list, which is node 0, and its rows, which take their names from `names` in turn. If there's a
+// header, it comes just before the list, and both are in a window. `t` is an attribute of the
+// header, or else of the list.
+data Wide { names: List<Text> = ["row"], t: Text? = none, has_header: Bool = false }
 
 const header = -1
 const window = -2
@@ -18,7 +19,7 @@ Wide is Tree {
   fn name(self, node: Int) -> Str {
     if node == window { return "window" }
     if node == header { return "header" }
-    if node == 0 { "list" } else { "row" }
+    if node == 0 { "list" } else { @names[(node - 1) % @names.size] }
   }
 
   fn id(self, _node: Int) -> Str? { none }
@@ -98,8 +99,23 @@ fn check_long_attribute() {
   check_pick(Wide { t, has_header: true }, window, "header[t~=zzz] + list > row", 0)
 }
 
+fn check_many_names() {
+  distinct = Wide { names: List.filled_by(count, row => "n{row}") }
+  check_pick(distinct, 0, ":first-of-type", count + 1)
+  check_pick(distinct, 0, ":last-of-type", count + 1)
+  check_pick(distinct, 0, ":only-of-type", count + 1)
+  check_pick(distinct, 0, ":nth-last-of-type(2)", 0)
+  check_last_fails(distinct, ":nth-of-type(odd).x ~ *")
+
+  twice = Wide { names: List.filled_by(count / 2, row => "n{row}") }
+  check_pick(twice, 0, ":nth-of-type(2)", count / 2)
+  check_pick(twice, 0, ":nth-last-of-type(even)", count / 2)
+  check_pick(twice, 0, ":only-of-type", 1)
+}
+
 fn main() {
   check_long_attribute()
+  check_many_names()
   check_pick(Wide {}, 0, "row:nth-of-type(odd)", 50_000)
   check_pick(Wide {}, 0, "row:nth-last-child(-n+30000)", 30_000)
   check_pick(Wide {}, 0, "row:has(~ row)", 99_999)
