@@ -70,14 +70,14 @@ test "counting from either end, among all siblings or those of one name" {
 }
 
 // Far too many siblings to walk.
-data LongList { knows_places: Bool }
+data LongList { knows_places: Bool, names: List<Text> = ["row"] }
 
 const last_row = 999_999_999_999
 
 LongList is Tree {
   Node = Int
 
-  fn name(self, _node: Int) -> Str { "row" }
+  fn name(self, node: Int) -> Str { @names[node % @names.size] }
   fn id(self, _node: Int) -> Str? { none }
   fn has_class(self, _node: Int, _class: Str) -> Bool { false }
   fn has_state(self, _node: Int, _state: Str) -> Bool { false }
@@ -107,4 +107,14 @@ test "a tree that knows its places isn't walked" {
 test "counting stops once the formula has no positions left" {
   parsed = selector.parse(each(":first-child", ":last-of-type", ":nth-child(-n+3)"))
   expect not parsed.matches(LongList { knows_places: false }, last_row / 2)
+}
+
+test "many names don't make a count walk the whole of a far longer list" {
+  list = LongList { knows_places: false, names: List.filled_by(100, name => "n{name}") }
+  expect selector.parse(":nth-of-type(10) ~ *").matches(list, 2000)
+  expect selector.parse(":nth-of-type(even):nth-of-type(1) ~ *").mismatch(list, 2000) is not none
+
+  parsed =
+    selector.parse(":is(:first-of-type, :last-of-type)" + " + :not(:only-of-type)".repeat(500))
+  expect parsed.matches(list, 500) and not parsed.matches(list, last_row / 2)
 }
