@@ -9,7 +9,7 @@ None.
 3. A selector matches whenever some chain of nodes fits, through any nesting of `:not`, `:has`, `:is` and `:where`, even if the nearest candidate fails, and never otherwise.
 4. One identifier outranks any number of classes, and one class outranks any number of names.
 5. A node gets an explanation exactly when it doesn't match, and the part that's blamed really is the one that failed. A `:has`, an `:is` or a `:where` is blamed whole, on the node that it was asked of.
-6. Nothing that a user types crashes or hangs the program that asked, however deep or wide the tree. So neither a match nor a pick walks the same nodes or reads a long attribute again for each candidate, and parsing doesn't read the whole text again for each skipped choice.
+6. Nothing that a user types crashes or hangs the program that asked, however deep or wide the tree, and however many names it has. So neither a match nor a pick walks the same nodes or reads a long attribute again for each candidate, and parsing doesn't read the whole text again for each skipped choice.
 7. Picking gives exactly the nodes at or under the start that match when tested one by one, each once, in outline order. Picking just the first stops the walk there.
 8. Testing one node never asks for children, unless the selector has `:has` or `:empty`.
 9. A tree that doesn't say what a node's first child is fails to build.

@@ -81,9 +81,9 @@ Parts are tried from the node outward, so `a.b > c.d` goes `c`, `.d`, `>`, `a`, 
 
 A node's children are its `first_child` and that one's later siblings. Siblings must have the same parent, or all have none, your links must agree with each other and not lead in a circle, and your tree must not change during a call. Nothing checks these, so a circle can hang a match or a pick.
 
-At worst, a pick takes time and memory in proportion to the selector's parts times the tree's nodes, with or without `place`, and so does one match with `:has`. Each relation that searches keeps about 60 bytes for each node that it passes, so a hundred of them over 100,000 nodes can take 600 MB. Nothing limits that, so limit the length of text from strangers if your tree is very large. A deep or wide tree takes no more stack than a small one. A long attribute costs its length once for each part that tests it, however many nodes lead to it.
+At worst, a pick takes time and memory in proportion to the selector's parts times the tree's nodes, with or without `place` and however many names there are, and so does one match with `:has`. Each relation that searches keeps about 60 bytes for each node that it passes, so a hundred of them over 100,000 nodes can take 600 MB. Nothing limits that, so limit the length of text from strangers if your tree is very large. A deep or wide tree takes no more stack than a small one. A long attribute costs its length once for each part that tests it, however many nodes lead to it.
 
-Any other match takes at worst time and memory in proportion to the selector's parts times the node's ancestors, its siblings and theirs. It only asks for children if it has `:empty`. In all of these, the `-of-type` counts take that for each different name among the siblings. Nothing is kept between calls, so pick from a long list, since testing its nodes one by one can take the square of its length. For `:nth-child` and `:nth-last-child` you can avoid that by supplying `place`, which says how many siblings are on each side of a node. It has to be right, since it's believed.
+Any other match takes at worst time and memory in proportion to the selector's parts times the node's ancestors, its siblings and theirs. It only asks for children if it has `:empty`. Nothing is kept between calls, so pick from a long list, since testing its nodes one by one can take the square of its length. For `:nth-child` and `:nth-last-child` you can avoid that by supplying `place`, which says how many siblings are on each side of a node. It has to be right, since it's believed.
 
 ## Syntax
 | Write | For |
@@ -150,4 +150,4 @@ Besides the gaps above, no proof covers:
 - That the limit on nesting keeps them within the stack.
 - That a match without `:has` or `:empty` never asks for children.
 
-Besides examples, the tests compare matches, picks from every start, whole mismatches and specificities with a model that tries every chain. They draw random trees, with and without places, and random selectors and lists, with every kind of test, choices that have to be skipped, and varied escapes, quotes, spaces and case. Others compare an `:is` or a `:where` with its choices parsed one by one, put comments, `of` clauses and near misses of known pseudo-classes anywhere in a selector, or try arbitrary and very long text. To check the time that a match or a pick takes, they count the links that random selectors follow in long lists and deep trees, and the long attributes that they read. The scripts in test/ time picks from 100,000 nodes, and check that a tree without `first_child` doesn't build.
+Besides examples, the tests compare matches, picks from every start, whole mismatches and specificities with a model that tries every chain. They draw random trees, with and without places, and random selectors and lists, with every kind of test, choices that have to be skipped, and varied escapes, quotes, spaces and case. Others compare an `:is` or a `:where` with its choices parsed one by one, put comments, `of` clauses and near misses of known pseudo-classes anywhere in a selector, or try arbitrary and very long text. To check the time that a match or a pick takes, they count the links that random selectors follow in long lists, deep trees and lists with many names, and the long attributes that they read. The scripts in test/ time picks from 100,000 nodes, and check that a tree without `first_child` doesn't build.

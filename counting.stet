@@ -3,10 +3,10 @@
 must only panic explicitly
 
 import ./formula { Formula }
-import ./position { is_countable, peers_are_never_negative, peers_beyond, position_of, reaches_end }
-import ./proofs/links { too_far }
+import ./position { peers_are_never_negative, peers_beyond, position_of, reaches_end }
+import ./proofs/links { is_in_tree, links_stay_in_tree, too_far }
 import ./selector { Tree }
-import ./tally { Count, Tally, has_right_counts, long_walk, try_selects }
+import ./tally { Count, Tally, after_long_walk, has_right_counts, long_walk, try_selects }
 
 // The end that has position 1.
 pub type End = first | last
@@ -22,12 +22,13 @@ pub fn at_end(from: End, among: Among) -> Counting {
 }
 
 pub fn Counting.selects<T: Tree>(self, tree: T, node: T.Node, edit tally: Tally<T.Node>) -> Bool {
-  spec is_sound = is_countable(tree, node) and has_right_counts(tree, old tally)
+  spec is_sound = is_in_tree(tree, node) and has_right_counts(tree, old tally)
   claim if is_sound { has_right_counts(tree, tally) }
   claim if is_sound {
     result == @formula.describes(position_of(tree, @from, @among, node))
   }
 
+  proof if is_sound { links_stay_in_tree(tree, node) }
   if @among == :all_siblings and tree.place(node) is some(place) {
     return @formula.selects(1 + if @from == :first { place.before } else { place.after })
   }
@@ -58,7 +59,10 @@ pub fn Counting.selects<T: Tree>(self, tree: T, node: T.Node, edit tally: Tally<
 
   proof peers_are_never_negative(tree, @from, @among, node, current, links_left)
   is_exact = not @formula.ends_before(position)
-  if others >= long_walk { tally.record(self, node, Count { position, is_exact }) }
+  if others >= long_walk {
+    tally.record(@from, @among, node, Count { position, is_exact })
+    after_long_walk(tree, @from, node, others, edit tally)
+  }
 
   is_exact and @formula.selects(position)
 }

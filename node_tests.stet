@@ -4,8 +4,8 @@ must only panic explicitly
 
 import ./counting { at_end }
 import ./meaning { satisfies }
-import ./position { is_countable }
 import ./progress { Attempt }
+import ./proofs/links { is_in_tree }
 import ./selector { Tree }
 import ./syntax { Syntax, Test }
 import ./tally { Tally, has_right_counts }
@@ -44,7 +44,7 @@ pub inline fn passes<T: Tree>(
   edit found: Findings<T.Node>,
 ) -> Bool {
   require index < syntax.chains.size, now.part < syntax.chains[index].parts.size
-  claim if is_countable(tree, now.node)
+  claim if is_in_tree(tree, now.node)
       and test_at(syntax, index, now.part) == test
       and has_right_findings(tree, syntax, old found) {
     result == satisfies(tree, test, now.node) and has_right_findings(tree, syntax, found)

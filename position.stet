@@ -29,7 +29,7 @@ pub spec fn is_peer_of<T: Tree>(tree: T, among: Among, node: T.Node, sibling: T.
   among is :all_siblings or name_of(tree, sibling) == name_of(tree, node)
 }
 
-spec fn beside<T: Tree>(tree: T, end: End, node: T.Node) -> T.Node? {
+pub spec fn beside<T: Tree>(tree: T, end: End, node: T.Node) -> T.Node? {
   if end is :first { previous_of(tree, node) } else { next_of(tree, node) }
 }
 

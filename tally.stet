@@ -3,18 +3,25 @@
 
 must only panic explicitly
 
+import ./census { take_census }
 import ./counting { Among, Counting, End, neighbor }
 import ./position {
-  counts_alike, is_countable, is_peer_of, peers_are_never_negative, peers_beyond, position_of,
-  reaches_end,
+  counts_alike, is_peer_of, peers_are_never_negative, peers_beyond, position_of, reaches_end,
 }
-import ./proofs/links { too_far }
+import ./proofs/links { is_in_tree, links_stay_in_tree, too_far }
 import ./selector { Tree }
 
 pub type Tally<Node: Key + Owned> {
   // Recording a count costs far more than repeating it, so a match's first few are left out.
   skips_left: Size,
   counts: Map<(End, Among, Node), Count>,
+
+  // How many siblings with other names have been passed on long walks, less the price of each
+  // census so far.
+  savings: Size = 0,
+
+  // What the savings were when they last fell short of a census.
+  too_little: Size = 0,
 }
 
 // If counting stopped early, the real position may be greater.
@@ -26,6 +33,9 @@ const short_count = 8
 // Even a short count may pass any number of siblings with other names, and a parent is asked again
 // for each of its children. So a count that passes this many is looked up and recorded after all.
 pub const long_walk = 32
+
+// Taking a census costs about as much for each node as passing this many.
+const census_price = 16
 
 pub fn Tally.new() -> Tally<Node> { Tally { skips_left: 8, counts: Map() } }
 
@@ -56,11 +66,39 @@ pub fn Tally.recall<Node: Key + Copy + Owned>(self, counting: Counting, node: No
 
 pub fn Tally.record<Node: Key + Copy + Owned>(
   edit self,
-  counting: Counting,
+  from: End,
+  among: Among,
   node: Node,
   count: Count,
 ) {
-  @counts[(counting.from, counting.among, node)] = count
+  @counts[(from, among, node)] = count
+}
+
+// Notes that a node's count has passed many `others`, which have other names, and takes a census of
+// its siblings if such walks have paid for one. A count that stops early thus never walks all of a
+// far longer row. After a row proves too long, the savings have to double before the next try, so
+// the tries cost less than the walks, and the walks at most a few censuses of each row.
+pub fn after_long_walk<T: Tree>(
+  tree: T,
+  from: End,
+  node: T.Node,
+  others: Size,
+  edit tally: Tally<T.Node>,
+) {
+  claim if is_in_tree(tree, node) and has_right_counts(tree, old tally) {
+    has_right_counts(tree, tally)
+  }
+
+  savings = Size.of(tally.savings + others) else panic("no call passes 2^56 siblings")
+  tally.savings = savings
+  if savings / 2 < tally.too_little { return }
+
+  if take_census(tree, from, node, savings / census_price, edit tally) is some(size) {
+    tally.savings = savings - size * census_price
+    tally.skips_left = 0
+  } else {
+    tally.too_little = savings
+  }
 }
 
 // Returns whether the node is selected, or none if it's cheaper to count without the tally.
@@ -70,7 +108,7 @@ pub fn try_selects<T: Tree>(
   node: T.Node,
   edit tally: Tally<T.Node>,
 ) -> Bool? {
-  spec is_sound = is_countable(tree, node) and has_right_counts(tree, old tally)
+  spec is_sound = is_in_tree(tree, node) and has_right_counts(tree, old tally)
   claim if is_sound { has_right_counts(tree, tally) }
   claim if is_sound and result is some(is_selected) {
     is_selected
@@ -97,14 +135,15 @@ fn count_and_record<T: Tree>(
   node: T.Node,
   edit tally: Tally<T.Node>,
 ) -> Count {
-  spec is_sound = is_countable(tree, node) and has_right_counts(tree, old tally)
+  spec is_sound = is_in_tree(tree, node) and has_right_counts(tree, old tally)
   spec real = position_of(tree, counting.from, counting.among, node)
   claim if is_sound {
     has_right_counts(tree, tally) and result.is_right(real) and result.settles(counting)
   }
 
   Counting { from, among, formula } = counting
-  var peers = List<T.Node>(), current = node
+  proof if is_sound { links_stay_in_tree(tree, node) }
+  var peers = List<T.Node>(), others: Size = 0, current = node
   var count = Count { position: 0, is_exact: true }
   spec var links_left = too_far
   loop {
@@ -142,6 +181,8 @@ fn count_and_record<T: Tree>(
       }
 
       peers.push(current)
+    } else {
+      others += 1
     }
 
     current = neighbor(tree, current, from) else break
@@ -160,8 +201,9 @@ fn count_and_record<T: Tree>(
     }
 
     count.position += 1
-    tally.record(counting, peer, count)
+    tally.record(from, among, peer, count)
   }
 
+  if others >= long_walk { after_long_walk(tree, from, node, others, edit tally) }
   count
 }
