@@ -1,0 +1,22 @@
+// Programs print and log an error's message, so it mustn't break a line or control a terminal.
+
+import selector { ParseError }
+import ./outline { refusal }
+
+test "a message shows a control character as an escape" {
+  (text, shown) = each(
+    (`:a\a b`, `:a\a b`),
+    (`:\00001B`, `:\1b`),
+    (":\\\u{1b}", `:\1b`),
+    (":\\\u{0}a", `:\0 a`),
+    (`:\d\a\ `, `:\d \a  `),
+    (`:\7f\9f\a0`, ":\\7f \\9f \u{a0}"),
+    (`:hov\72`, ":hovr"),
+  )
+
+  expect refusal(text) == "line 1, column 1: unknown pseudo-class {shown}"
+}
+
+test "the name that a caller reads stays decoded" {
+  expect selector.parse(`:a\a b`) fails ParseError { problem: :unknown_pseudo_class("a\nb"), .. }
+}
