@@ -1,4 +1,5 @@
-// Whatever is typed gives either selectors that can be used, or an error that's inside the text.
+// Whatever is typed gives either selectors that can be used, or an error that's inside the text and
+// whose message has no control character.
 
 import random
 import selector
@@ -9,6 +10,7 @@ fn try_text(text: Str) {
     before = text[..error.offset]
     expect error.line == 1 + before.count("\n")
     expect error.column == 1 + (before.cut_last('\n').1 else before).char_count()
+    expect not "{error}".chars.any(char => char is '\u{0}'..='\u{1f}' | '\u{7f}'..='\u{9f}')
     return
   }
 
@@ -23,10 +25,10 @@ fn try_text(text: Str) {
   }
 }
 
-const punctuation = "*;#; ;\n;>;+;~;,;=;^=;];';\";\\;:;);-;/;\u{a0}"
+const punctuation = "*;#; ;\n;>;+;~;,;=;^=;];';\";\\;:;);-;/;\u{a0};\u{1b};\u{85}"
 
 const words =
-  "a;é;.a;[a;:hover;:not(;:has(;:is(;:where(;:empty;:nth-child(;n;2;of;99999999999999999999"
+  "a;é;.a;[a;:hover;:not(;:has(;:is(;:where(;:empty;:\\;:nth-child(;n;2;of;99999999999999999999"
 
 test "pieces of selectors in any order" (seed: Int) {
   pieces = punctuation.split(';').list() + words.split(';').list()

@@ -20,3 +20,13 @@ test "a message shows a control character as an escape" {
 test "the name that a caller reads stays decoded" {
   expect selector.parse(`:a\a b`) fails ParseError { problem: :unknown_pseudo_class("a\nb"), .. }
 }
+
+test "each character shows as itself, unless it's a control character" {
+  for code in 1..0x3000 {
+    char = Char.of(u32(code)) else panic("these are all characters")
+    escape = "\\{code.hex(1)}"
+    is_control = code < 0x20 or 0x7f <= code <= 0x9f
+    expect refusal(":{escape} a{escape}").trim_prefix("line 1, column 1: unknown pseudo-class :")
+      == if is_control { "{escape} a{escape}" } else { "{char}a{char}" }
+  }
+}
