@@ -1,7 +1,7 @@
 # Notes
 
 ## Open questions
-None.
+- **Should a mismatch's message escape control characters too?** It doesn't. It shows the failed part as it was written, so one that spans lines, or has a real escape character in quotes, is printed with those. The ticket that asked for escapes only names parse errors.
 
 ## Rules that must always hold
 1. A pseudo-class that nobody knows is an error that points at it. It never matches silently, even inside `:not`, `:has`, `:is` or `:where`, and even in a choice that would be skipped.
@@ -16,6 +16,7 @@ None.
 10. A node matches `:is` or `:where` exactly when it matches one of the choices that weren't skipped, whether it's tested or picked.
 11. Nothing inside `:where` changes a specificity.
 12. No selector with a comment or an `of` clause is accepted, even in a choice that would be skipped.
+13. No parse error's message holds a control character.
 
 ## Other rules
 Where SPEC.md and README.md are silent, the package follows CSS.
@@ -25,6 +26,7 @@ Where SPEC.md and README.md are silent, the package follows CSS.
 - In a skipped choice, parentheses that hold no selectors may nest to any depth.
 - An `of` is an error after any well-formed formula, even one whose numbers are too large, and even if it's written with escapes or touches a digit, as in `2of b`. After anything else, as in `:nth-child(two of b)` or `:nth-child(oddof b)`, the choice is skipped.
 - A comment or an `of` clause has the problem `comment` or `of_clause` inside `:is` and `:where`. Elsewhere, the error says what was expected.
+- In a message, a control character is a backslash and its code in lowercase hex, and then a space unless it ends the name. That's U+0001 to U+001F and U+007F to U+009F, and also U+0000, which gets into a name if it follows a backslash.
 - A byte order mark isn't skipped. As in CSS's syntax, it's a letter of a name, so a selector that starts with one silently matches nothing. Strip it when you read a file.
 - Only a line feed ends a line in an error's position, and not a lone carriage return or a form feed.
 - The claims' condition, `is_in_tree`, isn't exported, since that would make the proofs' terms part of the interface.

@@ -67,7 +67,7 @@ demo/main.stet does the same for nested widgets that don't know their parents. `
 ## Calls
 | Call | What it gives |
 |-|-|
-| `parse(text)` | One selector. It fails with a `ParseError`, which has a `problem`, a byte `offset`, a `line` and a `column`. |
+| `parse(text)` | One selector. It fails with a `ParseError`, which has a `problem`, a byte `offset`, a `line` and a `column`. Its message shows a control character as an escape, such as `\1b`, but the name in its `problem` is decoded. |
 | `parse_list(text)` | The selectors in a list such as `a, b`. One bad selector fails the whole list. |
 | `parse(text, states: ["hover"])` | The same, with your own pseudo-classes, which `has_state` answers. One that's named like a built-in one replaces it. |
 | `s.specificity` | Its `ids`, `classes` and `names`, which `<` compares in that order. Attribute tests and pseudo-classes count as classes, but a `:not`, a `:has` or an `:is` counts as its most specific selector, and a `:where` as nothing. |
@@ -146,6 +146,7 @@ Those proofs are checked for a stand-in for any such tree, for the example's `Wi
 ## What's only tested
 Besides the gaps above, no proof covers:
 - That valid text is accepted and other text is refused, or where an error points, apart from an unknown pseudo-class. That includes refusing comments and `of` clauses.
+- That an error's message has no control character.
 - How much time or memory parsing, matching and picking take, or that `pick_first` stops early.
 - That the limit on nesting keeps them within the stack.
 - That a match without `:has` or `:empty` never asks for children.

@@ -50,7 +50,7 @@ Problem is Shown {
   fn text(self) -> Text {
     match self {
       :expected(what) => "expected {what}"
-      :unknown_pseudo_class(name) => "unknown pseudo-class :{name}"
+      :unknown_pseudo_class(name) => "unknown pseudo-class :{escape_controls(name)}"
       :number_too_large => "this number doesn't fit in 64 bits"
       :nested_too_deeply =>
         ":not, :has, :is and :where can't be nested more than {max_nesting} deep in all"
@@ -60,4 +60,17 @@ Problem is Shown {
       :of_clause => "an of clause isn't supported after a formula"
     }
   }
+}
+
+// Programs print and log messages, where a control character could break a line or control a
+// terminal. As in CSS, a space ends an escape, so that what follows isn't read as part of its code.
+fn escape_controls(name: Str) -> Text {
+  var shown = "", is_after_escape = false
+  for char in name.chars {
+    if is_after_escape { shown.push(' ') }
+    is_after_escape = char is '\u{0}'..='\u{1f}' | '\u{7f}'..='\u{9f}'
+    if is_after_escape { shown.add("\\{Int(char).hex(1)}") } else { shown.push_char(char) }
+  }
+
+  shown
 }
