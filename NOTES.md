@@ -17,6 +17,7 @@
 11. Nothing inside `:where` changes a specificity.
 12. No selector with a comment or an `of` clause is accepted, even in a choice that would be skipped.
 13. No parse error's message holds a control character.
+14. A parsed `:not` or `:has` holds at least one selector. Only `:is` and `:where` may be empty.
 
 ## Other rules
 Where SPEC.md and README.md are silent, the package follows CSS.

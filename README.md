@@ -117,6 +117,7 @@ Case matters, except in built-in pseudo-classes, formulas and flags. Escapes are
 ## What's proved
 Of any text:
 - Parsing ends, and never panics, except by running out of stack.
+- A parsed `:not` or `:has` holds at least one selector.
 - If the parser reads a pseudo-class that's neither built in nor declared, the whole parse fails with that name, and with the offset, line and column of its colon. That includes one in a `:not`, a `:has`, an `:is`, a `:where` or a list. No known one is called unknown. Finding the pseudo-classes in a skipped choice, seeing where a name starts and ends, and resolving its escapes, are only tested.
 
 The other proofs start from the parts that the parser made. That those parts say what your text says is only tested. That includes telling `:is` from `:where`, which choices are skipped, a formula's numbers, the order of the parts, and the text and offset that a mismatch gives for one.

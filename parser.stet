@@ -148,6 +148,7 @@ fn Parser.read_step(edit self, is_first: Bool, depth: Depth) -> Step? {
     fit_in(choices, @chains, old @input.remaining() - @input.remaining())
   }
 
+  claim if succeeds and result is some(step) { step.has_enough_choices() }
   claim @input.remaining() <= old @input.remaining()
   claim if succeeds and result is not none { @input.remaining() < old @input.remaining() }
 
@@ -161,6 +162,7 @@ fn Parser.read_pseudo_class(edit self, depth: Depth) -> Step {
     fit_in(choices, @chains, old @input.remaining() - @input.remaining())
   }
 
+  claim if succeeds { result.has_enough_choices() }
   claim @input.remaining() <= old @input.remaining()
   claim if succeeds { @input.remaining() < old @input.remaining() }
 
@@ -217,6 +219,7 @@ fn Parser.read_choices(edit self, holder: Holder, depth: Depth) -> Choices {
     fit_in(result, @chains, old @input.remaining() - @input.remaining())
   }
 
+  claim if succeeds and holder is not :group(_) { result.size > 0 }
   claim terminates
   claim @input.remaining() <= old @input.remaining()
 

@@ -41,7 +41,12 @@ pub type Step =
   | follow(Relation)
 
 // A step, with the text that it was written as and the byte where that starts.
-pub data Part { step: Step, text: Text, offset: Size }
+pub data Part { step: Step, text: Text, offset: Size } where step.has_enough_choices()
+
+// Only an :is or a :where may hold no selector, since only those skip any.
+pub fn Step.has_enough_choices(self) -> Bool {
+  self is not :none_of(choices) | :has(choices) or choices.size > 0
+}
 
 // A selector's parts, in the order that they're tried, which starts at the node that's asked about.
 // So `a.b > c.d` is c, .d, the parent, a and .b. In a :has, it's a descendant, a, .b, a child, c
