@@ -18,7 +18,7 @@ data Widget {
 data Window { widgets: List<Widget> }
 
 Window is Tree {
-  Node = Int  // A handle or a path would do too.
+  Node = Int  // A handle would do too, or a path if the tree isn't very deep.
 
   fn name(self, node: Int) -> Str { @widgets[node].kind }
   fn id(self, _node: Int) -> Str? { none }
@@ -81,9 +81,15 @@ Parts are tried from the node outward, so `a.b > c.d` goes `c`, `.d`, `>`, `a`, 
 
 A node's children are its `first_child` and that one's later siblings. Siblings must have the same parent, or all have none, your links must agree with each other and not lead in a circle, and your tree must not change during a call. Nothing checks these, so a circle can hang a match or a pick.
 
-At worst, a pick takes time and memory in proportion to the selector's parts times the tree's nodes, with or without `place` and however many names there are, and so does one match with `:has`. Each relation that searches keeps about 60 bytes for each node that it passes, so a hundred of them over 100,000 nodes can take 600 MB. Nothing limits that, so limit the length of text from strangers if your tree is very large. A deep or wide tree takes no more stack than a small one. A long attribute costs its length once for each part that tests it, however many nodes lead to it.
+At worst, a pick takes time and memory in proportion to the selector's parts times the tree's nodes, with or without `place` and however many names there are, and so does one match with `:has`. A deep or wide tree takes no more stack than a small one. A long attribute costs its length once for each part that tests it, however many nodes lead to it.
 
 Any other match takes at worst time and memory in proportion to the selector's parts times the node's ancestors, its siblings and theirs. It only asks for children if it has `:empty`. Nothing is kept between calls, so pick from a long list, since testing its nodes one by one can take the square of its length. For `:nth-child` and `:nth-last-child` you can avoid that by supplying `place`, which says how many siblings are on each side of a node. It has to be right, since it's believed.
+
+Until it returns, a call keeps its own copies of your nodes. Each relation that searches keeps the nodes that it passes. A count such as `:nth-child(odd)` keeps the nodes whose positions it finds, even with no relation, and an attribute test may keep those whose value is long. A pick also holds the nodes that it returns. How much that takes depends on the size of your `Node`:
+- With an index or a handle, a search or a count keeps up to about 60 bytes for each node. So a hundred searches over 100,000 nodes can take 600 MB.
+- A larger node adds its whole size each time that it's kept, and takes longer to copy and compare. A path of `Int`s adds 8 bytes for each level, so in a chain, memory grows with the square of the depth. Picking `label box` or `:nth-child(odd).x` in a chain of 10,000 boxes takes about 400 MB with paths, and under 1 MB with indexes.
+
+So in a very deep tree, use an index or a handle, and not a path. Nothing limits the memory, so limit the length of text from strangers if your tree is very large.
 
 ## Syntax
 | Write | For |

@@ -18,7 +18,8 @@ import ./syntax { Syntax }
 
 // The functions that you supply for reading your own nodes.
 pub trait Tree {
-  // Stands for one node, as an index, a handle or a path does. No two nodes may be equal.
+  // Stands for one node, as an index, a handle or a path does. No two nodes may be equal. A call
+  // keeps copies of the nodes that it passes, so don't use paths in a very deep tree.
   type Node: Key + Copy + Owned
 
   // The kind of node, such as "button".
