@@ -51,8 +51,6 @@ fn find_end<T: Tree>(tree: T, end: End, node: T.Node, limit: Size) -> T.Node? {
 
   var current = node
   for _ in 0..limit {
-    invariant if is_in_tree(tree, node) { is_in_tree(tree, current) }
-
     proof if is_in_tree(tree, node) { links_stay_in_tree(tree, current) }
     current = neighbor(tree, current, end) else return current
   }

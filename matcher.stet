@@ -175,7 +175,6 @@ fn take_step<T: Tree>(
   }
 
   node = now.node
-  proof if is_sound { links_stay_in_tree(tree, node) }
   step = syntax.chains[index].parts[now.part].step
   match step {
     :test(test) => if passes(tree, syntax, index, now, test, edit memory.found) {

@@ -113,7 +113,6 @@ fn take_step<T: Tree>(
 
   Attempt { part, node } = now
   proof if is_sound {
-    links_stay_in_tree(tree, node)
     attempting(tree, syntax, index, heading, part, node)
     link_leads_on(tree, heading, :parent, node, parts - part)
     link_leads_on(tree, heading, :previous_sibling, node, parts - part)
