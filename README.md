@@ -75,13 +75,13 @@ demo/main.stet does the same for nested widgets that don't know their parents. `
 | `s.pick_first(tree, start)` | The first of those, or none. The walk stops there. |
 | `pick(list, tree, start)` `pick_first(list, tree, start)` | The same for a list of selectors. A node is picked once if any of them matches it. |
 | `s.matches(tree, node)` | Whether the node matches. |
-| `s.mismatch(tree, node)` | None if it matches. Otherwise, the `part` that failed as it was written, its `offset`, the `node` that it failed on, and a `reason`. |
+| `s.mismatch(tree, node)` | None if it matches. Otherwise, the `part` that failed as it was written, its `offset`, the `node` that it failed on, and a `reason`. Its message shows the part as it was written, control characters included. |
 
 Parts are tried from the node outward, so `a.b > c.d` goes `c`, `.d`, `>`, `a`, `.b`. A mismatch names the first part that no choice of ancestors and siblings gets past, and the nearest node that got that far. A `:not`, a `:has`, an `:is` or a `:where` is one part.
 
 A node's children are its `first_child` and that one's later siblings. Siblings must have the same parent, or all have none, your links must agree with each other and not lead in a circle, and your tree must not change during a call. Nothing checks these, so a circle can hang a match or a pick.
 
-At worst, a pick takes time and memory in proportion to the selector's parts times the tree's nodes, with or without `place` and however many names there are, and so does one match with `:has`. A deep or wide tree takes no more stack than a small one. A long attribute costs its length once for each part that tests it, however many nodes lead to it. Your other functions, such as `has_class`, are taken to be quick, and may be asked about a parent again for each of its children.
+At worst, a pick takes time and memory in proportion to the selector's parts times the tree's nodes, with or without `place` and however many names there are, and so does one match with `:has`. A deep or wide tree takes no more stack than a small one. A long attribute costs its length once for each part that tests it, however many nodes lead to it. With the flag `i`, a pick's time also grows with the length of the selector's value. Your other functions, such as `has_class`, are taken to be quick, and may be asked about a parent again for each of its children.
 
 Any other match takes at worst time and memory in proportion to the selector's parts times the node's ancestors, its siblings and theirs. It only asks for children if it has `:empty`. Nothing is kept between calls, so pick from a long list, since testing its nodes one by one can take the square of its length. For `:nth-child` and `:nth-last-child` you can avoid that by supplying `place`, which says how many siblings are on each side of a node. It has to be right, since it's believed.
 
