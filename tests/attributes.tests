@@ -1,5 +1,5 @@
 import selector { ParseError }
-import ./outline { Item, Outline, outline, refusal }
+import ./outline { Item, Outline, outline, refusal, three_children }
 
 // Whether a selector matches a node whose attribute x has this value.
 fn accepts(text: Str, value: Text) -> Bool {
@@ -41,6 +41,14 @@ test "values may be bare or quoted" {
     "it's ], ok",
   )
   expect accepts("[x='a\\\r\nb\\a c']", "ab\nc")
+}
+
+test "each test of one long attribute gets its own answer" {
+  var tree = outline(three_children)
+  tree.items[0].attributes["t"] = "x" + " ".repeat(300) + "y"
+  expect tree.pick("[t^=x]:not([t$=x]) > *") == [1, 2, 3]
+  expect selector.pick(selector.parse_list("[t$=x] > *, [t^=x] > *"), tree, 0) == [1, 2, 3]
+  expect tree.pick("[t^=x][t$=x] > *") == []
 }
 
 test "a broken attribute test is refused" {

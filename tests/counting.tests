@@ -35,6 +35,13 @@ test "the largest numbers are exact, and larger ones are refused" {
   expect selector.parse(text) fails ParseError { problem: :number_too_large, offset: 11, .. }
 }
 
+test "a number that's too large is reported where it starts, before any later slip" {
+  expect refusal(":nth-child(99999999999999999999n+)")
+    == "line 1, column 12: this number doesn't fit in 64 bits"
+  expect refusal(":nth-child(n+99999999999999999999)")
+    == "line 1, column 13: this number doesn't fit in 64 bits"
+}
+
 test "a broken formula is refused" {
   expect refusal(":nth-child") == "line 1, column 11: expected ("
   expect refusal(":nth-child({each("", "x", "-", "+ 2", "--n", "-odd")})")

@@ -1,5 +1,5 @@
 import selector { Mismatch }
-import ./outline { outline }
+import ./outline { outline, three_children }
 
 const window = """
   window
@@ -52,6 +52,12 @@ test "a mismatch can be shown" {
   expect "{try mismatch(".wide")}" == ".wide doesn't match"
   expect "{try mismatch("* window *")}" == "there is no parent"
   expect "{try mismatch("* + * + *")}" == "there is no earlier sibling"
+}
+
+test "a mismatch shows its part as it was written, control characters included" {
+  found = try selector.parse("b:not(\nb)").mismatch(outline(three_children), 1)
+  expect found.offset == 1
+  expect "{found}" == ":not(\nb) doesn't match"
 }
 
 test "offsets in a list count from the start of the list" {

@@ -1,5 +1,5 @@
 import selector { ParseError }
-import ./outline { outline, refusal }
+import ./outline { outline, refusal, three_children }
 
 test "names, identifiers and classes" {
   tree = outline("""
@@ -23,6 +23,10 @@ test "a name may be in any script, or start with a digit" {
   expect tree.pick("3d-view#42.-_") == [1]
 }
 
+test "a byte order mark is a letter of a name, and isn't skipped" {
+  expect outline(three_children).pick("\u{feff}a") == []
+}
+
 test "an escape puts any character in a name" {
   tree = outline("ui:panel .w-1/2\nAB #é")
   expect tree.pick(`ui\:panel.w-1\/2`) == [0]
@@ -39,6 +43,12 @@ test "an error says where it is" {
   expect refusal("a.") == "line 1, column 3: expected a class"
   expect refusal("\n\n größe# b") == "line 3, column 8: expected an identifier"
   expect selector.parse("é.") fails ParseError { offset: 3, line: 1, column: 3, .. }
+}
+
+test "only a line feed ends a line in an error's position" {
+  (gap, offset, line, column) = each(("\r", 2, 1, 3), ("\u{c}", 2, 1, 3), ("\r\n", 3, 2, 1))
+  error = ParseError { problem: :unknown_pseudo_class("x"), offset, line, column }
+  expect selector.parse("a{gap}:x") fails (error)
 }
 
 test "what can't be part of a name is refused" {

@@ -33,6 +33,8 @@ pub Outline is Tree {
   fn place(self, node: Int) -> Place? { @items[node].place }
 }
 
+pub const three_children = "a\n  b\n  c\n  d"
+
 pub const two_panels = """
   window
     panel #left

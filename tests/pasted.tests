@@ -4,7 +4,7 @@
 import random { Rng }
 import selector { ParseError }
 import ./drawing { draw_complex, draw_surroundings, words, write }
-import ./outline { outline }
+import ./outline { outline, refusal, three_children }
 import ./spelling { any_case, padded, pick, spaces, spell_formula, spell_name }
 
 test "a comment is an error at its slash, even in a choice that would be skipped" {
@@ -30,6 +30,33 @@ test "so is the word of after a formula" {
   )
 
   expect selector.parse(text) fails ParseError { line: 1, column: (column), .. }
+}
+
+test "a comment or an of clause has its own problem only inside an :is or a :where" {
+  expect selector.parse(":is(b /* x */)") fails ParseError { problem: :comment, .. }
+  expect refusal(":is(b /* x */)") == "line 1, column 7: comments aren't supported"
+  expect refusal("b /* x */") == "line 1, column 3: expected a selector"
+
+  expect selector.parse(":is(:nth-child(1 of b))") fails ParseError { problem: :of_clause, .. }
+  expect refusal(":is(:nth-child(1 of b))")
+    == "line 1, column 18: an of clause isn't supported after a formula"
+  expect refusal(":nth-child(1 of b)") == "line 1, column 14: expected )"
+}
+
+test "an of clause follows a well-formed formula, whatever the size of its numbers" {
+  (formula, column) = each(("2n", 19), ("n+99999999999999999999", 39))
+  text = ":is(:nth-child({formula} of c), b)"
+  expect selector.parse(text) fails ParseError {
+    problem: :of_clause,
+    line: 1,
+    column: (column),
+    ..,
+  }
+}
+
+test "a choice is skipped if its of follows a broken formula" {
+  inside = each("2nof c", "n+ of c", "99999999999999999999n+ of c")
+  expect outline(three_children).pick(":is(:nth-child({inside}), b)") == [1]
 }
 
 test "the first error that can't be skipped is the one that's reported" {
@@ -62,7 +89,7 @@ test "what only looks like one of them is still skipped" {
     "[t=don't], /* c */, [t=won't]",
   )
 
-  tree = outline("a\n  b\n  c\n  d")
+  tree = outline(three_children)
   expect tree.pick(":is({skipped}, b)", states: ["hover", "nth-of-type"]) == [1]
 }
 

@@ -1,7 +1,7 @@
 import random { Rng }
 import selector { ParseError }
 import ./drawing { draw_surroundings, words }
-import ./outline { outline, refusal }
+import ./outline { outline, refusal, three_children }
 import ./spelling { any_case, pick, spell_name }
 
 test "an unknown pseudo-class is an error that points at it" {
@@ -35,6 +35,13 @@ test "a state that wasn't declared with this spelling is unknown" {
 
 test "a declared state replaces a built-in pseudo-class" {
   expect outline("a\n  b :root").pick(":root", states: ["root"]) == [1]
+}
+
+test "a declared state replaces only the spelling that was declared" {
+  var tree = outline(three_children)
+  tree.items[2].states.push("root")
+  expect tree.pick(":root", states: ["root"]) == [2]
+  expect tree.pick(":ROOT", states: ["root"]) == [0]
 }
 
 test ":empty matches a node with no children, unless a state replaces it" {
