@@ -2,17 +2,18 @@
 
 must only panic explicitly
 
+import ./counter { Counter, is_selected }
 import ./counting { at_end }
 import ./meaning { satisfies }
 import ./progress { Attempt }
 import ./proofs/links { is_in_tree }
 import ./selector { Tree }
 import ./syntax { Syntax, Test }
-import ./tally { Tally, has_right_counts }
+import ./tally { has_right_counts }
 
 // What the tests have found that would be slow to find again.
 pub data Findings<Node: Key + Owned> {
-  tally: Tally<Node> = Tally(),
+  counter: Counter<Node> = Counter {},
 
   // Whether a node's long attribute passes a test, by that test's chain and part. It's kept even
   // for [a], since the tree may copy the value each time that it's asked.
@@ -23,7 +24,7 @@ pub data Findings<Node: Key + Owned> {
 const long_attribute = 256
 
 pub spec fn has_right_findings<T: Tree>(tree: T, syntax: Syntax, found: Findings<T.Node>) -> Bool {
-  has_right_counts(tree, found.tally) and every key, answer in found.long_attributes {
+  has_right_counts(tree, found.counter.tally) and every key, answer in found.long_attributes {
     test_at(syntax, key.0, key.1.part) is some(test) and answer == satisfies(tree, test, key.1.node)
   }
 }
@@ -62,9 +63,9 @@ pub inline fn passes<T: Tree>(
     :state(state) => tree.has_state(node, state)
     :root => tree.parent(node) is none
     :empty => tree.first_child(node) is none
-    :position(counting) => counting.selects(tree, node, edit found.tally)
-    :only(among) => at_end(:first, among).selects(tree, node, edit found.tally)
-      and at_end(:last, among).selects(tree, node, edit found.tally)
+    :position(counting) => is_selected(tree, counting, node, edit found.counter)
+    :only(among) => is_selected(tree, at_end(:first, among), node, edit found.counter)
+      and is_selected(tree, at_end(:last, among), node, edit found.counter)
   }
 }
 
