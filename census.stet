@@ -3,11 +3,12 @@
 
 must only panic explicitly
 
-import ./counting { End, neighbor }
+import ./counting { End }
 import ./position { beside, counts_alike, peers_beyond }
 import ./proofs/links { is_in_tree, links_stay_in_tree, too_far }
 import ./reading { name_of }
 import ./selector { Tree }
+import ./sibling_walk { neighbor }
 import ./tally { Count, Tally, has_right_counts }
 
 // Records the position among those of its name for the node and each of its siblings, and returns
