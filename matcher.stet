@@ -2,11 +2,12 @@
 
 must only panic explicitly
 
+import ./candidate { Attempt, Candidate }
 import ./proofs/ending { is_on_time, most_passes, reach, stays_on_time }
 import ./proofs/links { is_in_tree, links_stay_in_tree }
 import ./meaning { fails_on, fits, fits_rightward, is_verdict }
 import ./node_tests { Findings, has_right_findings, passes }
-import ./progress { Attempt, Progress }
+import ./progress { Progress }
 import ./proofs/search { decides, fits_from, is_first, is_inside, is_on_track, stepping }
 import ./proofs/tasks { is_right }
 import ./selector { Tree }
@@ -25,13 +26,13 @@ type Memory<Node: Key + Owned> {
   searched: Set<Size> = Set(),
 
   // How the search of a choice ends, once it has come to this candidate.
-  answers: Map<(Size, Attempt<Node>), Bool> = Map(),
+  answers: Map<Candidate<Node>, Bool> = Map(),
 }
 
 spec fn are_right<T: Tree>(tree: T, syntax: Syntax, memory: Memory<T.Node>) -> Bool {
   has_right_findings(tree, syntax, memory.found)
     and is_kept_right(tree, syntax, memory.survey)
-    and every key, answer in memory.answers { answer == fits_from(tree, syntax, key.0, key.1) }
+    and every candidate, answer in memory.answers { answer == fits_from(tree, syntax, candidate) }
 }
 
 spec fn is_kept_right<T: Tree>(tree: T, syntax: Syntax, kept: Survey<T.Node>?) -> Bool {
@@ -82,7 +83,7 @@ fn search<T: Tree>(
     and not memory.searched.add(index)
   var progress = Progress { now: Attempt { part: 0, node: subject } }
   var farthest = progress.now, is_match = true
-  var trail = List<Attempt<T.Node>>()
+  var trail = List<Candidate<T.Node>>()
   spec var passes = 0
   while progress.now.part < parts.size {
     // The search ends, and doesn't take exponential time.
@@ -107,7 +108,7 @@ fn search<T: Tree>(
     // Any search that comes to one of these candidates ends as this one does.
     invariant if is_sound {
       every candidate in trail {
-        fits_from(tree, syntax, index, candidate) == fits(tree, syntax, index, subject)
+        fits_from(tree, syntax, candidate) == fits(tree, syntax, index, subject)
       }
     }
 
@@ -131,12 +132,13 @@ fn search<T: Tree>(
 
     if reached is some(node) {
       progress = progress.advanced(step, node)
-      if is_recorded and progress.deciding_candidate(step) is some(candidate) {
+      if is_recorded and progress.deciding_search(step) is some(deciding) {
         proof if is_sound {
           decides(tree, syntax, index, subject, progress, farthest.part)
         }
 
-        if memory.answers.get((index, candidate)) is some(answer) {
+        candidate = deciding.in_chain(index)
+        if memory.answers.get(candidate) is some(answer) {
           is_match = answer
           break
         }
@@ -153,7 +155,7 @@ fn search<T: Tree>(
   }
 
   prove if is_sound { is_match == fits(tree, syntax, index, subject) }
-  for candidate in trail { memory.answers[(index, candidate)] = is_match }
+  for candidate in trail { memory.answers[candidate] = is_match }
 
   if is_match { none } else { farthest }
 }

@@ -2,10 +2,10 @@
 
 must only panic explicitly
 
+import ./candidate { Attempt, Candidate }
 import ./counter { Counter, is_selected }
 import ./counting { at_end }
 import ./meaning { satisfies }
-import ./progress { Attempt }
 import ./proofs/links { is_in_tree }
 import ./selector { Tree }
 import ./syntax { Syntax, Test }
@@ -17,15 +17,16 @@ pub data Findings<Node: Key + Owned> {
 
   // Whether a node's long attribute passes a test, by that test's chain and part. It's kept even
   // for [a], since the tree may copy the value each time that it's asked.
-  long_attributes: Map<(Size, Attempt<Node>), Bool> = Map(),
+  long_attributes: Map<Candidate<Node>, Bool> = Map(),
 }
 
 // An attribute with fewer bytes is about as quick to test again as to record.
 const long_attribute = 256
 
 pub spec fn has_right_findings<T: Tree>(tree: T, syntax: Syntax, found: Findings<T.Node>) -> Bool {
-  has_right_counts(tree, found.counter.tally) and every key, answer in found.long_attributes {
-    test_at(syntax, key.0, key.1.part) is some(test) and answer == satisfies(tree, test, key.1.node)
+  has_right_counts(tree, found.counter.tally) and every candidate, answer in found.long_attributes {
+    test_at(syntax, candidate.index, candidate.part) is some(test)
+      and answer == satisfies(tree, test, candidate.node)
   }
 }
 
@@ -82,14 +83,14 @@ fn test_attribute<T: Tree>(
   require index < syntax.chains.size, now.part < syntax.chains[index].parts.size
 
   if not found.long_attributes.is_empty()
-      and found.long_attributes.get((index, now)) is some(answer) {
+      and found.long_attributes.get(now.in_chain(index)) is some(answer) {
     return answer
   }
 
   value = tree.attribute(now.node, name) else return false
   is_accepted = accepts(value)
   if value.size >= long_attribute and not syntax.is_tried_once(index, now.part) {
-    found.long_attributes[(index, now)] = is_accepted
+    found.long_attributes[now.in_chain(index)] = is_accepted
   }
 
   is_accepted

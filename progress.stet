@@ -7,10 +7,8 @@
 
 must only panic explicitly
 
+import ./candidate { Attempt }
 import ./syntax { Step }
-
-// Has got past the parts of a chain before `part`, and so has come to `node`.
-pub data Attempt<Node: Owned> { part: Size, node: Node }
 
 // A search is resumed by following its relation again, from the candidate that failed.
 pub data Progress<Node: Owned + Copy> {
@@ -40,9 +38,9 @@ pub fn Progress.advanced(take self, step: Step, node: Node) -> Progress<Node> {
   }
 }
 
-// Returns the candidate that `step` has just led to, if no other search is waiting. Then the
-// outcome depends on that candidate alone, and not on where the search began.
-pub fn Progress.deciding_candidate(self, step: Step) -> Attempt<Node>? {
+// Returns the search that `step` has just moved on, if no other is waiting. Then the outcome
+// depends on its candidate alone, and not on where the search began.
+pub fn Progress.deciding_search(self, step: Step) -> Attempt<Node>? {
   match step {
     :follow(:ancestor) => @ancestor_search
     :follow(:earlier_sibling) if @ancestor_search is none => @sibling_search

@@ -6,36 +6,36 @@
 
 must only panic explicitly
 
+import ./candidate { Attempt, Candidate }
 import ./node_tests { Findings, passes }
 import ./proofs/links { is_in_tree, links_stay_in_tree }
 import ./proofs/tasks {
   all_passes, attempting, belongs, come_to, finds, is_right, link_leads_on, most_passes, planned,
   planning, rest_fits,
 }
-import ./progress { Attempt }
 import ./selector { Tree }
 import ./syntax { Heading, Relation, Syntax }
 
-// A node that a search has come to. `part` is the search's relation, in the chain at `index`.
-pub data Candidate<Node: Owned> {
-  index: Size,
-  heading: Heading,
-  part: Size,
-  relation: Relation,
-  node: Node,
-} where part < Size.largest()
+// Asks whether the rest of a chain fits from a candidate, or from any beyond it. The candidate's
+// part is the relation that led to it.
+pub data Search<Node: Owned> { from: Candidate<Node>, heading: Heading, relation: Relation }
+  where from.part < Size.largest()
 
-// `answers` says whether the rest of the chain fits from a candidate, or from any beyond it.
+pub fn Search.moved_to(self, take node: Node) -> Search<Node> {
+  from = Candidate { index: @from.index, part: @from.part, node }
+  Search { from, heading: @heading, relation: @relation }
+}
+
 pub data Survey<Node: Key + Owned> {
   found: Findings<Node> = Findings {},
-  answers: Map<Candidate<Node>, Bool> = Map(),
+  answers: Map<Search<Node>, Bool> = Map(),
 }
 
 // These are kept in a list, since a call for each would exhaust the stack in a deep or wide tree.
 pub type Task<Node: Owned> =
   | attempt(Attempt<Node>)
-  | search(Candidate<Node>)
-  | record(Candidate<Node>)  // The tasks above this one are its candidate's search.
+  | search(Search<Node>)
+  | record(Search<Node>)  // The tasks above this one carry out its search.
 
 pub fn is_match<T: Tree>(
   tree: T,
@@ -66,19 +66,19 @@ pub fn is_match<T: Tree>(
 
     spec passes_left -= 1
     match task {
-      :record(candidate) => survey.answers[candidate] = is_found
+      :record(search) => survey.answers[search] = is_found
       _ if is_found => {}
       :attempt(now) => if now.part >= syntax.chains[index].parts.size {
         is_found = true
       } else if take_step(tree, syntax, index, heading, now, edit survey) is some(next) {
         tasks.push(next)
       }
-      :search(candidate) => if survey.answers.get(candidate) is some(answer) {
+      :search(search) => if survey.answers.get(search) is some(answer) {
         is_found = answer
       } else {
-        proof if is_sound { planning(tree, syntax, tasks, candidate, fits) }
+        proof if is_sound { planning(tree, syntax, tasks, search, fits) }
 
-        plan_search(tree, candidate, edit tasks)
+        plan_search(tree, search, edit tasks)
       }
     }
   }
@@ -138,7 +138,7 @@ fn take_step<T: Tree>(
         return :attempt(Attempt { part: part + 1, node: next })
       }
 
-      return :search(Candidate { index, heading, part, relation, node: next })
+      return :search(Search { from: Candidate { index, part, node: next }, heading, relation })
     }
   }
 
@@ -189,22 +189,22 @@ fn nearest<T: Tree>(tree: T, heading: Heading, relation: Relation, node: T.Node)
 }
 
 // The last task is done first, so this tries the candidate itself, and then those beyond it.
-fn plan_search<T: Tree>(tree: T, candidate: Candidate<T.Node>, edit tasks: List<Task<T.Node>>) {
-  claim identical(tasks[..], planned(tree, old tasks, candidate))
+fn plan_search<T: Tree>(tree: T, search: Search<T.Node>, edit tasks: List<Task<T.Node>>) {
+  claim identical(tasks[..], planned(tree, old tasks, search))
 
-  Candidate { heading, part, relation, node, .. } = candidate
-  tasks.push(:record(candidate))
+  Search { from: Candidate { part, node, .. }, heading, relation } = search
+  tasks.push(:record(search))
 
   // A node's other children are the first one's later siblings.
   if heading == :rightward
       and relation is :parent | :ancestor
       and tree.next_sibling(node) is some(sibling) {
-    tasks.push(:search(Candidate { ..candidate, node: sibling }))
+    tasks.push(:search(search.moved_to(sibling)))
   }
 
   if relation is :ancestor | :earlier_sibling
       and nearest(tree, heading, relation, node) is some(farther) {
-    tasks.push(:search(Candidate { ..candidate, node: farther }))
+    tasks.push(:search(search.moved_to(farther)))
   }
 
   tasks.push(:attempt(Attempt { part: part + 1, node }))

@@ -4,8 +4,9 @@ import ./links {
   first_link, is_in_reach, is_in_tree, leads_on, leads_to, links_stay_in_tree, stays_in_tree,
   too_far, walk,
 }
+import ../candidate { Attempt, Candidate }
 import ../meaning { allows, direction_of, fits, fits_parts, is_verdict }
-import ../progress { Attempt, Progress }
+import ../progress { Progress }
 import ../reading { parent_of, previous_of }
 import ../selector { Tree }
 import ../syntax { Step, Syntax }
@@ -411,14 +412,9 @@ pub proof fn stepping<T: Tree>(
 }
 
 // Whether the rest of a chain fits from a search's candidate, or from a farther one.
-pub spec fn fits_from<T: Tree>(
-  tree: T,
-  syntax: Syntax,
-  index: Int,
-  candidate: Attempt<T.Node>,
-) -> Bool {
-  chain = syntax.chains.get(index) else return false
-  goal = Goal { syntax, index, end: chain.parts.size }
+pub spec fn fits_from<T: Tree>(tree: T, syntax: Syntax, candidate: Candidate<T.Node>) -> Bool {
+  chain = syntax.chains.get(candidate.index) else return false
+  goal = Goal { syntax, index: candidate.index, end: chain.parts.size }
   succeeds_from(tree, goal, candidate.part + 1, candidate.node)
     or succeeds_from(tree, goal, candidate.part, candidate.node)
 }

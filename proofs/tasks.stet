@@ -4,13 +4,13 @@
 import ./ending { links_lessen_reach, reach }
 import ./links { is_in_tree, links_stay_in_tree, too_far }
 import ./search { first_step }
+import ../candidate { Attempt, Candidate }
 import ../meaning { allows, fits_parts, fits_rightward, right_of }
 import ../node_tests { has_right_findings }
 import ../outlines { outline_from, outline_unfolds, row_from }
-import ../progress { Attempt }
 import ../reading { first_child_of, next_of, parent_of, previous_of }
 import ../selector { Tree }
-import ../survey { Candidate, Survey, Task, is_search }
+import ../survey { Search, Survey, Task, is_search }
 import ../syntax { Heading, Relation, Syntax }
 
 // Whether some nodes, starting at this one, fit a chain from `part` on.
@@ -29,11 +29,12 @@ pub spec fn rest_fits<T: Tree>(
   }
 }
 
-// Whether the rest of the chain fits from a candidate, or from any beyond it.
-pub spec fn answer_for<T: Tree>(tree: T, syntax: Syntax, candidate: Candidate<T.Node>) -> Bool {
+// Whether the rest of the chain fits from a search's candidate, or from any beyond it.
+pub spec fn answer_for<T: Tree>(tree: T, syntax: Syntax, search: Search<T.Node>) -> Bool {
   opaque
 
-  Candidate { index, heading, part, relation, node } = candidate
+  Search { from, heading, relation } = search
+  Candidate { index, part, node } = from
   if heading is :leftward {
     return rest_fits(tree, syntax, index, heading, part + 1, node)
       or rest_fits(tree, syntax, index, heading, part, node)
@@ -50,7 +51,7 @@ pub spec fn answer_for<T: Tree>(tree: T, syntax: Syntax, candidate: Candidate<T.
 
 pub spec fn is_right<T: Tree>(tree: T, syntax: Syntax, survey: Survey<T.Node>) -> Bool {
   has_right_findings(tree, syntax, survey.found)
-    and every candidate, answer in survey.answers { answer == answer_for(tree, syntax, candidate) }
+    and every search, answer in survey.answers { answer == answer_for(tree, syntax, search) }
 }
 
 pub spec fn nearest_of<T: Tree>(
@@ -77,11 +78,11 @@ pub spec fn belongs<T: Tree>(
   chain = syntax.chains.get(index) else return false
   match task {
     :attempt(now) => is_in_tree(tree, now.node) and now.part <= chain.parts.size
-    :search(candidate) => is_in_tree(tree, candidate.node)
-      and candidate.index == index
-      and candidate.heading == heading
-      and chain.parts.get(candidate.part)?.step is some(:follow(relation))
-      and relation == candidate.relation
+    :search(search) => is_in_tree(tree, search.from.node)
+      and search.from.index == index
+      and search.heading == heading
+      and chain.parts.get(search.from.part)?.step is some(:follow(relation))
+      and relation == search.relation
       and is_search(heading, relation)
     :record(_) => true
   }
@@ -96,7 +97,7 @@ pub spec fn finds<T: Tree>(
 ) -> Bool {
   match task {
     :attempt(now) => rest_fits(tree, syntax, index, heading, now.part, now.node)
-    :search(candidate) => answer_for(tree, syntax, candidate)
+    :search(search) => answer_for(tree, syntax, search)
     :record(_) => false
   }
 }
@@ -114,7 +115,7 @@ pub spec fn come_to<T: Tree>(
   task = tasks.last() else return is_found == answer
   will_be_found = is_found or finds(tree, syntax, index, heading, task)
   belongs(tree, syntax, index, heading, task)
-    and (task is not :record(candidate) or is_found == answer_for(tree, syntax, candidate))
+    and (task is not :record(search) or is_found == answer_for(tree, syntax, search))
     and come_to(tree, syntax, index, heading, tasks[..tasks.size - 1], will_be_found, answer)
 }
 
@@ -132,7 +133,7 @@ pub spec fn most_passes<T: Tree>(tree: T, heading: Heading, parts: Int, task: Ta
 
   match task {
     :attempt(now) => passes_for(parts - now.part + room(tree, heading, now.node))
-    :search(candidate) => passes_for(parts - candidate.part + room(tree, heading, candidate.node))
+    :search(search) => passes_for(parts - search.from.part + room(tree, heading, search.from.node))
     :record(_) => 1
   }
 }
@@ -203,7 +204,11 @@ pub proof fn attempting<T: Tree>(
     == if step is :follow(relation) {
       nearest_of(tree, heading, relation, node) is some(next)
         and if is_search(heading, relation) {
-          answer_for(tree, syntax, Candidate { index, heading, part, relation, node: next })
+          answer_for(tree, syntax, Search {
+            from: Candidate { index, part, node: next },
+            heading,
+            relation,
+          })
         } else {
           rest_fits(tree, syntax, index, heading, part + 1, next)
         }
@@ -218,40 +223,40 @@ pub proof fn attempting<T: Tree>(
 }
 
 // A search succeeds by its candidate, by a later child, or by following its relation again.
-proof fn searching<T: Tree>(tree: T, syntax: Syntax, candidate: Candidate<T.Node>) {
-  require belongs(tree, syntax, candidate.index, candidate.heading, :search(candidate))
+proof fn searching<T: Tree>(tree: T, syntax: Syntax, search: Search<T.Node>) {
+  require belongs(tree, syntax, search.from.index, search.heading, :search(search))
 
-  (index, heading, part) = (candidate.index, candidate.heading, candidate.part)
-  claim answer_for(tree, syntax, candidate)
-    == (rest_fits(tree, syntax, index, heading, part + 1, candidate.node)
-      or finds_from(tree, syntax, candidate, later_child(tree, candidate))
-      or finds_from(tree, syntax, candidate, farther(tree, candidate)))
+  (index, heading, part) = (search.from.index, search.heading, search.from.part)
+  claim answer_for(tree, syntax, search)
+    == (rest_fits(tree, syntax, index, heading, part + 1, search.from.node)
+      or finds_from(tree, syntax, search, later_child(tree, search))
+      or finds_from(tree, syntax, search, farther(tree, search)))
 
-  attempting(tree, syntax, index, heading, part, candidate.node)
-  outline_unfolds(tree, candidate.node)
+  attempting(tree, syntax, index, heading, part, search.from.node)
+  outline_unfolds(tree, search.from.node)
 }
 
 spec fn finds_from<T: Tree>(
   tree: T,
   syntax: Syntax,
-  candidate: Candidate<T.Node>,
+  search: Search<T.Node>,
   beyond: T.Node?,
 ) -> Bool {
-  beyond is some(node) and answer_for(tree, syntax, Candidate { ..candidate, node })
+  beyond is some(node) and answer_for(tree, syntax, search.moved_to(node))
 }
 
 // The candidate's next sibling, if the search came from above and so covers that too.
-spec fn later_child<T: Tree>(tree: T, candidate: Candidate<T.Node>) -> T.Node? {
-  if candidate.heading is :rightward and candidate.relation is :parent | :ancestor {
-    next_of(tree, candidate.node)
+spec fn later_child<T: Tree>(tree: T, search: Search<T.Node>) -> T.Node? {
+  if search.heading is :rightward and search.relation is :parent | :ancestor {
+    next_of(tree, search.from.node)
   } else {
     none
   }
 }
 
-spec fn farther<T: Tree>(tree: T, candidate: Candidate<T.Node>) -> T.Node? {
-  if candidate.relation is :ancestor | :earlier_sibling {
-    nearest_of(tree, candidate.heading, candidate.relation, candidate.node)
+spec fn farther<T: Tree>(tree: T, search: Search<T.Node>) -> T.Node? {
+  if search.relation is :ancestor | :earlier_sibling {
+    nearest_of(tree, search.heading, search.relation, search.from.node)
   } else {
     none
   }
@@ -259,25 +264,25 @@ spec fn farther<T: Tree>(tree: T, candidate: Candidate<T.Node>) -> T.Node? {
 
 spec fn with_search<Node: Owned + Copy>(
   tasks: [Task<Node>],
-  candidate: Candidate<Node>,
+  search: Search<Node>,
   beyond: Node?,
 ) -> [Task<Node>] {
   node = beyond else return tasks
-  tasks + [Task<Node>.search(Candidate { ..candidate, node })]
+  tasks + [Task<Node>.search(search.moved_to(node))]
 }
 
-// The tasks, once those for a candidate's search have been added.
+// The tasks, once those for a search have been added.
 pub spec fn planned<T: Tree>(
   tree: T,
   tasks: [Task<T.Node>],
-  candidate: Candidate<T.Node>,
+  search: Search<T.Node>,
 ) -> [Task<T.Node>] {
   opaque
 
-  first = tasks + [Task<T.Node>.record(candidate)]
-  second = with_search(first, candidate, later_child(tree, candidate))
-  third = with_search(second, candidate, farther(tree, candidate))
-  third + [Task<T.Node>.attempt(Attempt { part: candidate.part + 1, node: candidate.node })]
+  first = tasks + [Task<T.Node>.record(search)]
+  second = with_search(first, search, later_child(tree, search))
+  third = with_search(second, search, farther(tree, search))
+  third + [Task<T.Node>.attempt(Attempt { part: search.from.part + 1, node: search.from.node })]
 }
 
 proof fn pushing<T: Tree>(
@@ -291,7 +296,7 @@ proof fn pushing<T: Tree>(
   answer: Bool,
 ) {
   require belongs(tree, syntax, index, heading, task)
-  require task is not :record(candidate) or is_found == answer_for(tree, syntax, candidate)
+  require task is not :record(search) or is_found == answer_for(tree, syntax, search)
   require come_to(
     tree,
     syntax,
@@ -309,64 +314,45 @@ pub proof fn planning<T: Tree>(
   tree: T,
   syntax: Syntax,
   tasks: [Task<T.Node>],
-  candidate: Candidate<T.Node>,
+  search: Search<T.Node>,
   answer: Bool,
 ) {
-  (index, heading) = (candidate.index, candidate.heading)
+  (index, heading) = (search.from.index, search.heading)
 
-  require index < syntax.chains.size, belongs(tree, syntax, index, heading, :search(candidate))
-  require come_to(tree, syntax, index, heading, tasks, answer_for(tree, syntax, candidate), answer)
+  require index < syntax.chains.size, belongs(tree, syntax, index, heading, :search(search))
+  require come_to(tree, syntax, index, heading, tasks, answer_for(tree, syntax, search), answer)
 
   parts = syntax.chains[index].parts.size
-  claim come_to(tree, syntax, index, heading, planned(tree, tasks, candidate), false, answer)
-  claim all_passes(tree, heading, parts, planned(tree, tasks, candidate))
-    < all_passes(tree, heading, parts, tasks)
-      + most_passes(tree, heading, parts, :search(candidate))
+  claim come_to(tree, syntax, index, heading, planned(tree, tasks, search), false, answer)
+  claim all_passes(tree, heading, parts, planned(tree, tasks, search))
+    < all_passes(tree, heading, parts, tasks) + most_passes(tree, heading, parts, :search(search))
 
-  searching(tree, syntax, candidate)
-  link_leads_on(tree, heading, :parent, candidate.node, parts - candidate.part)
-  link_leads_on(tree, heading, :previous_sibling, candidate.node, parts - candidate.part)
+  searching(tree, syntax, search)
+  link_leads_on(tree, heading, :parent, search.from.node, parts - search.from.part)
+  link_leads_on(tree, heading, :previous_sibling, search.from.node, parts - search.from.part)
 
-  attempt = Task<T.Node>.attempt(Attempt { part: candidate.part + 1, node: candidate.node })
+  attempt = Task<T.Node>.attempt(Attempt { part: search.from.part + 1, node: search.from.node })
   by_itself = finds(tree, syntax, index, heading, attempt)
-  by_farther = by_itself or finds_from(tree, syntax, candidate, farther(tree, candidate))
-  first = tasks + [Task<T.Node>.record(candidate)]
-  second = with_search(first, candidate, later_child(tree, candidate))
-  third = with_search(second, candidate, farther(tree, candidate))
+  by_farther = by_itself or finds_from(tree, syntax, search, farther(tree, search))
+  first = tasks + [Task<T.Node>.record(search)]
+  second = with_search(first, search, later_child(tree, search))
+  third = with_search(second, search, farther(tree, search))
   pushing(
     tree,
     syntax,
     index,
     heading,
     tasks,
-    :record(candidate),
-    answer_for(tree, syntax, candidate),
+    :record(search),
+    answer_for(tree, syntax, search),
     answer,
   )
-  if later_child(tree, candidate) is some(node) {
-    pushing(
-      tree,
-      syntax,
-      index,
-      heading,
-      first,
-      :search(Candidate { ..candidate, node }),
-      by_farther,
-      answer,
-    )
+  if later_child(tree, search) is some(node) {
+    pushing(tree, syntax, index, heading, first, :search(search.moved_to(node)), by_farther, answer)
   }
 
-  if farther(tree, candidate) is some(node) {
-    pushing(
-      tree,
-      syntax,
-      index,
-      heading,
-      second,
-      :search(Candidate { ..candidate, node }),
-      by_itself,
-      answer,
-    )
+  if farther(tree, search) is some(node) {
+    pushing(tree, syntax, index, heading, second, :search(search.moved_to(node)), by_itself, answer)
   }
 
   pushing(tree, syntax, index, heading, third, attempt, false, answer)
