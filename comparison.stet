@@ -13,6 +13,9 @@ pub table Operator | symbol: Str {
 
 pub data Comparison { operator: Operator, wanted: Text, ignores_case: Bool }
 
+// With no comparison, as in [hidden], the attribute only has to be there.
+pub data AttributeTest { name: Text, comparison: Comparison? }
+
 pub fn Comparison.accepts(self, value: Str) -> Bool {
   if @ignores_case {
     compare(@operator, value.lower_ascii(), @wanted.lower_ascii())

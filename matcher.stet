@@ -6,7 +6,7 @@ import ./candidate { Attempt, Candidate }
 import ./proofs/ending { is_on_time, most_passes, reach, stays_on_time }
 import ./proofs/links { is_in_tree, links_stay_in_tree }
 import ./meaning { fails_on, fits, fits_rightward, is_verdict }
-import ./node_tests { Findings, has_right_findings, passes }
+import ./node_tests { Findings, has_right_findings, passes_test }
 import ./progress { Progress }
 import ./proofs/search { decides, fits_from, is_first, is_inside, is_on_track, stepping }
 import ./proofs/tasks { is_right }
@@ -17,7 +17,7 @@ import ./syntax { Syntax }
 // What one match has worked out so far. Without it, each candidate of a search would repeat the
 // counts and the searches in its choices, and each level of nesting would multiply the time.
 type Memory<Node: Key + Owned> {
-  found: Findings<Node> = Findings {},
+  found: Findings<Node>,
 
   // What each :has has found. Most selectors have none, so it's only made when it's needed.
   survey: Survey<Node>? = none,
@@ -52,7 +52,7 @@ pub fn find_failure<T: Tree>(tree: T, syntax: Syntax, node: T.Node) -> Attempt<T
 
   claim if result is some(failure) { failure.part < syntax.chains[syntax.main_index()].parts.size }
 
-  var memory = Memory<T.Node> {}
+  var memory = Memory<T.Node> { found: Findings(syntax) }
   search(tree, syntax, syntax.main_index(), node, edit memory)
 }
 
@@ -179,7 +179,7 @@ fn take_step<T: Tree>(
   node = now.node
   step = syntax.chains[index].parts[now.part].step
   match step {
-    :test(test) => if passes(tree, syntax, index, now, test, edit memory.found) {
+    :test(test) => if passes_test(tree, test, now.in_chain(index), edit memory.found) {
       node
     } else {
       none
@@ -224,7 +224,7 @@ fn has_any<T: Tree>(
       and result == any choice in choices { fits_rightward(tree, syntax, choice, 0, node) }
   }
 
-  var survey = kept.take() else Survey<T.Node> {}
+  var survey = kept.take() else Survey<T.Node>(syntax)
   is_match = matches_any(tree, syntax, index, choices, :rightward, node, edit survey)
   kept = survey
   is_match

@@ -158,9 +158,8 @@ pub spec fn satisfies<T: Tree>(tree: T, test: Test, node: T.Node) -> Bool {
     :name(name) => name_of(tree, node) is some(own) and own == name
     :id(id) => id_of(tree, node) is some(own) and own == id
     :class(class) => is_in_class(tree, node, class)
-    :has_attribute(name) => attribute_of(tree, node, name) is not none
-    :attribute(name, comparison) =>
-      attribute_of(tree, node, name) is some(value) and comparison.accepts(value)
+    :attribute(attribute) => attribute_of(tree, node, attribute.name) is some(value)
+      and (attribute.comparison is not some(comparison) or comparison.accepts(value))
     :state(state) => is_in_state(tree, node, state)
     :root => parent_of(tree, node) is none
     :empty => first_child_of(tree, node) is none

@@ -1,14 +1,16 @@
 // Turns a selector's text into its parts.
 
 import scan { Scanner }
-import ./comparison { Comparison, Operator }
+import ./comparison { AttributeTest, Comparison, Operator }
 import ./counting { Among, Counting, End, at_end }
 import ./formula_parser { read_formula }
 import ./parse_error { Flaw }
 import ./proofs/widths { are_parsed, are_wide_enough, fit_in, width }
 import ./pseudo_classes { has_read_only_known, is_built_in_test, is_holder, is_right_about_unknown }
 import ./skipping { is_at_end_of_choice, skip_choice }
-import ./syntax { Chain, Choices, Heading, Part, Step, Syntax, Test, Weight, max_nesting }
+import ./syntax {
+  Chain, Choices, Heading, Part, Step, SubjectParts, Syntax, Test, Weight, max_nesting,
+}
 import ./tokens {
   eat_no_case, expected, is_aligned, is_at_name, read_name, read_symbol, read_value, skip_spaces,
   stays_aligned,
@@ -65,10 +67,11 @@ fn Parser.read_selector(edit self) -> Syntax {
   claim never panics except ["deep recursion"]
   claim if succeeds { are_parsed(result.chains) }
 
-  _ = @read_chain(:leftward, depth: 0)
+  index = @read_chain(:leftward, depth: 0)
+  subject_parts = SubjectParts { index, count: @chains[index].parts_before_relation() }
 
   // allow(slow-guard): it looks at each part once.
-  Syntax { chains: replace(edit @chains, []) }
+  Syntax { chains: replace(edit @chains, []), subject_parts }
 }
 
 // Reads one selector and the spaces around it, and returns its index in `chains`. Each level of
@@ -349,7 +352,7 @@ fn read_attribute(edit input: Scanner) -> Test {
   skip_spaces(edit input)
   name = read_name(edit input, "an attribute's name")
   skip_spaces(edit input)
-  if input.eat("]") { return :has_attribute(name) }
+  if input.eat("]") { return :attribute(AttributeTest { name, comparison: none }) }
 
   operator = read_operator(edit input)
   skip_spaces(edit input)
@@ -359,7 +362,7 @@ fn read_attribute(edit input: Scanner) -> Test {
   if not ignores_case { _ = eat_no_case(edit input, "s") }
   skip_spaces(edit input)
   read_symbol(edit input, "]")
-  :attribute(name, Comparison { operator, wanted, ignores_case })
+  :attribute(AttributeTest { name, comparison: Comparison { operator, wanted, ignores_case } })
 }
 
 fn read_operator(edit input: Scanner) -> Operator {

@@ -23,7 +23,7 @@ pub fn pick<T: Tree>(
   claim if is_sound and stops_at_first { result.first() == wanted.first() }
   claim if is_sound and not stops_at_first { result == wanted }
 
-  var surveys = List.filled_by(selectors.size, _ => Survey<T.Node> {})
+  var surveys = List.filled_by(selectors.size, at => Survey<T.Node>(selectors[at]))
   var picked = List<T.Node>()
 
   // The last of these is visited first. Each leads on to its later siblings, except for the start.

@@ -97,7 +97,7 @@ fn of_test(test: Test) -> Specificity {
   match test {
     :anything => Specificity {}
     :id(_) => Specificity { ids: 1 }
-    :class(_) | :has_attribute(_) | :attribute(_, _) => Specificity { classes: 1 }
+    :class(_) | :attribute(_) => Specificity { classes: 1 }
     :state(_) | :root | :empty | :position(_) | :only(_) => Specificity { classes: 1 }
     :name(_) => Specificity { names: 1 }
   }

@@ -7,7 +7,7 @@
 must only panic explicitly
 
 import ./candidate { Attempt, Candidate }
-import ./node_tests { Findings, passes }
+import ./node_tests { Findings, passes_test }
 import ./proofs/links { is_in_tree, links_stay_in_tree }
 import ./proofs/tasks {
   all_passes, attempting, belongs, come_to, finds, is_right, link_leads_on, most_passes, planned,
@@ -18,7 +18,7 @@ import ./syntax { Heading, Relation, Syntax }
 
 // Asks whether the rest of a chain fits from a candidate, or from any beyond it. The candidate's
 // part is the relation that led to it.
-pub data Search<Node: Owned> { from: Candidate<Node>, heading: Heading, relation: Relation }
+pub data Search<Node: Owned> { heading: Heading, relation: Relation, from: Candidate<Node> }
   where from.part < Size.largest()
 
 pub fn Search.moved_to(self, take node: Node) -> Search<Node> {
@@ -26,9 +26,10 @@ pub fn Search.moved_to(self, take node: Node) -> Search<Node> {
   Search { from, heading: @heading, relation: @relation }
 }
 
-pub data Survey<Node: Key + Owned> {
-  found: Findings<Node> = Findings {},
-  answers: Map<Search<Node>, Bool> = Map(),
+pub data Survey<Node: Key + Owned> { found: Findings<Node>, answers: Map<Search<Node>, Bool> }
+
+pub fn Survey.new(syntax: Syntax) -> Survey<Node> {
+  Survey { found: Findings(syntax), answers: Map() }
 }
 
 // These are kept in a list, since a call for each would exhaust the stack in a deep or wide tree.
@@ -119,7 +120,9 @@ fn take_step<T: Tree>(
   }
 
   match syntax.chains[index].parts[part].step {
-    :test(test) => if not passes(tree, syntax, index, now, test, edit survey.found) { return none }
+    :test(test) => if not passes_test(tree, test, now.in_chain(index), edit survey.found) {
+      return none
+    }
     :none_of(choices) => {
       is_negated = matches_any(tree, syntax, index, choices, :leftward, node, edit survey)
       if is_negated { return none }

@@ -1,6 +1,6 @@
 // A selector, once it's been parsed.
 
-import ./comparison { Comparison }
+import ./comparison { AttributeTest }
 import ./counting { Among, Counting }
 
 // Parsing and matching take a few stack frames for each :not, :has, :is or :where inside another.
@@ -13,8 +13,7 @@ pub type Test =
   | name(Text)
   | id(Text)
   | class(Text)
-  | has_attribute(Text)
-  | attribute(Text, Comparison)
+  | attribute(AttributeTest)
   | state(Text)
   | root
   | empty
@@ -55,7 +54,7 @@ pub data Chain { parts: List<Part> }
 
 // The selector itself is the last chain, and the others are choices. Each comes before the chain
 // that holds it.
-pub data Syntax { chains: List<Chain> }
+pub data Syntax { chains: List<Chain>, subject_parts: SubjectParts }
   where chains.size > 0 and every index, chain in chains { chain.only_holds_before(index) }
 
 pub fn Chain.only_holds_before(self, index: Int) -> Bool {
@@ -67,13 +66,14 @@ pub fn Chain.only_holds_before(self, index: Int) -> Bool {
 
 pub fn Syntax.main_index(self) -> Size { @chains.size - 1 }
 
-// Whether a test is only tried on the node that's asked about, which no relation has led to. Those
-// are the selector's first parts, and are written last.
-pub fn Syntax.is_tried_once(self, index: Size, part: Size) -> Bool {
-  require index < @chains.size, part < @chains[index].parts.size
+// The parts that are only tried on the node that's asked about, since no relation comes before
+// them. They're the first `count` of the selector's own chain, which is at `index`.
+pub data SubjectParts { index: Size, count: Size }
 
-  parts = @chains[index].parts
-  index == @main_index() and parts[part].offset >= parts[0].offset
+pub fn SubjectParts.has(self, index: Size, part: Size) -> Bool { index == @index and part < @count }
+
+pub fn Chain.parts_before_relation(self) -> Size {
+  @parts.find_where(part => part.step is :follow(_)) else @parts.size
 }
 
 // Whether the chain may have to try many candidates.
