@@ -10,6 +10,6 @@ pub data Candidate<Node: Owned> { index: Size, part: Size, node: Node }
 // tenth.
 pub data Attempt<Node: Owned> { part: Size, node: Node }
 
-pub fn Attempt.in_chain(take self, index: Size) -> Candidate<Node> {
+pub fn Attempt.in_chain<Node: Owned + Copy>(self, index: Size) -> Candidate<Node> {
   Candidate { index, part: @part, node: @node }
 }

@@ -83,7 +83,7 @@ fn search<T: Tree>(
     and not memory.searched.add(index)
   var progress = Progress { now: Attempt { part: 0, node: subject } }
   var farthest = progress.now, is_match = true
-  var trail = List<Candidate<T.Node>>()
+  var trail = List<Attempt<T.Node>>()
   spec var passes = 0
   while progress.now.part < parts.size {
     // The search ends, and doesn't take exponential time.
@@ -107,8 +107,8 @@ fn search<T: Tree>(
 
     // Any search that comes to one of these candidates ends as this one does.
     invariant if is_sound {
-      every candidate in trail {
-        fits_from(tree, syntax, candidate) == fits(tree, syntax, index, subject)
+      every attempt in trail {
+        fits_from(tree, syntax, attempt.in_chain(index)) == fits(tree, syntax, index, subject)
       }
     }
 
@@ -137,13 +137,12 @@ fn search<T: Tree>(
           decides(tree, syntax, index, subject, progress, farthest.part)
         }
 
-        candidate = deciding.in_chain(index)
-        if memory.answers.get(candidate) is some(answer) {
+        if memory.answers.get(deciding.in_chain(index)) is some(answer) {
           is_match = answer
           break
         }
 
-        trail.push(candidate)
+        trail.push(deciding)
       }
     } else {
       if now.part > farthest.part { farthest = now }
@@ -155,7 +154,7 @@ fn search<T: Tree>(
   }
 
   prove if is_sound { is_match == fits(tree, syntax, index, subject) }
-  for candidate in trail { memory.answers[candidate] = is_match }
+  for attempt in trail { memory.answers[attempt.in_chain(index)] = is_match }
 
   if is_match { none } else { farthest }
 }

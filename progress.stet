@@ -50,6 +50,6 @@ pub fn Progress.deciding_search(self, step: Step) -> Attempt<Node>? {
 
 // The current part's step has failed. Returns none if there's nothing left to try.
 pub fn Progress.backtracked(take self) -> Progress<Node>? {
-  if @sibling_search is some(now) { return Progress { now, ancestor_search: @ancestor_search } }
-  Progress { now: try @ancestor_search }
+  @now = @sibling_search.take() else try @ancestor_search.take()
+  self
 }
