@@ -11,6 +11,18 @@ const decimal_digits = ascii_set("0123456789")
 pub fn read_formula(edit input: Scanner) -> Formula {
   claim input.remaining() <= old input.remaining() and stays_aligned(old input, input)
 
+  read_terms(edit input, number_at)
+}
+
+// Reads what `read_formula` would if numbers had no limit, and returns whether there was a formula.
+pub fn skip_formula(edit input: Scanner) -> Bool {
+  _ = read_terms(edit input, (_, _, _) => 0) catch _ { return false }
+  true
+}
+
+// This is the grammar of a formula. `value_of` is given each number's start, sign and digits as
+// soon as they're read, so one that's too large is reported before any later slip.
+fn read_terms(edit input: Scanner, value_of: fn(Size, Str, Str) -> Int fails Flaw) -> Formula {
   if eat_no_case(edit input, "odd") { return Formula { step: 2, offset: 1 } }
   if eat_no_case(edit input, "even") { return Formula { step: 2, offset: 0 } }
 
@@ -18,37 +30,26 @@ pub fn read_formula(edit input: Scanner) -> Formula {
   sign = read_sign(edit input) else "+"
   digits = input.eat_while(decimal_digits)
   if eat_no_case(edit input, "n") {
-    step = number_at(start, sign, if digits.is_empty() { "1" } else { digits })
-    return Formula { step, offset: read_offset(edit input) }
+    step = value_of(start, sign, if digits.is_empty() { "1" } else { digits })
+    return Formula { step, offset: read_offset(edit input, value_of) }
   }
 
   if digits.is_empty() {
     fail Flaw { problem: :expected("a formula such as 2n+1"), offset: start }
   }
 
-  Formula { step: 0, offset: number_at(start, sign, digits) }
-}
-
-// Reads what `read_formula` would if numbers had no limit, and returns whether there was a formula.
-pub fn skip_formula(edit input: Scanner) -> Bool {
-  if eat_no_case(edit input, "odd") or eat_no_case(edit input, "even") { return true }
-
-  _ = read_sign(edit input)
-  digits = input.eat_while(decimal_digits)
-  if not eat_no_case(edit input, "n") { return not digits.is_empty() }
-  _ = read_offset(edit input) catch flaw { return flaw.problem is :number_too_large }
-  true
+  Formula { step: 0, offset: value_of(start, sign, digits) }
 }
 
 // Reads what follows the n, which may be nothing.
-fn read_offset(edit input: Scanner) -> Int {
+fn read_offset(edit input: Scanner, value_of: fn(Size, Str, Str) -> Int fails Flaw) -> Int {
   skip_spaces(edit input)
   start = input.offset()
   sign = read_sign(edit input) else return 0
   skip_spaces(edit input)
   digits = input.eat_while(decimal_digits)
   if digits.is_empty() { fail expected(input, "a number") }
-  number_at(start, sign, digits)
+  value_of(start, sign, digits)
 }
 
 fn read_sign(edit input: Scanner) -> Text? {
