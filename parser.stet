@@ -1,7 +1,7 @@
 // Turns a selector's text into its parts.
 
 import scan { Scanner }
-import ./comparison { AttributeTest, Comparison, Operator }
+import ./attribute_parser { read_attribute }
 import ./counting { Among, Counting, End, at_end }
 import ./formula_parser { read_formula }
 import ./parse_error { Flaw }
@@ -12,8 +12,7 @@ import ./syntax {
   Chain, Choices, Heading, Part, Step, SubjectParts, Syntax, Test, Weight, max_nesting,
 }
 import ./tokens {
-  eat_no_case, expected, is_aligned, is_at_name, read_name, read_symbol, read_value, skip_spaces,
-  stays_aligned,
+  expected, is_aligned, is_at_name, read_name, read_symbol, skip_spaces, stays_aligned,
 }
 
 // The pseudo-classes that hold selectors.
@@ -312,7 +311,7 @@ fn read_simple_test(edit input: Scanner, is_first: Bool) -> Test? {
   if is_first and is_at_name(input) { return :name(read_name(edit input, "a name")) }
   if input.eat("#") { return :id(read_name(edit input, "an identifier")) }
   if input.eat(".") { return :class(read_name(edit input, "a class")) }
-  if input.eat("[") { return read_attribute(edit input) }
+  if input.eat("[") { return :attribute(read_attribute(edit input)) }
   none
 }
 
@@ -345,30 +344,4 @@ fn read_counting(edit input: Scanner, from: End, among: Among) -> Test {
   skip_spaces(edit input)
   read_symbol(edit input, ")")
   :position(Counting { from, among, formula })
-}
-
-// Reads what follows the [ of a test such as [hidden] or [label^="save" i].
-fn read_attribute(edit input: Scanner) -> Test {
-  skip_spaces(edit input)
-  name = read_name(edit input, "an attribute's name")
-  skip_spaces(edit input)
-  if input.eat("]") { return :attribute(AttributeTest { name, comparison: none }) }
-
-  operator = read_operator(edit input)
-  skip_spaces(edit input)
-  wanted = read_value(edit input)
-  skip_spaces(edit input)
-  ignores_case = eat_no_case(edit input, "i")
-  if not ignores_case { _ = eat_no_case(edit input, "s") }
-  skip_spaces(edit input)
-  read_symbol(edit input, "]")
-  :attribute(AttributeTest { name, comparison: Comparison { operator, wanted, ignores_case } })
-}
-
-fn read_operator(edit input: Scanner) -> Operator {
-  for operator in Operator.all {
-    if input.eat(operator.symbol) { return operator }
-  }
-
-  fail expected(input, "] or one of = ~= |= ^= $= *=")
 }
