@@ -3,21 +3,40 @@
 import scan { Scanner }
 import ./formula { Formula }
 import ./parse_error { Flaw }
-import ./tokens { eat_no_case, expected, skip_spaces, stays_aligned }
+import ./tokens {
+  eat_no_case, expected, is_at_name, read_name, read_symbol, skip_spaces, stays_aligned,
+}
 
 const decimal_digits = ascii_set("0123456789")
 
-// Reads a formula such as odd, 3, 2n or -n + 3.
+// Reads a formula in parentheses, such as (odd), (3), (2n) or (-n + 3).
 pub fn read_formula(edit input: Scanner) -> Formula {
   claim input.remaining() <= old input.remaining() and stays_aligned(old input, input)
 
-  read_terms(edit input, number_at)
+  read_symbol(edit input, "(")
+  skip_spaces(edit input)
+  formula = read_terms(edit input, number_at)
+  skip_spaces(edit input)
+  read_symbol(edit input, ")")
+  formula
 }
 
-// Reads what `read_formula` would if numbers had no limit, and returns whether there was a formula.
-pub fn skip_formula(edit input: Scanner) -> Bool {
-  _ = read_terms(edit input, (_, _, _) => 0) catch _ { return false }
-  true
+// Returns the offset of the word `of`, if it comes next after a parenthesis and a formula. That
+// formula's numbers may be of any size.
+pub fn find_of_clause(take input: Scanner) -> Size? {
+  start = input.offset()
+  if not input.eat("(") { return none }
+  skip_spaces(edit input)
+  _ = read_terms(edit input, (_, _, _) => 0) catch _ { return none }
+  skip_spaces(edit input)
+  if not is_at_name(input) { return none }
+
+  // In `oddof` or `2nof`, it's only the end of another word.
+  if (try input.text_since(start).bytes.last()).is_letter() { return none }
+
+  offset = input.offset()
+  word = read_name(edit input, "of") catch _ { return none }
+  if word.equals_no_case_ascii("of") { offset } else { none }
 }
 
 // This is the grammar of a formula. `value_of` is given each number's start, sign and digits as

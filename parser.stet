@@ -1,25 +1,20 @@
-// Turns a selector's text into its parts.
+// Turns a selector's text into chains of parts.
 
 import scan { Scanner }
 import ./attribute_parser { read_attribute }
-import ./counting { Among, Counting, End, at_end }
+import ./counting { Counting }
 import ./formula_parser { read_formula }
 import ./parse_error { Flaw }
 import ./proofs/widths { are_parsed, are_wide_enough, fit_in, width }
-import ./pseudo_classes { has_read_only_known, is_built_in_test, is_holder, is_right_about_unknown }
+import ./pseudo_classes { has_read_only_known, is_right_about_unknown }
+import ./pseudo_names { Holder, identify, read_pseudo_name }
 import ./skipping { is_at_end_of_choice, skip_choice }
 import ./syntax {
-  Chain, Choices, Heading, Part, Step, SubjectParts, Syntax, Test, Weight, max_nesting,
+  Chain, Choices, Depth, Heading, Part, Step, SubjectParts, Syntax, Test, max_nesting,
 }
 import ./tokens {
   expected, is_aligned, is_at_name, read_name, read_symbol, skip_spaces, stays_aligned,
 }
-
-// The pseudo-classes that hold selectors.
-pub type Holder = negation | relative | group(Weight)
-
-// How many of those a selector is inside.
-pub type Depth = Int where 0 <= it <= max_nesting
 
 type Parser { input: Scanner, states: [Text], chains: List<Chain> = [] }
   claim is_aligned(@input) and are_parsed(@chains)
@@ -168,50 +163,19 @@ fn Parser.read_pseudo_class(edit self, depth: Depth) -> Step {
   claim @input.remaining() <= old @input.remaining()
   claim if succeeds { @input.remaining() < old @input.remaining() }
 
-  PseudoName { name, offset: start } = read_pseudo_name(edit @input)
-
-  // The caller's states come first, so that adding a pseudo-class can't change their meaning.
-  if @states.has(name) { return :test(:state(name)) }
-
-  if holder_named(name) is some(holder) {
-    if depth >= max_nesting { fail Flaw { problem: :nested_too_deeply, offset: start } }
-    choices = @read_choices(holder, depth + 1)
-    return match holder {
-      :negation => :none_of(choices)
-      :relative => :has(choices)
-      :group(weight) => :any_of(choices, weight)
+  match identify(read_pseudo_name(edit @input), @states, depth) {
+    :test(test) => :test(test)
+    :counting(from, among) =>
+      :test(:position(Counting { from, among, formula: read_formula(edit @input) }))
+    :holder(holder) => {
+      choices = @read_choices(holder, depth + 1)
+      match holder {
+        :none_of => :none_of(choices)
+        :has => :has(choices)
+        :any_of(weight) => :any_of(choices, weight)
+      }
     }
   }
-
-  test = read_built_in(edit @input, name)
-    else fail Flaw { problem: :unknown_pseudo_class(name), offset: start }
-
-  :test(test)
-}
-
-pub fn holder_named(name: Str) -> Holder? {
-  claim is_holder(name) == (result is not none)
-
-  if name.equals_no_case_ascii("not") { return :negation }
-  if name.equals_no_case_ascii("has") { return :relative }
-  if name.equals_no_case_ascii("is") { return :group(:most_specific) }
-  if name.equals_no_case_ascii("where") { return :group(:nothing) }
-  none
-}
-
-pub data PseudoName { name: Text, offset: Size }
-
-// The claims about unknown pseudo-classes watch this function's calls, so read them all through it.
-pub fn read_pseudo_name(edit input: Scanner) -> PseudoName {
-  claim input.remaining() <= old input.remaining() and stays_aligned(old input, input)
-  claim if succeeds { input.remaining() < old input.remaining() }
-  claim if succeeds {
-    result.offset == old input.offset() and (old input.rest).starts_with(":")
-  }
-
-  offset = input.offset()
-  read_symbol(edit input, ":")
-  PseudoName { name: read_name(edit input, "a pseudo-class"), offset }
 }
 
 // Reads the parentheses after a pseudo-class that holds selectors.
@@ -221,7 +185,7 @@ fn Parser.read_choices(edit self, holder: Holder, depth: Depth) -> Choices {
     fit_in(result, @chains, old @input.remaining() - @input.remaining())
   }
 
-  claim if succeeds and holder is not :group(_) { result.size > 0 }
+  claim if succeeds and holder is not :any_of(_) { result.size > 0 }
   claim terminates
   claim @input.remaining() <= old @input.remaining()
 
@@ -234,9 +198,9 @@ fn Parser.read_choices(edit self, holder: Holder, depth: Depth) -> Choices {
       and has_read_only_known(old @states)
 
     match holder {
-      :negation => choices.push(@read_chain(:leftward, depth))
-      :relative => choices.push(@read_chain(:rightward, depth))
-      :group(_) => if @read_or_skip_choice(depth) is some(choice) { choices.push(choice) }
+      :none_of => choices.push(@read_chain(:leftward, depth))
+      :has => choices.push(@read_chain(:rightward, depth))
+      :any_of(_) => if @read_or_skip_choice(depth) is some(choice) { choices.push(choice) }
     }
 
     if not @input.eat(",") { break }
@@ -302,7 +266,7 @@ fn part_since(input: Scanner, start: Size, take step: Step) -> Part {
 }
 
 // A name or a * can only be a node's first test.
-fn read_simple_test(edit input: Scanner, is_first: Bool) -> Test? {
+inline fn read_simple_test(edit input: Scanner, is_first: Bool) -> Test? {
   claim never fails Flaw { problem: :unknown_pseudo_class(_), .. }
   claim input.remaining() <= old input.remaining() and stays_aligned(old input, input)
   claim if succeeds and result is not none { input.remaining() < old input.remaining() }
@@ -313,35 +277,4 @@ fn read_simple_test(edit input: Scanner, is_first: Bool) -> Test? {
   if input.eat(".") { return :class(read_name(edit input, "a class")) }
   if input.eat("[") { return :attribute(read_attribute(edit input)) }
   none
-}
-
-// Reads what follows a pseudo-class's name. Returns none if the name is unknown.
-pub fn read_built_in(edit input: Scanner, name: Str) -> Test? {
-  claim is_built_in_test(name) == (fails or result is not none)
-  claim input.remaining() <= old input.remaining() and stays_aligned(old input, input)
-
-  match name.lower_ascii() {
-    "root" => :root
-    "empty" => :empty
-    "first-child" => :position(at_end(:first, :all_siblings))
-    "last-child" => :position(at_end(:last, :all_siblings))
-    "only-child" => :only(:all_siblings)
-    "nth-child" => read_counting(edit input, :first, :all_siblings)
-    "nth-last-child" => read_counting(edit input, :last, :all_siblings)
-    "first-of-type" => :position(at_end(:first, :same_name))
-    "last-of-type" => :position(at_end(:last, :same_name))
-    "only-of-type" => :only(:same_name)
-    "nth-of-type" => read_counting(edit input, :first, :same_name)
-    "nth-last-of-type" => read_counting(edit input, :last, :same_name)
-    else => none
-  }
-}
-
-fn read_counting(edit input: Scanner, from: End, among: Among) -> Test {
-  read_symbol(edit input, "(")
-  skip_spaces(edit input)
-  formula = read_formula(edit input)
-  skip_spaces(edit input)
-  read_symbol(edit input, ")")
-  :position(Counting { from, among, formula })
 }

@@ -3,7 +3,7 @@
 
 import scan
 import ./parse_error { ParseError, Problem }
-import ./parser
+import ./pseudo_names
 
 pub spec fn is_known(name: Str, states: [Text]) -> Bool {
   states.has(name) or is_holder(name) or is_built_in_test(name)
@@ -18,7 +18,7 @@ pub spec fn is_built_in_test(name: Str) -> Bool {
 }
 
 pub spec fn has_read_only_known(states: [Text]) -> Bool {
-  every parser.read_pseudo_name returned found { is_known(found.name, states) }
+  every pseudo_names.read_pseudo_name returned found { is_known(found.name, states) }
 }
 
 pub spec fn is_right_about_unknown(
@@ -32,7 +32,7 @@ pub spec fn is_right_about_unknown(
 
 // Whether an error points at any unknown pseudo-class that's been read.
 spec fn reports_any_unknown(problem: Problem, offset: Int, states: [Text]) -> Bool {
-  every parser.read_pseudo_name returned found {
+  every pseudo_names.read_pseudo_name returned found {
     is_known(found.name, states)
       or (problem == :unknown_pseudo_class(found.name) and offset == found.offset)
   }

@@ -1,12 +1,12 @@
 // Passes over a choice of an :is or a :where that can't be used.
 
 import scan { Scanner }
-import ./formula_parser { skip_formula }
+import ./formula_parser { find_of_clause }
 import ./parse_error { Flaw }
-import ./parser { Depth, PseudoName, holder_named, read_built_in, read_pseudo_name }
 import ./pseudo_classes { has_read_only_known, is_right_about_unknown }
-import ./syntax { max_nesting }
-import ./tokens { expected, is_aligned, read_name, skip_spaces, stays_aligned }
+import ./pseudo_names { identify, read_pseudo_name }
+import ./syntax { Depth }
+import ./tokens { expected, is_aligned, stays_aligned }
 
 // The inside of the choice, or of some parentheses or square brackets in it. In square brackets, a
 // colon doesn't start a pseudo-class.
@@ -51,39 +51,15 @@ pub fn skip_choice(edit input: Scanner, states: [Text], depth: Depth) {
 fn skip_pseudo_name(edit input: Scanner, states: [Text], depth: Depth) -> Bool {
   if input.eat("::") { return false }  // A pseudo-element is just a slip.
 
-  PseudoName { name, offset } = read_pseudo_name(edit input) catch _ { return false }
-  if states.has(name) { return false }
-
-  if holder_named(name) is not none {
-    if depth >= max_nesting { fail Flaw { problem: :nested_too_deeply, offset } }
-    return input.eat("(")
+  written = read_pseudo_name(edit input) catch _ { return false }
+  match identify(written, states, depth) {
+    :test(_) => false
+    :counting(_, _) => {
+      if find_of_clause(input) is some(offset) { fail Flaw { problem: :of_clause, offset } }
+      false
+    }
+    :holder(_) => input.eat("(")
   }
-
-  // This only fails for a name that takes a formula.
-  var ahead = copy input
-  test = read_built_in(edit ahead, name) catch _ {
-    if find_of_clause(input) is some(word) { fail Flaw { problem: :of_clause, offset: word } }
-    return false
-  }
-
-  if test is none { fail Flaw { problem: :unknown_pseudo_class(name), offset } }
-  false
-}
-
-// Returns the offset of the word `of`, if it comes next after a parenthesis and a formula.
-fn find_of_clause(take input: Scanner) -> Size? {
-  start = input.offset()
-  if not input.eat("(") { return none }
-  skip_spaces(edit input)
-  if not skip_formula(edit input) { return none }
-  skip_spaces(edit input)
-
-  // In `oddof` or `2nof`, it's only the end of another word.
-  if (try input.text_since(start).bytes.last()).is_letter() { return none }
-
-  offset = input.offset()
-  word = read_name(edit input, "of") catch _ { return none }
-  if word.equals_no_case_ascii("of") { offset } else { none }
 }
 
 pub fn is_at_end_of_choice(input: Scanner) -> Bool { input.peek() is some(',' | ')') }

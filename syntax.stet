@@ -7,6 +7,9 @@ import ./counting { Among, Counting }
 // This many fit on the smallest stack that the package may run on, which is a browser's.
 pub const max_nesting = 32
 
+// How many of those a selector is inside.
+pub type Depth = Int where 0 <= it <= max_nesting
+
 // Something that's asked of one node.
 pub type Test =
   | anything
