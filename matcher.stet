@@ -3,13 +3,13 @@
 must only panic explicitly
 
 import ./candidate { Attempt, Candidate }
-import ./proofs/ending { is_on_time, most_passes, reach, stays_on_time }
+import ./proofs/ending { is_on_time, most_steps, reach, stays_on_time }
 import ./proofs/links { is_in_tree, links_stay_in_tree }
 import ./meaning { fails_on, fits, fits_rightward, is_verdict }
 import ./node_tests { Findings, has_right_findings, passes_test }
 import ./progress { Progress }
 import ./proofs/search { decides, fits_from, is_first, is_inside, is_on_track, stepping }
-import ./proofs/tasks { is_right }
+import ./proofs/tasks { has_right_survey }
 import ./selector { Tree }
 import ./survey { Survey, matches_any }
 import ./syntax { Syntax }
@@ -29,14 +29,14 @@ type Memory<Node: Key + Owned> {
   answers: Map<Candidate<Node>, Bool> = Map(),
 }
 
-spec fn are_right<T: Tree>(tree: T, syntax: Syntax, memory: Memory<T.Node>) -> Bool {
+spec fn has_right_memory<T: Tree>(tree: T, syntax: Syntax, memory: Memory<T.Node>) -> Bool {
   has_right_findings(tree, syntax, memory.found)
-    and is_kept_right(tree, syntax, memory.survey)
+    and has_right_survey_if_any(tree, syntax, memory.survey)
     and every candidate, answer in memory.answers { answer == fits_from(tree, syntax, candidate) }
 }
 
-spec fn is_kept_right<T: Tree>(tree: T, syntax: Syntax, kept: Survey<T.Node>?) -> Bool {
-  kept is not some(survey) or is_right(tree, syntax, survey)
+spec fn has_right_survey_if_any<T: Tree>(tree: T, syntax: Syntax, kept: Survey<T.Node>?) -> Bool {
+  kept is not some(survey) or has_right_survey(tree, syntax, survey)
 }
 
 // Returns none if the node matches. Otherwise it returns where the attempt that got farthest
@@ -67,8 +67,8 @@ fn search<T: Tree>(
 ) -> Attempt<T.Node>? {
   require index < syntax.chains.size
   decreases (index, 1)
-  spec is_sound = is_in_tree(tree, subject) and are_right(tree, syntax, old memory)
-  claim if is_sound { are_right(tree, syntax, memory) }
+  spec is_sound = is_in_tree(tree, subject) and has_right_memory(tree, syntax, old memory)
+  claim if is_sound { has_right_memory(tree, syntax, memory) }
   claim if is_sound { (result is none) == fits(tree, syntax, index, subject) }
   claim if is_sound and index == syntax.main_index() {
     is_verdict(tree, syntax, index, subject, result?.part)
@@ -84,14 +84,14 @@ fn search<T: Tree>(
   var progress = Progress { now: Attempt { part: 0, node: subject } }
   var farthest = progress.now, is_match = true
   var trail = List<Attempt<T.Node>>()
-  spec var passes = 0
+  spec var steps = 0
   while progress.now.part < parts.size {
     // The search ends, and doesn't take exponential time.
-    invariant if is_sound { passes <= most_passes(parts.size, reach(tree, subject)) }
+    invariant if is_sound { steps <= most_steps(parts.size, reach(tree, subject)) }
 
-    // That's because each pass leaves less to do, and stays among nodes whose links end.
+    // That's because each step leaves less to do, and stays among nodes whose links end.
     invariant if is_sound {
-      is_on_time(tree, parts.size, subject, progress, passes) and is_inside(tree, progress)
+      is_on_time(tree, parts.size, subject, progress, steps) and is_inside(tree, progress)
     }
 
     // If any chain of nodes fits, then one is still among those that are left to try.
@@ -116,9 +116,9 @@ fn search<T: Tree>(
     invariant is_match
       and farthest.part <= parts.size
       and (farthest.part < parts.size or parts.size == 0)
-    invariant if is_sound { are_right(tree, syntax, memory) }
+    invariant if is_sound { has_right_memory(tree, syntax, memory) }
 
-    spec passes += 1
+    spec steps += 1
     now = progress.now
     step = parts[now.part].step
 
@@ -126,7 +126,7 @@ fn search<T: Tree>(
     reached = take_step(tree, syntax, index, now, edit memory)
     proof if is_sound {
       links_stay_in_tree(tree, now.node)
-      stays_on_time(tree, syntax, index, subject, progress, passes - 1, reached)
+      stays_on_time(tree, syntax, index, subject, progress, steps - 1, reached)
       stepping(tree, syntax, index, subject, progress, farthest.part, reached)
     }
 
@@ -169,8 +169,8 @@ fn take_step<T: Tree>(
 ) -> T.Node? {
   require index < syntax.chains.size, now.part < syntax.chains[index].parts.size
   decreases (index, 0)
-  spec is_sound = is_in_tree(tree, now.node) and are_right(tree, syntax, old memory)
-  claim if is_sound { are_right(tree, syntax, memory) }
+  spec is_sound = is_in_tree(tree, now.node) and has_right_memory(tree, syntax, old memory)
+  claim if is_sound { has_right_memory(tree, syntax, memory) }
   claim if is_sound {
     is_first(tree, syntax, index, syntax.chains[index].parts[now.part].step, now.node, result)
   }
@@ -185,7 +185,7 @@ fn take_step<T: Tree>(
     }
     :none_of(choices) | :any_of(choices, _) => {
       for done, choice in choices {
-        invariant if is_sound { are_right(tree, syntax, memory) }
+        invariant if is_sound { has_right_memory(tree, syntax, memory) }
         invariant if is_sound {
           every tried in choices[..done] { not fits(tree, syntax, tried, node) }
         }
@@ -218,8 +218,8 @@ fn has_any<T: Tree>(
   edit kept: Survey<T.Node>?,
 ) -> Bool {
   require index < syntax.chains.size, choices.all(choice => choice < index)
-  claim if is_in_tree(tree, node) and is_kept_right(tree, syntax, old kept) {
-    is_kept_right(tree, syntax, kept)
+  claim if is_in_tree(tree, node) and has_right_survey_if_any(tree, syntax, old kept) {
+    has_right_survey_if_any(tree, syntax, kept)
       and result == any choice in choices { fits_rightward(tree, syntax, choice, 0, node) }
   }
 

@@ -82,31 +82,33 @@ fn Parser.read_chain(edit self, heading: Heading, depth: Depth) -> Size {
 
   skip_spaces(edit @input)
 
-  var groups = List<List<Part>>()
-  if heading == :rightward { groups.push([read_leading_relation(edit @input)]) }
-  groups.push(@read_compound(depth))
+  // A segment is a relation, or the tests of one node. They're tried in the order of the heading,
+  // but a node's tests always go from left to right.
+  var segments = List<List<Part>>()
+  if heading == :rightward { segments.push([read_leading_relation(edit @input)]) }
+  segments.push(@read_compound(depth))
   while read_relation(edit @input) is some(relation) {
     // This can be inferred, but only slowly.
     invariant @input.text == old @input.text
       and @states == old @states
       and has_read_only_known(old @states)
-    invariant every group in groups { are_wide_enough(group, @chains) }
-    invariant groups.sum(group => width(group)) <= old @input.remaining() - @input.remaining()
+    invariant every segment in segments { are_wide_enough(segment, @chains) }
+    invariant segments.sum(segment => width(segment)) <= old @input.remaining() - @input.remaining()
 
-    groups.push([relation])
+    segments.push([relation])
     skip_spaces(edit @input)
-    groups.push(@read_compound(depth))
+    segments.push(@read_compound(depth))
   }
 
-  if heading == :rightward { groups.reverse() }
+  if heading == :rightward { segments.reverse() }
 
   var parts = List<Part>()
-  while groups.pop() is some(group) {
+  while segments.pop() is some(segment) {
     invariant are_wide_enough(parts, @chains)
-    invariant width(parts) + groups.sum(rest => width(rest))
+    invariant width(parts) + segments.sum(rest => width(rest))
       <= old @input.remaining() - @input.remaining()
 
-    parts.append(group)
+    parts.append(segment)
   }
 
   @chains.push(Chain { parts })

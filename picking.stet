@@ -5,7 +5,7 @@ must only panic explicitly
 import ./meaning { fits }
 import ./outlines { outline_from, outline_of, outline_unfolds }
 import ./proofs/links { is_in_tree, links_stay_in_tree, too_far }
-import ./proofs/tasks { is_right }
+import ./proofs/tasks { has_right_survey }
 import ./selector { Tree }
 import ./survey { Survey, is_match }
 import ./syntax { Syntax }
@@ -46,7 +46,8 @@ pub fn pick<T: Tree>(
 
     invariant surveys.size == selectors.size and (picked.is_empty() or not stops_at_first)
     invariant if is_sound {
-      are_right(tree, selectors, surveys) and every each in waiting { is_in_tree(tree, each) }
+      has_right_surveys(tree, selectors, surveys)
+        and every each in waiting { is_in_tree(tree, each) }
     }
 
     proof if is_sound {
@@ -76,14 +77,14 @@ fn is_picked<T: Tree>(
   edit surveys: [Survey<T.Node>],
 ) -> Bool {
   require surveys.size == selectors.size
-  spec is_sound = is_in_tree(tree, node) and are_right(tree, selectors, old surveys)
+  spec is_sound = is_in_tree(tree, node) and has_right_surveys(tree, selectors, old surveys)
   claim if is_sound {
-    result == fits_any(tree, selectors, node) and are_right(tree, selectors, surveys)
+    result == fits_any(tree, selectors, node) and has_right_surveys(tree, selectors, surveys)
   }
 
   for at, syntax in selectors {
     invariant if is_sound {
-      are_right(tree, selectors, surveys) and not fits_any(tree, selectors[..at], node)
+      has_right_surveys(tree, selectors, surveys) and not fits_any(tree, selectors[..at], node)
     }
 
     if is_match(tree, syntax, syntax.main_index(), :leftward, node, edit surveys[at]) {
@@ -98,9 +99,13 @@ pub spec fn fits_any<T: Tree>(tree: T, selectors: [Syntax], node: T.Node) -> Boo
   any syntax in selectors { fits(tree, syntax, syntax.chains.size - 1, node) }
 }
 
-spec fn are_right<T: Tree>(tree: T, selectors: [Syntax], surveys: [Survey<T.Node>]) -> Bool {
+spec fn has_right_surveys<T: Tree>(
+  tree: T,
+  selectors: [Syntax],
+  surveys: [Survey<T.Node>],
+) -> Bool {
   surveys.size == selectors.size
-    and every at, survey in surveys { is_right(tree, selectors[at], survey) }
+    and every at, survey in surveys { has_right_survey(tree, selectors[at], survey) }
 }
 
 spec fn still_to_visit<T: Tree>(tree: T, waiting: [T.Node]) -> [T.Node] {

@@ -41,7 +41,9 @@ pub inline fn walk_siblings<T: Tree>(
     and has_right_counts(tree, old tally)
   spec real = position_of(tree, counting.from, counting.among, node)
   claim if is_sound {
-    has_right_counts(tree, tally) and result.count.is_right(real) and result.count.settles(counting)
+    has_right_counts(tree, tally)
+      and result.count.agrees_with(real)
+      and result.count.settles(counting)
   }
 
   Counting { from, among, formula } = counting
@@ -88,7 +90,7 @@ pub inline fn walk_siblings<T: Tree>(
 
     // Each peer is one position farther from the end than the last.
     invariant if is_sound {
-      has_right_counts(tree, tally) and count.is_right(real - to_record.size)
+      has_right_counts(tree, tally) and count.agrees_with(real - to_record.size)
     }
 
     count.position += 1

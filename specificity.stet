@@ -28,7 +28,7 @@ pub fn of(syntax: Syntax) -> Specificity {
   // A nested chain comes before the one that holds it, so its specificity is known by then.
   var by_chain = List<Specificity>()
   for index in 0..syntax.chains.size {
-    invariant by_chain.size == index and are_right(syntax, by_chain)
+    invariant by_chain.size == index and has_right_specificities(syntax, by_chain)
     invariant if are_parsed(syntax.chains) { are_small(syntax, by_chain) }
 
     by_chain.push(of_next_chain(syntax, by_chain))
@@ -37,7 +37,7 @@ pub fn of(syntax: Syntax) -> Specificity {
   by_chain[syntax.main_index()]
 }
 
-spec fn are_right(syntax: Syntax, by_chain: [Specificity]) -> Bool {
+spec fn has_right_specificities(syntax: Syntax, by_chain: [Specificity]) -> Bool {
   every index, counted in by_chain { rank(syntax.chains, index).equals_counted(counted) }
 }
 
@@ -52,7 +52,7 @@ spec fn Specificity.is_at_most(self, most: Int) -> Bool {
 
 fn of_next_chain(syntax: Syntax, earlier: [Specificity]) -> Specificity {
   require earlier.size < syntax.chains.size
-  spec is_sound = are_right(syntax, earlier)
+  spec is_sound = has_right_specificities(syntax, earlier)
   claim if is_sound { rank(syntax.chains, earlier.size).equals_counted(result) }
   spec is_small = are_parsed(syntax.chains) and are_small(syntax, earlier)
   claim if is_small { result.is_at_most(width(syntax.chains[earlier.size].parts)) }

@@ -10,8 +10,8 @@ import ./candidate { Attempt, Candidate }
 import ./node_tests { Findings, passes_test }
 import ./proofs/links { is_in_tree, links_stay_in_tree }
 import ./proofs/tasks {
-  all_passes, attempting, belongs, come_to, finds, is_right, link_leads_on, most_passes, planned,
-  planning, rest_fits,
+  total_cost, attempting, belongs, come_to, finds, has_right_survey, link_leads_on, task_cost,
+  planned, planning, rest_fits,
 }
 import ./selector { Tree }
 import ./syntax { Heading, Relation, Syntax }
@@ -48,24 +48,24 @@ pub fn is_match<T: Tree>(
 ) -> Bool {
   require index < syntax.chains.size
   decreases (index, 2)
-  spec is_sound = is_in_tree(tree, subject) and is_right(tree, syntax, old survey)
+  spec is_sound = is_in_tree(tree, subject) and has_right_survey(tree, syntax, old survey)
   spec fits = rest_fits(tree, syntax, index, heading, 0, subject)
-  claim if is_sound { result == fits and is_right(tree, syntax, survey) }
+  claim if is_sound { result == fits and has_right_survey(tree, syntax, survey) }
 
   var tasks: List<Task<T.Node>> = [:attempt(Attempt { part: 0, node: subject })]
   var is_found = false
   spec parts = syntax.chains[index].parts.size
-  spec var passes_left = most_passes(tree, heading, parts, tasks[0])
+  spec var cost_left = task_cost(tree, heading, parts, tasks[0])
   while tasks.pop() is some(task) {
     invariant if is_sound {
       come_to(tree, syntax, index, heading, tasks, is_found, fits)
-        and is_right(tree, syntax, survey)
+        and has_right_survey(tree, syntax, survey)
     }
 
-    // Each pass uses one up, so the loop ends.
-    invariant if is_sound { 0 <= all_passes(tree, heading, parts, tasks) <= passes_left }
+    // Each task that's done lowers the cost, so the loop ends.
+    invariant if is_sound { 0 <= total_cost(tree, heading, parts, tasks) <= cost_left }
 
-    spec passes_left -= 1
+    spec cost_left -= 1
     match task {
       :record(search) => survey.answers[search] = is_found
       _ if is_found => {}
@@ -98,9 +98,9 @@ fn take_step<T: Tree>(
 ) -> Task<T.Node>? {
   require index < syntax.chains.size, now.part < syntax.chains[index].parts.size
   decreases (index, 1)
-  spec is_sound = is_in_tree(tree, now.node) and is_right(tree, syntax, old survey)
+  spec is_sound = is_in_tree(tree, now.node) and has_right_survey(tree, syntax, old survey)
   spec parts = syntax.chains[index].parts.size
-  claim if is_sound { is_right(tree, syntax, survey) }
+  claim if is_sound { has_right_survey(tree, syntax, survey) }
   claim if is_sound {
     rest_fits(tree, syntax, index, heading, now.part, now.node)
       == (result is some(next) and finds(tree, syntax, index, heading, next))
@@ -109,7 +109,7 @@ fn take_step<T: Tree>(
   claim if is_sound and result is some(next) {
     next is not :record(_)
       and belongs(tree, syntax, index, heading, next)
-      and most_passes(tree, heading, parts, next) < most_passes(tree, heading, parts, :attempt(now))
+      and task_cost(tree, heading, parts, next) < task_cost(tree, heading, parts, :attempt(now))
   }
 
   Attempt { part, node } = now
@@ -160,8 +160,8 @@ pub fn matches_any<T: Tree>(
 ) -> Bool {
   require index < syntax.chains.size, choices.all(choice => choice < index)
   decreases (index, 0)
-  spec is_sound = is_in_tree(tree, node) and is_right(tree, syntax, old survey)
-  claim if is_sound { is_right(tree, syntax, survey) }
+  spec is_sound = is_in_tree(tree, node) and has_right_survey(tree, syntax, old survey)
+  claim if is_sound { has_right_survey(tree, syntax, survey) }
   claim if is_sound {
     result == any choice in choices { rest_fits(tree, syntax, choice, heading, 0, node) }
   }

@@ -16,12 +16,12 @@ pub fn Tally.new() -> Tally<Node> { Tally { counts: Map() } }
 
 pub fn Tally.is_empty(self) -> Bool { @counts.is_empty() }
 
-pub spec fn Count.is_right(self, real: Int) -> Bool {
+pub spec fn Count.agrees_with(self, real: Int) -> Bool {
   if @is_exact { @position == real } else { @position <= real }
 }
 
 pub spec fn has_right_counts<T: Tree>(tree: T, tally: Tally<T.Node>) -> Bool {
-  every key, count in tally.counts { count.is_right(position_of(tree, key.0, key.1, key.2)) }
+  every key, count in tally.counts { count.agrees_with(position_of(tree, key.0, key.1, key.2)) }
 }
 
 // Whether a count is enough to say if its node is selected.

@@ -1,7 +1,7 @@
 // Shows that a search ends, and limits how many steps it takes. Nothing here is compiled.
 //
 // `claim terminates` can't say this. It takes no condition, and a search needn't end if the tree's
-// links lead in a circle. So the search counts its passes, and has the limit as an invariant.
+// links lead in a circle. So the search counts its steps, and has the limit as an invariant.
 
 import ./links { is_in_tree, links_stay_in_tree, reaches_first, reaches_top, too_far }
 import ./search { is_first }
@@ -64,8 +64,8 @@ pub proof fn links_lessen_reach<T: Tree>(tree: T, node: T.Node) {
   if previous_of(tree, node) is some(sibling) { earlier_is_complete(tree, sibling, too_far - 1) }
 }
 
-// The most passes that a search takes, for a chain with this many parts.
-pub spec fn most_passes(parts: Int, reach_of_subject: Int) -> Int {
+// The most steps that a search takes, for a chain with this many parts.
+pub spec fn most_steps(parts: Int, reach_of_subject: Int) -> Int {
   (2 * reach_of_subject + 2) * (2 * reach_of_subject + 2) * (parts + 1)
 }
 
@@ -114,13 +114,13 @@ proof fn total_falls(work: Work, earlier: Work, parts: Int, most_reach: Int) {
   claim work.total(parts, most_reach) < earlier.total(parts, most_reach)
 }
 
-// Whether the passes so far, and the most that could follow, are within the limit.
+// Whether the steps so far, and the most that could follow, are within the limit.
 pub spec fn is_on_time<T: Tree>(
   tree: T,
   parts: Int,
   subject: T.Node,
   progress: Progress<T.Node>,
-  passes: Int,
+  steps: Int,
 ) -> Bool {
   opaque
 
@@ -132,17 +132,17 @@ pub spec fn is_on_time<T: Tree>(
     and 2 * resumed <= work.ancestors
     and (progress.sibling_search is not some(search) or search.part < parts)
     and (progress.ancestor_search is not some(search) or search.part < parts)
-    and passes + work.total(parts, most_reach) < most_passes(parts, most_reach)
+    and steps + work.total(parts, most_reach) < most_steps(parts, most_reach)
 }
 
-// Each pass is within the limit, and leaves the search on time for the next.
+// Each step is within the limit, and leaves the search on time for the next.
 pub proof fn stays_on_time<T: Tree>(
   tree: T,
   syntax: Syntax,
   index: Size,
   subject: T.Node,
   progress: Progress<T.Node>,
-  passes: Int,
+  steps: Int,
   reached: T.Node?,
 ) {
   require index < syntax.chains.size
@@ -150,7 +150,7 @@ pub proof fn stays_on_time<T: Tree>(
   parts = syntax.chains[index].parts.size
 
   require is_in_tree(tree, progress.now.node), progress.now.part < parts
-  require is_on_time(tree, parts, subject, progress, passes)
+  require is_on_time(tree, parts, subject, progress, steps)
 
   step = syntax.chains[index].parts[progress.now.part].step
 
@@ -162,8 +162,8 @@ pub proof fn stays_on_time<T: Tree>(
     progress.backtracked()
   }
 
-  claim passes + 1 <= most_passes(parts, reach(tree, subject))
-  claim if next is some(later) { is_on_time(tree, parts, subject, later, passes + 1) }
+  claim steps + 1 <= most_steps(parts, reach(tree, subject))
+  claim if next is some(later) { is_on_time(tree, parts, subject, later, steps + 1) }
 
   links_lessen_reach(tree, progress.now.node)
   work = work_left(tree, parts, progress)

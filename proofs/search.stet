@@ -366,7 +366,7 @@ pub spec fn is_on_track<T: Tree>(
   }
 }
 
-// Each pass of the search keeps the invariant, or ends with the right verdict.
+// Each step of the search keeps the invariant, or ends with the right verdict.
 pub proof fn stepping<T: Tree>(
   tree: T,
   syntax: Syntax,

@@ -49,7 +49,7 @@ pub spec fn answer_for<T: Tree>(tree: T, syntax: Syntax, search: Search<T.Node>)
   any next in nodes { fits_rightward(tree, syntax, index, part + 1, next) }
 }
 
-pub spec fn is_right<T: Tree>(tree: T, syntax: Syntax, survey: Survey<T.Node>) -> Bool {
+pub spec fn has_right_survey<T: Tree>(tree: T, syntax: Syntax, survey: Survey<T.Node>) -> Bool {
   has_right_findings(tree, syntax, survey.found)
     and every search, answer in survey.answers { answer == answer_for(tree, syntax, search) }
 }
@@ -126,19 +126,21 @@ pub spec fn room<T: Tree>(tree: T, heading: Heading, node: T.Node) -> Int {
   if heading is :leftward { reach(tree, node) } else { outline_from(tree, node, too_far).size }
 }
 
-// A task leads to at most four others, and each has fewer parts or less room left. This limit is
-// only for showing that they end, and leaves out the answers that make them quick.
-pub spec fn most_passes<T: Tree>(tree: T, heading: Heading, parts: Int, task: Task<T.Node>) -> Int {
+// The most tasks that are done for this one, itself included. It leads to at most four others, and
+// each has fewer parts or less room left. This limit is only for showing that they end, and leaves
+// out the answers that make them quick.
+pub spec fn task_cost<T: Tree>(tree: T, heading: Heading, parts: Int, task: Task<T.Node>) -> Int {
   claim result >= 1
 
   match task {
-    :attempt(now) => passes_for(parts - now.part + room(tree, heading, now.node))
-    :search(search) => passes_for(parts - search.from.part + room(tree, heading, search.from.node))
+    :attempt(now) => cost_of_levels(parts - now.part + room(tree, heading, now.node))
+    :search(search) =>
+      cost_of_levels(parts - search.from.part + room(tree, heading, search.from.node))
     :record(_) => 1
   }
 }
 
-pub spec fn all_passes<T: Tree>(
+pub spec fn total_cost<T: Tree>(
   tree: T,
   heading: Heading,
   parts: Int,
@@ -146,23 +148,23 @@ pub spec fn all_passes<T: Tree>(
 ) -> Int {
   claim result >= 0
 
-  tasks.sum(task => most_passes(tree, heading, parts, task))
+  tasks.sum(task => task_cost(tree, heading, parts, task))
 }
 
-spec fn passes_for(levels: Int) -> Int {
+spec fn cost_of_levels(levels: Int) -> Int {
   claim result >= 1
 
-  if levels <= 0 { 1 } else { 5 * passes_for(levels - 1) }
+  if levels <= 0 { 1 } else { 5 * cost_of_levels(levels - 1) }
 }
 
 proof fn fewer_levels(fewer: Int, levels: Int) {
   decreases levels
-  claim if 0 <= fewer < levels { 5 * passes_for(fewer) <= passes_for(levels) }
+  claim if 0 <= fewer < levels { 5 * cost_of_levels(fewer) <= cost_of_levels(levels) }
 
   if 0 <= fewer < levels { fewer_levels(fewer, levels - 1) }
 }
 
-// Following a link stays in the tree, and leaves fewer passes.
+// Following a link stays in the tree, and lowers the cost.
 pub proof fn link_leads_on<T: Tree>(
   tree: T,
   heading: Heading,
@@ -172,12 +174,12 @@ pub proof fn link_leads_on<T: Tree>(
 ) {
   require is_in_tree(tree, node), parts_left > 0
 
-  passes = passes_for(parts_left + room(tree, heading, node))
-  claim 5 * passes_for(parts_left - 1 + room(tree, heading, node)) <= passes
+  cost = cost_of_levels(parts_left + room(tree, heading, node))
+  claim 5 * cost_of_levels(parts_left - 1 + room(tree, heading, node)) <= cost
   claim if nearest_of(tree, heading, relation, node) is some(next) {
     is_in_tree(tree, next)
-      and 5 * passes_for(parts_left + room(tree, heading, next)) <= passes
-      and 5 * passes_for(parts_left - 1 + room(tree, heading, next)) <= passes
+      and 5 * cost_of_levels(parts_left + room(tree, heading, next)) <= cost
+      and 5 * cost_of_levels(parts_left - 1 + room(tree, heading, next)) <= cost
   }
 
   links_stay_in_tree(tree, node)
@@ -309,7 +311,7 @@ proof fn pushing<T: Tree>(
   claim come_to(tree, syntax, index, heading, tasks + [task], is_found, answer)
 }
 
-// The tasks that replace a search come to the same answer, in fewer passes.
+// The tasks that replace a search come to the same answer, at a lower cost.
 pub proof fn planning<T: Tree>(
   tree: T,
   syntax: Syntax,
@@ -324,8 +326,8 @@ pub proof fn planning<T: Tree>(
 
   parts = syntax.chains[index].parts.size
   claim come_to(tree, syntax, index, heading, planned(tree, tasks, search), false, answer)
-  claim all_passes(tree, heading, parts, planned(tree, tasks, search))
-    < all_passes(tree, heading, parts, tasks) + most_passes(tree, heading, parts, :search(search))
+  claim total_cost(tree, heading, parts, planned(tree, tasks, search))
+    < total_cost(tree, heading, parts, tasks) + task_cost(tree, heading, parts, :search(search))
 
   searching(tree, syntax, search)
   link_leads_on(tree, heading, :parent, search.from.node, parts - search.from.part)
