@@ -4,11 +4,11 @@
 must only panic explicitly
 
 import ./counting { End }
-import ./position { beside, counts_alike, peers_beyond }
 import ./proofs/links { is_in_tree, links_stay_in_tree, too_far }
-import ./reading { name_of }
 import ./selector { Tree }
 import ./sibling_walk { neighbor }
+import ./specs/real_position { beside, counts_alike, peers_beyond }
+import ./specs/tree_facts { name_of }
 import ./tally { Count, Tally, has_right_counts }
 
 // Records the position among those of its name for the node and each of its siblings, and returns

@@ -13,10 +13,10 @@ must only panic explicitly
 
 import ./census { take_census }
 import ./counting { Counting, End }
-import ./position { position_of }
 import ./proofs/links { is_in_tree, links_stay_in_tree }
 import ./selector { Tree }
 import ./sibling_walk { Walk, is_peer_name, walk_siblings }
+import ./specs/real_position { position_of }
 import ./tally { Count, Tally, has_right_counts }
 import ./tally_budget { TallyBudget }
 

@@ -5,8 +5,8 @@ must only panic explicitly
 
 import ./candidate { Candidate }
 import ./comparison { AttributeTest }
-import ./meaning { satisfies }
 import ./selector { Tree }
+import ./specs/meaning { satisfies }
 import ./syntax { SubjectParts, Syntax, Test }
 
 pub type LongAttributes<Node: Key + Owned> {

@@ -3,14 +3,14 @@
 must only panic explicitly
 
 import ./candidate { Attempt, Candidate }
-import ./proofs/ending { is_on_time, most_steps, reach, stays_on_time }
-import ./proofs/links { is_in_tree, links_stay_in_tree }
-import ./meaning { fails_on, fits, fits_rightward, is_verdict }
 import ./node_tests { Findings, has_right_findings, passes_test }
 import ./progress { Progress }
+import ./proofs/ending { is_on_time, most_steps, reach, stays_on_time }
+import ./proofs/links { is_in_tree, links_stay_in_tree }
 import ./proofs/search { decides, fits_from, is_first, is_inside, is_on_track, stepping }
 import ./proofs/tasks { has_right_survey }
 import ./selector { Tree }
+import ./specs/meaning { fails_on, fits, fits_rightward, is_verdict }
 import ./survey { Survey, matches_any }
 import ./syntax { Syntax }
 

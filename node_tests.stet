@@ -6,9 +6,9 @@ import ./candidate { Candidate }
 import ./counter { Counter, is_selected }
 import ./counting { at_end }
 import ./long_attributes { LongAttributes, has_right_attributes, recall_or_test, test_at }
-import ./meaning { satisfies }
 import ./proofs/links { is_in_tree }
 import ./selector { Tree }
+import ./specs/meaning { satisfies }
 import ./syntax { Syntax, Test }
 import ./tally { has_right_counts }
 

@@ -1,7 +1,7 @@
 // What's wrong with a selector's text, and where.
 
 import scan
-import ./pseudo_classes { is_located }
+import ./specs/known_pseudo_classes { is_located }
 import ./syntax { max_nesting }
 
 // `offset` counts bytes from 0. `line` and `column` count from 1, and a column is a character.

@@ -6,9 +6,9 @@ import ./counting { Counting }
 import ./formula_parser { read_formula }
 import ./parse_error { Flaw }
 import ./proofs/widths { are_parsed, are_wide_enough, fit_in, width }
-import ./pseudo_classes { has_read_only_known, is_right_about_unknown }
 import ./pseudo_names { Holder, identify, read_pseudo_name }
 import ./skipping { is_at_end_of_choice, skip_choice }
+import ./specs/known_pseudo_classes { has_read_only_known, is_right_about_unknown }
 import ./syntax {
   Chain, Choices, Depth, Heading, Part, Step, SubjectParts, Syntax, Test, max_nesting,
 }

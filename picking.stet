@@ -2,11 +2,11 @@
 
 must only panic explicitly
 
-import ./meaning { fits }
-import ./outlines { outline_from, outline_of, outline_unfolds }
 import ./proofs/links { is_in_tree, links_stay_in_tree, too_far }
 import ./proofs/tasks { has_right_survey }
 import ./selector { Tree }
+import ./specs/meaning { fits }
+import ./specs/outlines { outline_from, outline_of, outline_unfolds }
 import ./survey { Survey, is_match }
 import ./syntax { Syntax }
 

@@ -2,13 +2,13 @@
 // aren't empty, for the README's tree, whose functions panic on an index that's out of range.
 
 import ./counting { End }
-import ./outlines { outline_of }
-import ./position { reaches_end }
 import ./proofs/links {
   Route, is_in_tree, is_sound_along, leads_to, reaches_bottom, reaches_first, reaches_top, too_far,
 }
 import ./proofs/once { outline_has_each_once }
 import ./selector { Selector, Tree }
+import ./specs/outlines { outline_of }
+import ./specs/real_position { reaches_end }
 
 pub data Widget {
   kind: Text,

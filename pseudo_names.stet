@@ -3,7 +3,7 @@
 import scan { Scanner }
 import ./counting { Among, End, at_end }
 import ./parse_error { Flaw }
-import ./pseudo_classes { is_built_in_test, is_holder, is_known }
+import ./specs/known_pseudo_classes { is_built_in_test, is_holder, is_known }
 import ./syntax { Depth, Test, Weight, max_nesting }
 import ./tokens { read_name, read_symbol, stays_aligned }
 

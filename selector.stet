@@ -3,17 +3,17 @@
 
 pub module
 
-import ./proofs/links { is_in_tree }
 import ./matcher
-import ./meaning { fails_on, fits, is_reason, is_verdict }
 import ./mismatch
-import ./outlines { outline_of }
 import ./parse_error
 import ./parser
 import ./picking
-import ./pseudo_classes { has_read_only_known, is_located, is_right_about_unknown }
-import ./ranking { rank }
+import ./proofs/links { is_in_tree }
 import ./specificity
+import ./specs/known_pseudo_classes { has_read_only_known, is_located, is_right_about_unknown }
+import ./specs/meaning { fails_on, fits, is_reason, is_verdict }
+import ./specs/outlines { outline_of }
+import ./specs/ranking { rank }
 import ./syntax { Syntax }
 
 // The functions that you supply for reading your own nodes.

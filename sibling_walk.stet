@@ -4,13 +4,13 @@
 must only panic explicitly
 
 import ./counting { Among, Counting, End }
-import ./position {
+import ./proofs/links { is_in_tree, links_stay_in_tree, too_far }
+import ./selector { Tree }
+import ./specs/real_position {
   beside, counts_alike, is_peer_of, peers_are_never_negative, peers_beyond, position_of,
   reaches_end,
 }
-import ./proofs/links { is_in_tree, links_stay_in_tree, too_far }
-import ./reading { name_of }
-import ./selector { Tree }
+import ./specs/tree_facts { name_of }
 import ./tally { Count, Tally, has_right_counts }
 
 // `others` is how many of the siblings that were passed weren't peers.

@@ -3,8 +3,8 @@
 import scan { Scanner }
 import ./formula_parser { find_of_clause }
 import ./parse_error { Flaw }
-import ./pseudo_classes { has_read_only_known, is_right_about_unknown }
 import ./pseudo_names { identify, read_pseudo_name }
+import ./specs/known_pseudo_classes { has_read_only_known, is_right_about_unknown }
 import ./syntax { Depth }
 import ./tokens { expected, is_aligned, stays_aligned }
 

@@ -1,7 +1,7 @@
 // Ranks selectors that compete for a node.
 
 import ./proofs/widths { are_parsed, width }
-import ./ranking { highest_is_a_maximum, rank, rank_of_first, rank_of_step }
+import ./specs/ranking { highest_is_a_maximum, rank, rank_of_first, rank_of_step }
 import ./syntax { Syntax, Test }
 
 // Of two selectors, the one with the greater specificity wins. `classes` also counts attribute

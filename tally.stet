@@ -4,8 +4,8 @@
 must only panic explicitly
 
 import ./counting { Among, Counting, End }
-import ./position { position_of }
 import ./selector { Tree }
+import ./specs/real_position { position_of }
 
 pub type Tally<Node: Key + Owned> { counts: Map<(End, Among, Node), Count> }
 

@@ -6,8 +6,8 @@
 import ./links { is_in_tree, links_stay_in_tree, reaches_first, reaches_top, too_far }
 import ./search { is_first }
 import ../progress { Progress }
-import ../reading { parent_of, previous_of }
 import ../selector { Tree }
+import ../specs/tree_facts { parent_of, previous_of }
 import ../syntax { Syntax }
 
 // How many nodes a search could get to from this one. They're its ancestors, and the earlier

@@ -1,9 +1,9 @@
 // Defines ancestors and earlier siblings for claims, in terms of the links that a tree gives.
 // Nothing here is compiled.
 
-import ../position { is_countable }
-import ../reading { first_child_of, next_of, parent_of, previous_of }
 import ../selector { Tree }
+import ../specs/real_position { is_countable }
+import ../specs/tree_facts { first_child_of, next_of, parent_of, previous_of }
 
 pub type Direction = up | back
 

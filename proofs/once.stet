@@ -3,9 +3,9 @@
 
 import ./ending { links_lessen_reach, reach }
 import ./links { first_link, is_in_tree, leads_on, leads_to, links_stay_in_tree, too_far }
-import ../outlines { outline_from, outline_of }
-import ../reading { first_child_of, next_of, parent_of, previous_of }
 import ../selector { Tree }
+import ../specs/outlines { outline_from, outline_of }
+import ../specs/tree_facts { first_child_of, next_of, parent_of, previous_of }
 
 pub proof fn outline_has_each_once<T: Tree>(tree: T, start: T.Node, node: T.Node) {
   require is_in_tree(tree, start)

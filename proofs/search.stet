@@ -5,10 +5,10 @@ import ./links {
   too_far, walk,
 }
 import ../candidate { Attempt, Candidate }
-import ../meaning { allows, direction_of, fits, fits_parts, is_verdict }
 import ../progress { Progress }
-import ../reading { parent_of, previous_of }
 import ../selector { Tree }
+import ../specs/meaning { allows, direction_of, fits, fits_parts, is_verdict }
+import ../specs/tree_facts { parent_of, previous_of }
 import ../syntax { Step, Syntax }
 
 // The question of whether the parts of one chain fit, up to `end`. Each `end` is a goal of its own,

@@ -5,11 +5,11 @@ import ./ending { links_lessen_reach, reach }
 import ./links { is_in_tree, links_stay_in_tree, too_far }
 import ./search { first_step }
 import ../candidate { Attempt, Candidate }
-import ../meaning { allows, fits_parts, fits_rightward, right_of }
 import ../node_tests { has_right_findings }
-import ../outlines { outline_from, outline_unfolds, row_from }
-import ../reading { first_child_of, next_of, parent_of, previous_of }
 import ../selector { Tree }
+import ../specs/meaning { allows, fits_parts, fits_rightward, right_of }
+import ../specs/outlines { outline_from, outline_unfolds, row_from }
+import ../specs/tree_facts { first_child_of, next_of, parent_of, previous_of }
 import ../survey { Search, Survey, Task, is_search }
 import ../syntax { Heading, Relation, Syntax }
 

@@ -1,10 +1,10 @@
-// Defines for claims a node's position among its siblings. It shares no code with counting.stet, so
-// that a slip there can't change both. Nothing here is compiled.
+// Defines for claims a node's position among its siblings. It shares no code with the modules that
+// count, so that a slip there can't change both. Nothing here is compiled.
 
-import ./counting { Among, End }
-import ./proofs/links { too_far }
-import ./reading { name_of, next_of, place_of, previous_of }
-import ./selector { Tree }
+import ./tree_facts { name_of, next_of, place_of, previous_of }
+import ../counting { Among, End }
+import ../proofs/links { too_far }
+import ../selector { Tree }
 
 pub spec fn position_of<T: Tree>(tree: T, from: End, among: Among, node: T.Node) -> Int {
   1 + peers_beyond(tree, from, among, node, node, too_far)

@@ -1,9 +1,9 @@
 // Defines for claims which nodes come after a node, and which are under it. Nothing here is
 // compiled.
 
-import ./proofs/links { is_in_tree, links_stay_in_tree, reaches_bottom, too_far }
-import ./reading { first_child_of, next_of }
-import ./selector { Tree }
+import ./tree_facts { first_child_of, next_of }
+import ../proofs/links { is_in_tree, links_stay_in_tree, reaches_bottom, too_far }
+import ../selector { Tree }
 
 // A node and its later siblings.
 pub spec fn row_from<T: Tree>(tree: T, first: T.Node?, limit: Int) -> [T.Node] {

@@ -2,8 +2,8 @@
 // is compiled.
 
 import scan
-import ./parse_error { ParseError, Problem }
-import ./pseudo_names
+import ../parse_error { ParseError, Problem }
+import ../pseudo_names
 
 pub spec fn is_known(name: Str, states: [Text]) -> Bool {
   states.has(name) or is_holder(name) or is_built_in_test(name)

@@ -1,15 +1,15 @@
 // Defines for claims what it means for a node to match. Nothing here is compiled.
 
-import ./proofs/links { Direction, leads_to, link, too_far, walk }
-import ./mismatch { Reason }
 import ./outlines { outline_from, row_from }
-import ./position { position_of }
-import ./reading {
+import ./real_position { position_of }
+import ./tree_facts {
   attribute_of, first_child_of, id_of, is_in_class, is_in_state, name_of, next_of, parent_of,
   previous_of,
 }
-import ./selector { Tree }
-import ./syntax { Relation, Step, Syntax, Test }
+import ../mismatch { Reason }
+import ../proofs/links { Direction, leads_to, link, too_far, walk }
+import ../selector { Tree }
+import ../syntax { Relation, Step, Syntax, Test }
 
 // Whether it's right to say that a node matches a chain, if `blamed` is none, or else that the part
 // at `blamed` is the first that no choice of nodes gets past.

@@ -2,7 +2,7 @@
 // an index that's out of range, and a claim that called them there would say nothing. These always
 // have an answer, which is the tree's own wherever it gives one. Nothing here is compiled.
 
-import ./selector { Place, Tree }
+import ../selector { Place, Tree }
 
 pub spec fn parent_of<T: Tree>(tree: T, node: T.Node) -> T.Node? {
   if tree.parent(node) returns _ { tree.parent(node) } else { none }

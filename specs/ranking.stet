@@ -1,8 +1,8 @@
 // Defines for claims what a selector's specificity is. It shares no code with specificity.stet, and
 // its numbers have no limit. Nothing here is compiled.
 
-import ./specificity { Specificity }
-import ./syntax { Chain, Step }
+import ../specificity { Specificity }
+import ../syntax { Chain, Step }
 
 pub spec data Rank { ids: Int = 0, classes: Int = 0, names: Int = 0 }
 
