@@ -17,7 +17,7 @@ import ./proofs/links { is_in_tree, links_stay_in_tree }
 import ./selector { Tree }
 import ./sibling_walk { Walk, is_peer_name, walk_siblings }
 import ./specs/real_position { position_of }
-import ./tally { Count, Tally, has_right_counts }
+import ./tally { Tally, has_right_counts }
 import ./tally_budget { TallyBudget }
 
 // What one match or pick keeps from each count for the next.

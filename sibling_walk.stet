@@ -50,7 +50,7 @@ pub inline fn walk_siblings<T: Tree>(
   proof peers_are_never_negative(tree, from, among, node, node, too_far)
   var peers: Size = 0, others: Size = 0, to_record = List<T.Node>(), current = node
 
-  // The count of the peer that the walk stops at, or 0 if it runs off the end.
+  // What's known of the peer that the walk stops at. Running off the end is exactly position 0.
   var count = Count { position: 0, is_exact: true }
   loop {
     invariant to_record.size == if uses_tally { peers } else { 0 }
@@ -67,26 +67,31 @@ pub inline fn walk_siblings<T: Tree>(
       every passed, peer in to_record { position_of(tree, from, among, peer) == real - passed }
     }
 
+    peers += 1
     if uses_tally and tally.recall(counting, current) is some(known) {
-      count = copy known
+      count = known
       break
     }
 
     // Recording twice as far as this node needs will settle the next candidates too.
-    if formula.ends_before(1 + if uses_tally { peers / 2 } else { peers }) {
+    if formula.ends_before(if uses_tally { to_record.size / 2 + 1 } else { peers }) {
       count = Count { position: 1, is_exact: false }
       break
     }
 
     next = next_peer(tree, counting, current, peer_name, edit others)
-    peers += 1
     if uses_tally { to_record.push(current) }
     current = next else break
   }
 
-  own = Count { ..count, position: count.position + peers }
+  if not uses_tally {
+    return Walk { count: Count { ..count, position: peers }, others }
+  }
+
+  spec counted = count.position + to_record.size
+  spec is_exact = count.is_exact
   while to_record.pop() is some(peer) {
-    invariant count.position + to_record.size == own.position and count.is_exact == own.is_exact
+    invariant count.position + to_record.size == counted and count.is_exact == is_exact
 
     // Each peer is one position farther from the end than the last.
     invariant if is_sound {
@@ -97,7 +102,7 @@ pub inline fn walk_siblings<T: Tree>(
     tally.record(from, among, peer, count)
   }
 
-  Walk { count: own, others }
+  Walk { count, others }
 }
 
 // Returns the nearest peer beyond this one, and adds the siblings that it passes to `others`.
