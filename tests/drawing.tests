@@ -3,7 +3,7 @@
 
 import random { Rng }
 import ./spelling {
-  any_case, optional_spaces, padded, pick, spaces, spell_formula, spell_name, spell_value,
+  any_case, one_of, optional_spaces, padded, spaces, spell_formula, spell_name, spell_value,
 }
 
 // One line of an outline.
@@ -78,7 +78,21 @@ fn draw_words(edit rng: Rng) -> List<Text> {
 fn draw_value(edit rng: Rng, most_pieces: Int) -> Text {
   var value = ""
   for _ in 0..rng.below(most_pieces + 1) {
-    value.add(pick(edit rng, ["a", "a", "a", "a", "A", "b", "-", "-", " ", "\t", "é", "É", `'"\]`]))
+    value.add(one_of(edit rng, [
+      "a",
+      "a",
+      "a",
+      "a",
+      "A",
+      "b",
+      "-",
+      "-",
+      " ",
+      "\t",
+      "é",
+      "É",
+      `'"\]`,
+    ]))
   }
 
   value
@@ -125,7 +139,7 @@ pub fn draw_complex(edit rng: Rng, nesting: Int) -> Complex {
 }
 
 fn draw_relation(edit rng: Rng) -> Text {
-  symbol = pick(edit rng, ["", ">", "+", "~"])
+  symbol = one_of(edit rng, ["", ">", "+", "~"])
   if symbol == "" { spaces(edit rng) } else { padded(edit rng, symbol) }
 }
 
@@ -133,7 +147,7 @@ fn draw_relation(edit rng: Rng) -> Text {
 pub fn draw_simple(edit rng: Rng, nesting: Int) -> Simple {
   if nesting > 0 and rng.below(2) == 0 { return draw_nested(edit rng, nesting - 1) }
 
-  word = pick(edit rng, words)
+  word = one_of(edit rng, words)
   match rng.below(11) {
     0 => Simple { meaning: :root, text: built_in(edit rng, "root") }
     1 => Simple { meaning: :id(word), text: "#{spell_name(edit rng, word)}" }
@@ -152,7 +166,7 @@ fn built_in(edit rng: Rng, name: Str) -> Text {
 
 // Draws a pseudo-class that holds selectors.
 fn draw_nested(edit rng: Rng, nesting: Int) -> Simple {
-  word = pick(edit rng, ["not", "not", "has", "has", "is", "where"])
+  word = one_of(edit rng, ["not", "not", "has", "has", "is", "where"])
   var choices = List<Complex>()
   is_forgiving = word is "is" | "where"
   for _ in 0..if is_forgiving { rng.below(4) } else { 1 + rng.below(3) } {
@@ -227,8 +241,8 @@ const slips: List<Text> = [
 
 fn draw_unusable_choice(edit rng: Rng) -> Text {
   valid = write(draw_complex(edit rng, nesting: 0).compounds)
-  slip = pick(edit rng, slips)
-  pick(edit rng, [
+  slip = one_of(edit rng, slips)
+  one_of(edit rng, [
     "",
     " ",
     "> {valid}",
@@ -240,9 +254,9 @@ fn draw_unusable_choice(edit rng: Rng) -> Text {
 }
 
 pub fn draw_attribute(edit rng: Rng, name: Str) -> Simple {
-  operator = pick(edit rng, ["", "=", "~=", "|=", "^=", "$=", "*="])
+  operator = one_of(edit rng, ["", "=", "~=", "|=", "^=", "$=", "*="])
   wanted = draw_value(edit rng, 2)
-  flag = pick(edit rng, ["", "i", "s"])
+  flag = one_of(edit rng, ["", "i", "s"])
   var pieces: List<Text> = [spell_name(edit rng, name)]
   if operator != "" {
     pieces += [operator, spell_value(edit rng, wanted), any_case(edit rng, flag)]
@@ -281,17 +295,17 @@ fn draw_counting(edit rng: Rng) -> Simple {
 pub fn draw_surroundings(edit rng: Rng, depth: Int) -> (Text, Text) {
   var before = "", after = ""
   for level in 0..=depth {
-    holder = if level > 0 { pick(edit rng, [":not(", ":has(", ":is(", ":where("]) } else { "" }
+    holder = if level > 0 { one_of(edit rng, [":not(", ":has(", ":is(", ":where("]) } else { "" }
     before.add(holder)
     if rng.below(4) > 0 {
       before.add(write(draw_complex(edit rng, nesting: 1).compounds))
-      before.add(pick(edit rng, ["", "", " ", "\n> ", "~", if level > 0 { ",\n" } else { "+" }]))
+      before.add(one_of(edit rng, ["", "", " ", "\n> ", "~", if level > 0 { ",\n" } else { "+" }]))
     }
 
     // What's in a choice that's skipped is still checked.
-    if holder is ":is(" | ":where(" { before.add(pick(edit rng, ["", "", "$", "[a>1]", "> > "])) }
+    if holder is ":is(" | ":where(" { before.add(one_of(edit rng, ["", "", "$", "[a>1]", "> > "])) }
 
-    rest = pick(edit rng, ["", ".a", ":root", " b", ">b", "[a]"])
+    rest = one_of(edit rng, ["", ".a", ":root", " b", ">b", "[a]"])
     after = if level > 0 { "{rest}){after}" } else { rest }
   }
 

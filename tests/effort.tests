@@ -5,7 +5,7 @@ import random { Rng }
 import selector { Place, Tree }
 import ./drawing { Complex, draw_complex, draw_rows, words, write }
 import ./outline { Item, Outline, nested }
-import ./spelling { pick }
+import ./spelling { one_of }
 
 port Meter {
   add_link()
@@ -210,7 +210,7 @@ test "any match follows each link only a few times for each part" (seed: Int) {
     complex = draw_complex(edit rng, nesting: rng.below(2))
 
     // No candidate is .absent, so each is asked about the drawn selector.
-    text = ":not({write(complex.compounds)}).absent{pick(edit rng, [" ", " ~ ", " ~ * "])}*"
+    text = ":not({write(complex.compounds)}).absent{one_of(edit rng, [" ", " ~ ", " ~ * "])}*"
     with Meter = Budget { links_left: (12 + 3 * count_parts(complex)) * nodes } {
       expect not selector.parse(text, words).matches(tree, nodes - 1)
     }
@@ -334,8 +334,10 @@ test "each part reads a long attribute once, however many nodes lead to it" (see
   wordy_nodes = tree.items.count(item => not item.attributes.is_empty())
   for _ in 0..5 {
     complex = draw_complex(edit rng, nesting: rng.below(2))
-    way = pick(edit rng, [" > *", " > * > *", " + * > *", " ~ * > *", " > * + *", " *", " > * ~ *"])
-    chain = "{write(complex.compounds)}{pick(edit rng, ["", "[a]", "[A*=a]"])}{way}"
+    way = one_of(edit rng, [
+      " > *", " > * > *", " + * > *", " ~ * > *", " > * + *", " *", " > * ~ *",
+    ])
+    chain = "{write(complex.compounds)}{one_of(edit rng, ["", "[a]", "[A*=a]"])}{way}"
     budget = Budget {
       links_left: Int.max_value(),
       long_attributes_left: (1 + count_parts(complex)) * wordy_nodes,

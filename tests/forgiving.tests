@@ -1,8 +1,6 @@
 import random
 import selector { Mismatch, ParseError, Selector, Specificity }
-import ./outline { outline, refusal, two_panels }
-
-fn pick(text: Str) -> List<Int> { outline(two_panels).pick(text) }
+import ./outline { outline, pick_in_panels, refusal, two_panels }
 
 test "a choice that can't be used is skipped, and the others still count" {
   text = each(
@@ -20,7 +18,7 @@ test "a choice that can't be used is skipped, and the others still count" {
     `:is(:nth-child(99999999999999999999), \0, label)`,
   )
 
-  expect pick(text) == [3]
+  expect pick_in_panels(text) == [3]
 }
 
 test "a skipped choice doesn't end at what's escaped, quoted or in brackets" {
@@ -34,19 +32,19 @@ test "a skipped choice doesn't end at what's escaped, quoted or in brackets" {
     "(, row, ], (, row, ), row, )",
   )
 
-  expect pick(":is($ {skipped}, label)") == [3]
-  expect pick(":is(label, $ {skipped})") == [3]
+  expect pick_in_panels(":is($ {skipped}, label)") == [3]
+  expect pick_in_panels(":is(label, $ {skipped})") == [3]
 }
 
 test "a choice can't begin with a relation, even in a :has" {
-  expect pick(":has(:is(> label))") == []
-  expect pick(":has(> :is(+ row, label))") == [2]
+  expect pick_in_panels(":has(:is(> label))") == []
+  expect pick_in_panels(":has(> :is(+ row, label))") == [2]
 }
 
 test "with no choices left, nothing matches" {
   part = each(":is()", ":where( )", ":is(#left >, $)")
-  expect pick(part) == []
-  expect pick("label:not({part})") == [3]
+  expect pick_in_panels(part) == []
+  expect pick_in_panels("label:not({part})") == [3]
 
   parsed = selector.parse(part)
   expect parsed.specificity == Specificity {}
@@ -116,7 +114,7 @@ test "a skipped choice may have known pseudo-classes, and colons that don't star
 
 test "nesting too deeply is an error in a choice that would be skipped" {
   deepest = ":not(".repeat(31) + "(a)" + ")".repeat(31)
-  expect pick(":is(> {deepest} {deepest}, label)") == [3]
+  expect pick_in_panels(":is(> {deepest} {deepest}, label)") == [3]
   expect selector.parse(":is(> :has({deepest}), label)") fails ParseError {
     problem: :nested_too_deeply,
     offset: 161,
@@ -166,8 +164,8 @@ test "a group is the choices that can be parsed by themselves" (seed: Int) {
     }
 
     list = texts.join(",")
-    expect pick(":is({list})") == selector.pick(usable, tree, 0)
-    expect pick(":where({list})") == selector.pick(usable, tree, 0)
+    expect pick_in_panels(":is({list})") == selector.pick(usable, tree, 0)
+    expect pick_in_panels(":where({list})") == selector.pick(usable, tree, 0)
     expect selector.parse(":is({list})").specificity
       == (usable.map(each => each.specificity).max() else Specificity {})
     expect selector.parse("a.b:where({list})").specificity == Specificity { classes: 1, names: 1 }

@@ -1,9 +1,7 @@
 import selector { Mismatch, ParseError }
-import ./outline { outline, refusal, two_panels }
+import ./outline { outline, pick_in_panels, refusal, two_panels }
 
-fn pick(text: Str) -> List<Int> { outline(two_panels).pick(text) }
-
-test pick {
+test pick_in_panels {
   ":is(row, #right) > button"                    => [4, 6, 8]
   ":WHERE( label , status )"                     => [3, 9]
   "button:not(:is(#left *))"                     => [8]
@@ -13,8 +11,8 @@ test pick {
 }
 
 test "a choice sees the whole tree, even in a :has or outside a pick's start" {
-  expect pick("row:has({each(":is", ":where")}(panel button))") == [2, 5]
-  expect selector.parse(":is(window row + row *)").pick(outline(two_panels), 5) == [6]
+  expect pick_in_panels("row:has({each(":is", ":where")}(panel button))") == [2, 5]
+  expect outline(two_panels).pick_from(5, ":is(window row + row *)") == [6]
 }
 
 test "a declared state replaces :is or :where" {
@@ -23,16 +21,6 @@ test "a declared state replaces :is or :where" {
   tree.items[7].states.push(name)
   expect tree.pick(":{name}", states: [name]) == [7]
   expect tree.pick(":{name.upper_ascii()}(label)", states: [name]) == [3]
-}
-
-fn rank(text: Str) -> Text { "{selector.parse(text).specificity}" }
-
-test rank {
-  ":is(#left, row) button"       => "(1, 0, 1)"
-  ":where(#left, row) button"    => "(0, 0, 1)"
-  ":is(a b c, .d, :where(#e))"   => "(0, 1, 0)"
-  ":where(:is(#a):not(.b) c)"    => "(0, 0, 0)"
-  ":not(:where(#a)):has(:is(b))" => "(0, 0, 1)"
 }
 
 test "a group is blamed whole, on the node that it was asked of" {
@@ -49,8 +37,8 @@ test refusal {
 }
 
 test "all four share one limit on nesting" {
-  expect pick(":is(".repeat(32) + "label" + ")".repeat(32)) == [3]
-  expect pick(":is(:not(:where(:not(".repeat(8) + "label" + ")".repeat(32)) == [3]
+  expect pick_in_panels(":is(".repeat(32) + "label" + ")".repeat(32)) == [3]
+  expect pick_in_panels(":is(:not(:where(:not(".repeat(8) + "label" + ")".repeat(32)) == [3]
 
   inner = each(":where(a)", ":is(a)", ":not(a)", ":has(a)")
   expect refusal(":is(".repeat(32) + inner + ")".repeat(32))

@@ -1,37 +1,35 @@
 import selector { Mismatch, ParseError, Specificity }
-import ./outline { outline, refusal, two_panels }
-
-fn pick(text: Str) -> List<Int> { outline(two_panels).pick(text) }
+import ./outline { outline, pick_in_panels, refusal, two_panels }
 
 test "a selector in a :has may begin with any relation" {
-  expect pick("panel:has(button)") == [1, 7]
-  expect pick("panel:has(> button)") == [7]
-  expect pick(":has(~ status)") == [1, 7]
-  expect pick(":has(> label, + status)") == [2, 7]
-  expect pick(":has(~ * > .primary)") == [1]
-  expect pick(":HAS( >label )") == [2]
-  expect selector.parse("panel:has(+ panel)").pick(outline(two_panels), 1) == [1]
+  expect pick_in_panels("panel:has(button)") == [1, 7]
+  expect pick_in_panels("panel:has(> button)") == [7]
+  expect pick_in_panels(":has(~ status)") == [1, 7]
+  expect pick_in_panels(":has(> label, + status)") == [2, 7]
+  expect pick_in_panels(":has(~ * > .primary)") == [1]
+  expect pick_in_panels(":HAS( >label )") == [2]
+  expect outline(two_panels).pick_from(1, "panel:has(+ panel)") == [1]
 }
 
 test "the leftmost node is under the node, and is never the node itself" {
-  expect pick(":has(row button)") == [0, 1]
-  expect pick("row:has(panel button)") == []
-  expect pick(":has(row + row)") == [0, 1]
+  expect pick_in_panels(":has(row button)") == [0, 1]
+  expect pick_in_panels("row:has(panel button)") == []
+  expect pick_in_panels(":has(row + row)") == [0, 1]
 }
 
 test "a farther candidate is tried when the nearest one fails" {
-  expect pick(":has(row > button:not(.primary))") == [0, 1]
-  expect pick(":has(> panel > button)") == [0]
+  expect pick_in_panels(":has(row > button:not(.primary))") == [0, 1]
+  expect pick_in_panels(":has(> panel > button)") == [0]
   expect outline("a\nb\nc\nb\nd").pick(":has(~ b + d)") == [0, 1, 2]
 }
 
 test "a negation in a :has sees the whole tree" {
-  expect pick(":has(> button:not(#left *))") == [7]
+  expect pick_in_panels(":has(> button:not(#left *))") == [7]
 }
 
 test ":has and :not nest in themselves and in each other" {
-  expect pick("row:not(:has(.primary))") == [5]
-  expect pick(":has(> :has(> .primary))") == [0, 1]
+  expect pick_in_panels("row:not(:has(.primary))") == [5]
+  expect pick_in_panels(":has(> :has(> .primary))") == [0, 1]
 }
 
 test "a declared state replaces :has" {

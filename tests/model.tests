@@ -9,7 +9,7 @@ import ./drawing {
   draw_simple, words, write, write_list,
 }
 import ./outline { Item, Outline, nested }
-import ./spelling { pick }
+import ./spelling { one_of }
 
 fn is_ancestor(rows: [Row], upper: Int, node: Int) -> Bool {
   upper < node and rows[upper + 1..node + 1].all(row => row.level > rows[upper].level)
@@ -236,7 +236,7 @@ test "long attributes agree with the model" (seed: Int) {
   for _ in 0..10 {
     var complex = draw_complex(edit rng, nesting: 1)
     for edit compound in complex.compounds {
-      name = pick(edit rng, words)
+      name = one_of(edit rng, words)
       compound.tests.push(draw_attribute(edit rng, name))
     }
 

@@ -100,6 +100,21 @@ pub fn Outline.pick(self, text: Str, states: [Text] = []) -> List<Int> {
   picked
 }
 
+// Picks from one start, and checks that it finds just the nodes at or under it that match.
+pub fn Outline.pick_from(self, start: Int, text: Str) -> List<Int> {
+  picked = selector.parse(text).pick(self, start)
+  expect picked == @pick(text).filter(node => @is_at_or_under(node, start))
+  picked
+}
+
+fn Outline.is_at_or_under(self, node: Int, start: Int) -> Bool {
+  var current = node
+  while current != start { current = @parent(current) else return false }
+  true
+}
+
+pub fn pick_in_panels(text: Str) -> List<Int> { outline(two_panels).pick(text) }
+
 // Returns the error that a selector is refused with.
 pub fn refusal(text: Str) -> Text {
   _ = selector.parse(text) catch error { return "{error}" }

@@ -5,7 +5,7 @@ import random { Rng }
 import selector { ParseError }
 import ./drawing { draw_complex, draw_surroundings, words, write }
 import ./outline { outline, refusal, three_children }
-import ./spelling { any_case, padded, pick, spaces, spell_formula, spell_name }
+import ./spelling { any_case, one_of, padded, spaces, spell_formula, spell_name }
 
 test "a comment is an error at its slash, even in a choice that would be skipped" {
   (text, column) = each(
@@ -117,24 +117,26 @@ test "no selector is accepted with a comment anywhere in it" (seed: Int) {
   text = ":is({write(draw_complex(edit rng, nesting: 1).compounds)})"
   expect selector.parse(text, words) succeeds
   for at in bare_offsets(text) {
-    comment = pick(edit rng, ["/**/", "/* a, b, */", "/* don't */", "/*)*/", "/*"])
+    comment = one_of(edit rng, ["/**/", "/* a, b, */", "/* don't */", "/*)*/", "/*"])
     expect selector.parse(text[..at] + comment + text[at..], words) fails _
   }
 }
 
 // Returns text with an error that can't be skipped, and that error's offset in it.
 fn draw_unskippable(edit rng: Rng) -> (Text, Int) {
-  name =
-    any_case(edit rng, "nth-{pick(edit rng, ["", "last-"])}{pick(edit rng, ["child", "of-type"])}")
+  name = any_case(
+    edit rng,
+    "nth-{one_of(edit rng, ["", "last-"])}{one_of(edit rng, ["child", "of-type"])}",
+  )
   formula = spell_formula(edit rng, rng.between(-3, 3), rng.between(-3, 5))
   counting = ":{spell_name(edit rng, name)}({padded(edit rng, formula)}{spaces(edit rng)}"
   word = any_case(edit rng, "of")
   match rng.below(4) {
     0 => (":hovr ", 0)
-    1 => (pick(edit rng, ["/* a, b, */", "/* don't */", "/*"]), 0)
+    1 => (one_of(edit rng, ["/* a, b, */", "/* don't */", "/*"]), 0)
     2 => ("{counting}/**/)", counting.size)
     else => {
-      selectors = pick(edit rng, [" a", " a, b", ".a", "[a]", "*", ""])
+      selectors = one_of(edit rng, [" a", " a, b", ".a", "[a]", "*", ""])
       ("{counting}{spell_name(edit rng, word)}{selectors})", counting.size)
     }
   }
@@ -146,7 +148,7 @@ test "of two errors that can't be skipped, the first is reported wherever they s
     (before, after) = draw_surroundings(edit rng, depth: [0, 1, 1, 2, 3, 30][rng.below(6)])
     (first, offset) = draw_unskippable(edit rng)
     second = if rng.below(2) == 0 { draw_unskippable(edit rng).0 } else { "" }
-    text = before + first + pick(edit rng, ["", " a", "$", ", "]) + second + after
+    text = before + first + one_of(edit rng, ["", " a", "$", ", "]) + second + after
     expect selector.parse(text, words) fails ParseError { offset: (before.size + offset), .. }
     expect selector.parse_list(text, words) fails ParseError { offset: (before.size + offset), .. }
   }

@@ -2,7 +2,7 @@ import random { Rng }
 import selector { ParseError }
 import ./drawing { draw_surroundings, words }
 import ./outline { outline, refusal, three_children }
-import ./spelling { any_case, pick, spell_name }
+import ./spelling { any_case, one_of, spell_name }
 
 test "an unknown pseudo-class is an error that points at it" {
   expect refusal("a >\n  é:hovr.b") == "line 2, column 4: unknown pseudo-class :hovr"
@@ -66,7 +66,7 @@ const rest_of_css: List<Text> = ["matches", "any", "blank", "hover", "scope", "n
 // Most of these are one slip away from a name that's known.
 fn draw_unknown_name(edit rng: Rng) -> Text {
   loop {
-    var chars = pick(edit rng, built_in + rest_of_css + words).char_list()
+    var chars = one_of(edit rng, built_in + rest_of_css + words).char_list()
     at = rng.below(chars.size)
     other = ['s', 'n', '-', '_', '1', ' ', ':', '(', 'é', 'ſ'][rng.below(10)]
     match rng.below(6) {
@@ -93,7 +93,7 @@ test "an unknown pseudo-class is an error wherever it stands" (seed: Int) {
     // Nothing else is wrong with the text.
     expect selector.parse(start + after, words + [name]) succeeds
 
-    text = start + pick(edit rng, ["", "", "(2)", "(a)", ":other", "$"]) + after
+    text = start + one_of(edit rng, ["", "", "(2)", "(a)", ":other", "$"]) + after
     error = ParseError {
       problem: :unknown_pseudo_class(name),
       offset: before.size,

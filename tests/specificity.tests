@@ -1,11 +1,14 @@
 import selector { Specificity }
 import ./outline { outline, refusal }
 
-fn rank(text: Str) -> Specificity { selector.parse(text, states: ["hover"]).specificity }
+fn specificity_of(text: Str) -> Specificity { selector.parse(text, states: ["hover"]).specificity }
 
+// Returns a selector's identifiers, classes and names, and checks that they're shown in that order.
 fn counts(text: Str) -> (Int, Int, Int) {
-  specificity = rank(text)
-  (specificity.ids, specificity.classes, specificity.names)
+  specificity = specificity_of(text)
+  Specificity { ids, classes, names } = specificity
+  expect "{specificity}" == "({ids}, {classes}, {names})"
+  (ids, classes, names)
 }
 
 test counts {
@@ -25,11 +28,20 @@ test "a negation counts as its most specific selector" {
   expect counts(":not(:not(a, .b) c):not(.d)") == (0, 2, 1)
 }
 
+test "an :is counts as its most specific selector, and a :where as nothing" {
+  expect counts(":is(#left, row) button") == (1, 0, 1)
+  expect counts(":where(#left, row) button") == (0, 0, 1)
+  expect counts(":is(a b c, .d, :where(#e))") == (0, 1, 0)
+  expect counts(":where(:is(#a):not(.b) c)") == (0, 0, 0)
+  expect counts(":not(:where(#a)):has(:is(b))") == (0, 0, 1)
+}
+
 test "no number of lesser parts outranks a greater one" {
-  expect rank("#a") > rank("a" + ".b".repeat(70_000))
-  expect rank(".a") > rank("a ".repeat(70_000))
-  expect rank("a.b") > rank(".b") and rank("a.b") == rank(".c d")
-  expect "{rank("#a.b.c")}" == "(1, 2, 0)"
+  expect specificity_of("#a") > specificity_of("a" + ".b".repeat(70_000))
+  expect specificity_of(".a") > specificity_of("a ".repeat(70_000))
+  expect specificity_of("a.b") > specificity_of(".b")
+    and specificity_of("a.b") == specificity_of(".c d")
+  expect "{specificity_of("#a.b.c")}" == "(1, 2, 0)"
 }
 
 test "each selector in a list has its own specificity and matcher" {

@@ -2,10 +2,10 @@
 
 import random { Rng }
 
-pub fn pick(edit rng: Rng, choices: [Text]) -> Text { choices[rng.below(choices.size)] }
+pub fn one_of(edit rng: Rng, choices: [Text]) -> Text { choices[rng.below(choices.size)] }
 
 pub fn spaces(edit rng: Rng) -> Text {
-  pick(edit rng, [" ", " ", "  ", "\t", "\n", "\r\n", "\u{c}"])
+  one_of(edit rng, [" ", " ", "  ", "\t", "\n", "\r\n", "\u{c}"])
 }
 
 pub fn optional_spaces(edit rng: Rng) -> Text {
@@ -33,7 +33,7 @@ fn escaped(edit rng: Rng, char: Char) -> Text {
 
   // Without a space to end it, the code could take in what comes next.
   code = Int(char).hex(rng.between(1, 6))
-  "\\{any_case(edit rng, code)}{pick(edit rng, [" ", "\t", "\n", "\r\n", "\u{c}"])}"
+  "\\{any_case(edit rng, code)}{one_of(edit rng, [" ", "\t", "\n", "\r\n", "\u{c}"])}"
 }
 
 pub fn spell_name(edit rng: Rng, name: Str) -> Text {
@@ -50,7 +50,7 @@ pub fn spell_name(edit rng: Rng, name: Str) -> Text {
 pub fn spell_value(edit rng: Rng, value: Str) -> Text {
   if value != "" and rng.below(2) == 0 { return spell_name(edit rng, value) + " " }
 
-  quote = pick(edit rng, ["'", "\""])
+  quote = one_of(edit rng, ["'", "\""])
   var text = copy quote
   for char in value.chars {
     is_plain = "{char}" != quote and char is not '\\' | '\n' | '\r' | '\u{c}'
@@ -63,7 +63,7 @@ pub fn spell_value(edit rng: Rng, value: Str) -> Text {
 
 pub fn spell_formula(edit rng: Rng, step: Int, offset: Int) -> Text {
   is_short = rng.below(2) == 0
-  plus = pick(edit rng, ["", "+"])
+  plus = one_of(edit rng, ["", "+"])
   if is_short and step == 2 and offset is 0 | 1 {
     return any_case(edit rng, if offset == 0 { "even" } else { "odd" })
   }
