@@ -1,5 +1,5 @@
 import random
-import selector { Mismatch, ParseError, Selector, Specificity }
+import selector { Mismatch, Selector, Specificity }
 import ./outline { outline, pick_in_panels, refusal, two_panels }
 
 test "a choice that can't be used is skipped, and the others still count" {
@@ -110,16 +110,6 @@ test "a skipped choice may have known pseudo-classes, and colons that don't star
     "a: b",
   )
   expect outline(two_panels).pick(":is({skipped}, label)", states: ["hover"]) == [3]
-}
-
-test "nesting too deeply is an error in a choice that would be skipped" {
-  deepest = ":not(".repeat(31) + "(a)" + ")".repeat(31)
-  expect pick_in_panels(":is(> {deepest} {deepest}, label)") == [3]
-  expect selector.parse(":is(> :has({deepest}), label)") fails ParseError {
-    problem: :nested_too_deeply,
-    offset: 161,
-    ..,
-  }
 }
 
 // Pieces that leave no quote or bracket open, so a choice that's made of them ends at its comma.

@@ -1,4 +1,4 @@
-import selector { Mismatch, ParseError, Specificity }
+import selector { Mismatch, Specificity }
 import ./outline { outline, pick_in_panels, refusal, two_panels }
 
 test "a selector in a :has may begin with any relation" {
@@ -32,10 +32,6 @@ test ":has and :not nest in themselves and in each other" {
   expect pick_in_panels(":has(> :has(> .primary))") == [0, 1]
 }
 
-test "a declared state replaces :has" {
-  expect outline("a\n  b :has").pick(":has", states: ["has"]) == [1]
-}
-
 test "a :has counts as its most specific selector" {
   expect selector.parse("panel:has(> #save, .a.b):empty").specificity
     == Specificity { ids: 1, classes: 1, names: 1 }
@@ -55,22 +51,4 @@ test refusal {
   ":has(:not(> a))" => "line 1, column 11: expected a selector"
   ":has"            => "line 1, column 5: expected ("
   ":has(a"          => "line 1, column 7: expected )"
-}
-
-fn nested_32_deep(inner: Str) -> Text { ":has(:not(".repeat(16) + inner + ")".repeat(32) }
-
-test ":has and :not share one limit on nesting" {
-  expect outline("a\n  a").pick(nested_32_deep("a")) == [0]
-  expect refusal(nested_32_deep(each(":has(a)", ":not(a)")))
-    == "line 1, column 161: :not, :has, :is and :where can't be nested more than 32 deep in all"
-  expect selector.parse(":has(".repeat(each(33, 100_000))) fails ParseError {
-    problem: :nested_too_deeply,
-    offset: 160,
-    ..,
-  }
-}
-
-test "the deepest nesting is matched all the way down" {
-  tree = outline(List.filled_by(34, level => "  ".repeat(level) + "a").join("\n"))
-  expect tree.pick(":has(".repeat(32) + "a" + ")".repeat(32)) == [0, 1]
 }

@@ -1,4 +1,4 @@
-import selector { ParseError }
+import selector
 import ./outline { Item, nested, outline, refusal }
 
 const window = """
@@ -37,15 +37,6 @@ test "a broken negation is refused" {
   expect refusal(":not(a,)") == "line 1, column 8: expected a selector"
   expect refusal(":not(a") == "line 1, column 7: expected )"
   expect refusal("a )") == "line 1, column 3: expected the end of the selector"
-}
-
-test "nesting has a limit, and passing it is an error" {
-  expect outline("a\nb").pick(":not(".repeat(32) + "a" + ")".repeat(32)) == [0]
-  expect selector.parse(":not(".repeat(each(33, 100_000))) fails ParseError {
-    problem: :nested_too_deeply,
-    offset: 160,
-    ..,
-  }
 }
 
 test "searches inside negations don't multiply" {

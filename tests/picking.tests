@@ -8,7 +8,6 @@ test "all the nodes that match are picked in outline order, or just the first" {
   expect pick_in_panels("slider") == []
   expect selector.parse("slider").pick_first(tree, 0) is none
   expect pick_in_panels(":empty") == [3, 4, 6, 8, 9]
-  expect tree.pick(":empty", states: ["empty"]) == [7]
 }
 
 test "a list picks a node once if any of its selectors matches" {

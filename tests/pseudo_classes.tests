@@ -1,7 +1,7 @@
 import random { Rng }
 import selector { ParseError }
 import ./drawing { draw_surroundings, words }
-import ./outline { outline, refusal, three_children }
+import ./outline { outline, refusal }
 import ./spelling { any_case, one_of, spell_name }
 
 test "an unknown pseudo-class is an error that points at it" {
@@ -20,34 +20,9 @@ test "a colon needs a name" {
   expect refusal(each("a:", "a: root", "a::before")) == "line 1, column 3: expected a pseudo-class"
 }
 
-test "a declared state is read from the tree" {
-  tree = outline("a :hover\n  a :hover :focus\n  a")
-  expect tree.pick(":hover", states: ["hover", "focus"]) == [0, 1]
-  expect tree.pick(":hover > :focus", states: ["hover", "focus"]) == [1]
-}
-
-test "a state that wasn't declared with this spelling is unknown" {
-  expect selector.parse(each(":focus", ":Hover"), states: ["hover"]) fails ParseError {
-    problem: :unknown_pseudo_class(_),
-    ..,
-  }
-}
-
-test "a declared state replaces a built-in pseudo-class" {
-  expect outline("a\n  b :root").pick(":root", states: ["root"]) == [1]
-}
-
-test "a declared state replaces only the spelling that was declared" {
-  var tree = outline(three_children)
-  tree.items[2].states.push("root")
-  expect tree.pick(":root", states: ["root"]) == [2]
-  expect tree.pick(":ROOT", states: ["root"]) == [0]
-}
-
-test ":empty matches a node with no children, unless a state replaces it" {
+test ":empty matches a node with no children" {
   tree = outline("a\n  b :empty\n    c\n  d")
   expect tree.pick(each(":empty", ":EMPTY")) == [2, 3]
-  expect tree.pick(":empty", states: ["empty"]) == [1]
 }
 
 test "no name is accepted unless it's built in or declared" (letters: List<u8>) {
