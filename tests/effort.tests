@@ -120,7 +120,7 @@ fn expect_few_links(call: Call, seed: Int) {
           expect not selector.parse(":not({text}).absent{relation}*", words)
             .matches(tree, nodes - 1)
         }
-        :pick_all => _ = selector.parse(text, words).pick(tree, 0)
+        :pick_all => expect selector.parse(text, words).pick(tree, 0).is_sorted()
         :match_has => expect not selector.parse(":has({text}.absent)", words).matches(tree, 0)
       }
     }
