@@ -18,7 +18,7 @@ test "with no arguments, only the first button of the panel matches" {
   ]
 }
 
-test "the widgets' other functions" {
+test "selectors read the widgets' identifiers, labels, focus, siblings and children" {
   parsed = selector.parse("* + row #actions > [label=Save]:focus:nth-last-child(3)", ["focus"])
   expect parsed.matches(sample_window(), [1, 0, 0])
   expect selector.parse(":has(> :empty)").pick(sample_window(), []) == [[], [1, 0]]

@@ -30,7 +30,7 @@ const punctuation = "*;#; ;\n;>;+;~;,;=;^=;];';\";\\;:;);-;/;\u{a0};\u{1b};\u{85
 const words =
   "a;é;.a;[a;:hover;:not(;:has(;:is(;:where(;:empty;:\\;:nth-child(;n;2;of;99999999999999999999"
 
-test "pieces of selectors in any order" (seed: Int) {
+test "pieces of selectors in any order give usable selectors or a located error" (seed: Int) {
   pieces = punctuation.split(';').list() + words.split(';').list()
   var rng = random.new(seed)
   for _ in 0..200 {
@@ -40,14 +40,14 @@ test "pieces of selectors in any order" (seed: Int) {
   }
 }
 
-test "any text" (text: Text) { try_text(text) }
+test "any text gives usable selectors or a located error" (text: Text) { try_text(text) }
 
 // A thorough run damages this sample, so it has every part of the syntax.
 const sample =
   `a#b.\e9 [c][d^="e\"" i] > *:not(f ~ g, :hover) + :nth-last-of-type(-2n + 5), [h=0.5]:root`
     + ":has(> i j, k:empty):is(l, [m>')'], :where(> n, o))"
 
-test "a sample, and each piece of it" {
+test "each piece of a sample gives usable selectors or a located error" {
   expect selector.parse_list(sample, states: ["hover"]).size == 2
   for end in 0..=sample.size {
     for start in 0..=end { try_text(sample[start..end]) }

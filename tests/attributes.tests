@@ -14,7 +14,7 @@ test "an empty attribute is there, and a missing one passes no test" {
   expect tree.pick("[X]") == []
 }
 
-test "each operator" {
+test "each operator compares an attribute's value in its own way" {
   expect accepts("[x=ab]", "ab") and not accepts("[x=ab]", each("abc", "AB", " ab"))
   expect accepts("[x~=b]", each("b", "a b", "a\tb\nc")) and not accepts("[x~=b]", "ab bc")
   expect accepts("[x|=en]", each("en", "en-GB")) and not accepts("[x|=en]", each("eng", "x-en"))
@@ -34,7 +34,7 @@ test "the flag i ignores ASCII case" {
   expect not accepts("[x=é i]", "É")
 }
 
-test "values may be bare or quoted" {
+test "an attribute test's value may be bare or quoted" {
   expect accepts("[x=-0.5]", "-0.5")
   expect accepts(
     each(`[x="it's ], ok"]`, `[x='it\'s ], ok']`, `[x=it\27s\ \]\,\20ok]`),

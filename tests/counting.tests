@@ -7,7 +7,7 @@ fn positions(formula: Str) -> List<Int> {
   tree.pick(":nth-child({formula})").map(node => node + 1)
 }
 
-test "each way to write a formula" {
+test "each way to write a formula selects the same positions" {
   expect positions(each("odd", "ODD", "2n+1", "+2N + 1", " 2n- 1 ", "02n -3")) == [1, 3, 5, 7]
   expect positions(each("even", "2n", "2n+0", "2n-0")) == [2, 4, 6, 8]
   expect positions(each("3", "+3", "0n+3", "-0n+3")) == [3]
@@ -53,7 +53,7 @@ test "a broken formula is refused" {
   expect refusal(":first-child(1)") == "line 1, column 13: expected the end of the selector"
 }
 
-test "counting from either end, among all siblings or those of one name" {
+test "positions count from either end, among all siblings or those of one name" {
   tree = outline("""
     list
       a

@@ -26,7 +26,7 @@ test "a negation doesn't search a long list again for each candidate" {
   expect not matches_last_row("row:not(.absent ~ row).absent ~ row")
 }
 
-test "nor does an :is or a :where" {
+test "an :is or a :where doesn't search a long list again for each candidate" {
   group = each(":is", ":where")
   expect not matches_last_row("{group}(.absent ~ row, .absent ~ *) ~ row")
   expect not matches_last_row("{group}({group}(.absent *) *) row", are_nested: true)
@@ -163,7 +163,7 @@ test "each part reads a long attribute once, however many nodes lead to it" (see
   }
 }
 
-test "nor does a :has read one again for each child of the node that it's asked of" {
+test "a :has doesn't read a long attribute again for each child of the node that it's asked of" {
   footer = Item { name: "footer", attributes: Map.of_pairs([("t", "a".repeat(long_value))]) }
   rows = List.filled(size, (1, Item { name: "row" }))
   tree = Metered { tree: nested([(0, Item { name: "list" })].list() + rows + [(0, footer)]) }

@@ -41,7 +41,7 @@ test "a choice can't begin with a relation, even in a :has" {
   expect pick_in_panels(":has(> :is(+ row, label))") == [2]
 }
 
-test "with no choices left, nothing matches" {
+test "an :is or a :where with no choices left matches nothing" {
   part = each(":is()", ":where( )", ":is(#left >, $)")
   expect pick_in_panels(part) == []
   expect pick_in_panels("label:not({part})") == [3]
@@ -73,7 +73,7 @@ test "a choice that never ends is an error" {
   expect refusal(text) == "line 1, column {text.size + 1}: expected )"
 }
 
-test "what's around a group isn't forgiven" {
+test "a slip outside an :is or a :where isn't forgiven" {
   expect refusal(":not(:is(a),)") == "line 1, column 13: expected a selector"
   expect refusal(":has(:is(a,) >)") == "line 1, column 15: expected a selector"
   expect selector.parse_list(":is(a,),") fails _
@@ -85,7 +85,7 @@ test "an unknown pseudo-class isn't forgiven" {
   expect refusal(":not(:where($, :is(a:hovr)))") == "line 1, column 21: unknown pseudo-class :hovr"
 }
 
-test "nor is one that comes after another problem in its choice" {
+test "an unknown pseudo-class isn't forgiven after another problem in its choice" {
   before = each(
     ":is(> ",
     ":is([a>1]",
@@ -141,7 +141,7 @@ const pieces: List<Text> = [
   ":where(#left)",
 ]
 
-test "a group is the choices that can be parsed by themselves" (seed: Int) {
+test "an :is or a :where is the choices that can be parsed by themselves" (seed: Int) {
   var rng = random.new(seed)
   tree = outline(two_panels)
   for _ in 0..50 {

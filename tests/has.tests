@@ -11,13 +11,13 @@ test "a selector in a :has may begin with any relation" {
   expect outline(two_panels).pick_from(1, "panel:has(+ panel)") == [1]
 }
 
-test "the leftmost node is under the node, and is never the node itself" {
+test "the leftmost node of a :has is under the node, and is never the node itself" {
   expect pick_in_panels(":has(row button)") == [0, 1]
   expect pick_in_panels("row:has(panel button)") == []
   expect pick_in_panels(":has(row + row)") == [0, 1]
 }
 
-test "a farther candidate is tried when the nearest one fails" {
+test "a :has tries a farther candidate when the nearest one fails" {
   expect pick_in_panels(":has(row > button:not(.primary))") == [0, 1]
   expect pick_in_panels(":has(> panel > button)") == [0]
   expect outline("a\nb\nc\nb\nd").pick(":has(~ b + d)") == [0, 1, 2]
@@ -42,13 +42,13 @@ test "a :has is blamed whole, on the node that it was asked of" {
     == Mismatch { part: ":has(> label)", offset: 5, node: 1, reason: :failed_test }
 }
 
-test refusal {
-  "a:has(:hovr)"    => "line 1, column 7: unknown pseudo-class :hovr"
-  ":has()"          => "line 1, column 6: expected a selector"
-  ":has(> )"        => "line 1, column 8: expected a selector"
-  ":has(a,)"        => "line 1, column 8: expected a selector"
-  ":has(> > a)"     => "line 1, column 8: expected a selector"
-  ":has(:not(> a))" => "line 1, column 11: expected a selector"
-  ":has"            => "line 1, column 5: expected ("
-  ":has(a"          => "line 1, column 7: expected )"
+test "a broken :has is refused" {
+  expect refusal("a:has(:hovr)") == "line 1, column 7: unknown pseudo-class :hovr"
+  expect refusal(":has()") == "line 1, column 6: expected a selector"
+  expect refusal(":has(> )") == "line 1, column 8: expected a selector"
+  expect refusal(":has(a,)") == "line 1, column 8: expected a selector"
+  expect refusal(":has(> > a)") == "line 1, column 8: expected a selector"
+  expect refusal(":has(:not(> a))") == "line 1, column 11: expected a selector"
+  expect refusal(":has") == "line 1, column 5: expected ("
+  expect refusal(":has(a") == "line 1, column 7: expected )"
 }

@@ -17,11 +17,11 @@ test "a message shows a control character as an escape" {
   expect refusal(text) == "line 1, column 1: unknown pseudo-class {shown}"
 }
 
-test "the name that a caller reads stays decoded" {
+test "an unknown pseudo-class's name stays decoded in the error's problem" {
   expect selector.parse(`:a\a b`) fails ParseError { problem: :unknown_pseudo_class("a\nb"), .. }
 }
 
-test "each character shows as itself, unless it's a control character" {
+test "a message shows each character as itself, unless it's a control character" {
   for code in 1..0x3000 {
     char = Char.of(u32(code)) else panic("these are all characters")
     escape = "\\{code.hex(1)}"

@@ -23,7 +23,7 @@ test "a node that matches has no mismatch" {
   expect mismatch("window > .dark label + button.primary") is none
 }
 
-test "the node's own tests come first, from left to right" {
+test "a mismatch blames the node's own tests first, from left to right" {
   expect blame("dialog > slider.wide") == ("slider", 9, button)
   expect blame("dialog > button.wide#save") == (".wide", 15, button)
   expect blame("button:nth-child( 2n + 1 )") == (":nth-child( 2n + 1 )", 6, button)

@@ -1,7 +1,7 @@
 import selector { ParseError }
 import ./outline { outline, refusal, three_children }
 
-test "names, identifiers and classes" {
+test "names, identifiers and classes match exactly, case included" {
   tree = outline("""
     button #save .primary .wide
     button .wide

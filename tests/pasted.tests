@@ -21,7 +21,7 @@ test "a comment is an error at its slash, even in a choice that would be skipped
   expect selector.parse(text) fails ParseError { line: 1, column: (column), .. }
 }
 
-test "so is the word of after a formula" {
+test "the word of after a formula is an error, even in a choice that would be skipped" {
   (text, column) = each(
     (":not(:is(b:nth-child(1 of b)))", 24),
     (":is($:nth-last-child(odd OF b), c)", 26),
@@ -70,7 +70,7 @@ test "the first error that can't be skipped is the one that's reported" {
   expect selector.parse(":is(:nth-child(2 {rest}))") fails ParseError { column: 18, .. }
 }
 
-test "what only looks like one of them is still skipped" {
+test "what only looks like a comment or an of clause is still skipped" {
   skipped = each(
     `[t="/* x */"] >`,
     `\/*`,

@@ -13,7 +13,7 @@ const window = """
     button
   """
 
-test "each relation" {
+test "each relation leads to the nodes that it names" {
   tree = outline(window)
   expect tree.pick(each("panel > button", "panel>button")) == [5, 7]
   expect tree.pick(each("panel button", "panel \n button ")) == [4, 5, 7]

@@ -11,14 +11,14 @@ fn counts(text: Str) -> (Int, Int, Int) {
   (ids, classes, names)
 }
 
-test counts {
-  "* > * ~ *"                              => (0, 0, 0)
-  "panel label + button"                   => (0, 0, 3)
-  "panel > button.primary:nth-child(2n+1)" => (0, 2, 2)
-  "#a#a.b.b"                               => (2, 2, 0)
-  "[id=a][b]"                              => (0, 2, 0)
-  ":root:hover:only-child:last-of-type"    => (0, 4, 0)
-  "a:empty"                                => (0, 1, 1)
+test "a specificity counts identifiers, classes and names" {
+  expect counts("* > * ~ *") == (0, 0, 0)
+  expect counts("panel label + button") == (0, 0, 3)
+  expect counts("panel > button.primary:nth-child(2n+1)") == (0, 2, 2)
+  expect counts("#a#a.b.b") == (2, 2, 0)
+  expect counts("[id=a][b]") == (0, 2, 0)
+  expect counts(":root:hover:only-child:last-of-type") == (0, 4, 0)
+  expect counts("a:empty") == (0, 1, 1)
 }
 
 test "a negation counts as its most specific selector" {
