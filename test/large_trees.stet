@@ -5,20 +5,14 @@ import selector { Tree }
 const count = 100_000
 const time_limit = 2s
 
-// A list, which is node 0, and its rows, which take their names from `names` in turn. If there's a
-// header, it comes just before the list, and both are in a window. `t` is an attribute of the
-// header, or else of the list.
-data Wide { names: List<Text> = ["row"], t: Text? = none, has_header: Bool = false }
-
-const header = -1
-const window = -2
+// A list, which is node 0 and may have the attribute `t`, and its rows, which take their names from
+// `names` in turn.
+data Wide { names: List<Text> = ["row"], t: Text? = none }
 
 Wide is Tree {
   Node = Int
 
   fn name(self, node: Int) -> Str {
-    if node == window { return "window" }
-    if node == header { return "header" }
     if node == 0 { "list" } else { @names[(node - 1) % @names.size] }
   }
 
@@ -27,23 +21,81 @@ Wide is Tree {
   fn has_state(self, _node: Int, _state: Str) -> Bool { false }
 
   fn attribute(self, node: Int, name: Str) -> Text? {
-    if name == "t" and node == (if @has_header { header } else { 0 }) { @t } else { none }
+    if name == "t" and node == 0 { @t } else { none }
   }
 
   fn parent(self, node: Int) -> Int? {
-    if node > 0 { 0 } else if @has_header and node != window { window } else { none }
+    if node > 0 { 0 } else { none }
   }
 
   fn previous_sibling(self, node: Int) -> Int? {
-    if node > 1 or (@has_header and node == 0) { node - 1 } else { none }
+    if node > 1 { node - 1 } else { none }
   }
 
   fn next_sibling(self, node: Int) -> Int? {
-    if 0 < node < count or node == header { node + 1 } else { none }
+    if 0 < node < count { node + 1 } else { none }
   }
 
   fn first_child(self, node: Int) -> Int? {
-    if node == 0 or node == window { node + 1 } else { none }
+    if node == 0 { 1 } else { none }
+  }
+}
+
+// A window that holds a header with the attribute `t`, and then a list of rows.
+data Headed { t: Text }
+
+type Widget = window | header | list | row(Int)
+
+Headed is Tree {
+  Node = Widget
+
+  fn name(self, node: Widget) -> Str {
+    match node {
+      :window => "window"
+      :header => "header"
+      :list => "list"
+      :row(_) => "row"
+    }
+  }
+
+  fn id(self, _node: Widget) -> Str? { none }
+  fn has_class(self, _node: Widget, _class: Str) -> Bool { false }
+  fn has_state(self, _node: Widget, _state: Str) -> Bool { false }
+
+  fn attribute(self, node: Widget, name: Str) -> Text? {
+    if name == "t" and node is :header { @t } else { none }
+  }
+
+  fn parent(self, node: Widget) -> Widget? {
+    match node {
+      :window => none
+      :header | :list => :window
+      :row(_) => :list
+    }
+  }
+
+  fn previous_sibling(self, node: Widget) -> Widget? {
+    match node {
+      :list => :header
+      :row(number) if number > 1 => :row(number - 1)
+      else => none
+    }
+  }
+
+  fn next_sibling(self, node: Widget) -> Widget? {
+    match node {
+      :header => :list
+      :row(number) if number < count => :row(number + 1)
+      else => none
+    }
+  }
+
+  fn first_child(self, node: Widget) -> Widget? {
+    match node {
+      :window => :header
+      :list => :row(1)
+      :header | :row(_) => none
+    }
   }
 }
 
@@ -96,7 +148,8 @@ fn check_long_attribute() {
   check_pick(list, 0, "row:not([t~=zzz] > *)", count)
   check_pick(list, 0, "[t][t^=R0 i] > row", count)
   check_last_fails(list, ":is(list[t~=zzz] > row) ~ row")
-  check_pick(Wide { t, has_header: true }, window, "header[t~=zzz] + list > row", 0)
+  check_pick(Headed { t }, Widget.window, "header[t~=zzz] + list > row", 0)
+  check_pick(Headed { t }, Widget.window, "header[t~=r99999] + list > row", count)
 }
 
 fn check_many_names() {
