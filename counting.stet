@@ -1,5 +1,7 @@
 // What a pseudo-class such as :nth-child or :last-of-type asks about a node's position.
 
+must only panic explicitly
+
 import ./formula { Formula }
 
 // The end that has position 1.
