@@ -1,7 +1,10 @@
 # selector
-A Stet package that parses stylesheet-like selectors, such as `panel > button.primary:nth-child(2n+1)`, and matches them against any tree. Each selector has a specificity, can pick nodes or test just one, and can say which of its parts failed.
+This Stet package lets your users pick nodes from a tree by writing selectors, as they would in a stylesheet. For example, `panel > button.primary` picks each primary button whose parent is a panel. It works on any tree, such as a toolkit's widgets or an editor's scene, because you supply the functions that read your nodes.
 
-Add it to your program with `stet add PATH/TO/THIS/FOLDER local/selector`. Then give it functions for reading your nodes:
+A selector can also test a single node, and say which of its parts failed. Its specificity ranks it against other selectors that match the same node.
+
+## Getting started
+Add the package to your program with `stet add PATH/TO/THIS/FOLDER local/selector`. Make your type a `Tree`, parse a selector's text with `selector.parse`, and call `pick` with the tree and the node to start from. This is a whole program, and the comments in `main` show what it prints.
 
 ```stet
 import local/selector { Tree }
@@ -67,7 +70,7 @@ demo/main.stet does the same for nested widgets that don't know their parents. `
 ## Calls
 | Call | What it gives |
 |-|-|
-| `parse(text)` | One selector. It fails with a `ParseError`, which has a `problem`, a byte `offset`, a `line` and a `column`. Its message shows a control character as an escape, such as `\1b`, but the name in its `problem` is decoded. |
+| `parse(text)` | One selector, which is called `s` below. It fails with a `ParseError`. |
 | `parse_list(text)` | The selectors in a list such as `a, b`. One bad selector fails the whole list. |
 | `parse(text, states: ["hover"])` | The same, with your own pseudo-classes, which `has_state` answers. One that's named like a built-in one replaces it. |
 | `s.specificity` | Its `ids`, `classes` and `names`, which `<` compares in that order. Attribute tests and pseudo-classes count as classes, but a `:not`, a `:has` or an `:is` counts as its most specific selector, and a `:where` as nothing. |
@@ -75,21 +78,11 @@ demo/main.stet does the same for nested widgets that don't know their parents. `
 | `s.pick_first(tree, start)` | The first of those, or none. The walk stops there. |
 | `pick(list, tree, start)` `pick_first(list, tree, start)` | The same for a list of selectors. A node is picked once if any of them matches it. |
 | `s.matches(tree, node)` | Whether the node matches. |
-| `s.mismatch(tree, node)` | None if it matches. Otherwise, the `part` that failed as it was written, its `offset`, the `node` that it failed on, and a `reason`. Its message shows the part as it was written, control characters included. |
+| `s.mismatch(tree, node)` | None if it matches. Otherwise, the `part` that failed as it was written, its `offset`, the `node` that it failed on, and a `reason`. |
 
-Parts are tried from the node outward, so `a.b > c.d` goes `c`, `.d`, `>`, `a`, `.b`. A mismatch names the first part that no choice of ancestors and siblings gets past, and the nearest node that got that far. A `:not`, a `:has`, an `:is` or a `:where` is one part.
+A `ParseError` has a `problem`, a byte `offset`, a `line` and a `column`. Its message shows a control character as an escape, such as `\1b`, but the name in its `problem` is decoded.
 
-A node's children are its `first_child` and that one's later siblings. Siblings must have the same parent, or all have none, your links must agree with each other and not lead in a circle, and your tree must not change during a call. Nothing checks these, so a circle can hang a match or a pick.
-
-At worst, a pick takes time and memory in proportion to the selector's parts times the tree's nodes, with or without `place` and however many names there are, and so does one match with `:has`. A deep or wide tree takes no more stack than a small one. A long attribute costs its length once for each part that tests it, however many nodes lead to it. With the flag `i`, a pick's time also grows with the length of the selector's value. Your other functions, such as `has_class`, are taken to be quick, and may be asked about a parent again for each of its children.
-
-Any other match takes at worst time and memory in proportion to the selector's parts times the node's ancestors, its siblings and theirs. It only asks for children if it has `:empty`. Nothing is kept between calls, so pick from a long list, since testing its nodes one by one can take the square of its length. For `:nth-child` and `:nth-last-child` you can avoid that by supplying `place`, which says how many siblings are on each side of a node. It has to be right, since it's believed.
-
-Until it returns, a call keeps its own copies of your nodes. Each relation that searches keeps the nodes that it passes. A count such as `:nth-child(odd)` keeps the nodes whose positions it finds, even with no relation, and an attribute test may keep those whose value is long. A pick also holds the nodes that it returns. How much that takes depends on the size of your `Node`:
-- With an index or a handle, a search or a count keeps up to about 60 bytes for each node. So a hundred searches over 100,000 nodes can take 600 MB.
-- A larger node adds its whole size each time that it's kept, and takes longer to copy and compare. A path of `Int`s adds 8 bytes for each level, so in a chain, memory grows with the square of the depth. Picking `label box` or `:nth-child(odd).x` in a chain of 10,000 boxes takes about 400 MB with paths, and under 1 MB with indexes.
-
-So in a very deep tree, use an index or a handle, and not a path. Nothing limits the memory, so limit the length of text from strangers if your tree is very large.
+A selector's parts are tried from the node outward, so `a.b > c.d` goes `c`, `.d`, `>`, `a`, `.b`. A mismatch names the first part that no choice of ancestors and siblings gets past, and the nearest node that got that far. A `:not`, a `:has`, an `:is` or a `:where` is one part. Unlike an error's message, a mismatch's shows the part as it was written, control characters included.
 
 ## Syntax
 | Write | For |
@@ -120,42 +113,69 @@ Four things are errors even in a choice that would be skipped, and the first in 
 
 Case matters, except in built-in pseudo-classes, formulas and flags. Escapes are as in CSS, such as `\:` and `\e9`, but one that names no character is an error. Unlike in CSS, a name may start with a digit, and `[opacity=0.5]` needs no quotes. There are no comments, `of` clauses, namespaces or pseudo-elements.
 
+## Rules that your tree must keep
+A node's children are its `first_child` and that one's later siblings. Nothing checks the following rules, so breaking one can give wrong answers, and a circle can hang a match or a pick.
+- Siblings must have the same parent, or all have none.
+- Your links must agree with each other, and must not lead in a circle.
+- Your tree must not change during a call.
+- You may supply `place`, which says how many siblings are on each side of a node. It has to be right, since it's believed.
+- Your functions have to return for every node that the links lead to. They may panic on other values, such as an index that's out of range.
+
+## Time and memory
+At worst, a pick takes time and memory in proportion to the selector's parts times the tree's nodes, with or without `place` and however many names there are, and so does one match with `:has`. A deep or wide tree takes no more stack than a small one.
+
+Any other match takes at worst time and memory in proportion to the selector's parts times the node's ancestors, its siblings and theirs. It only asks for children if it has `:empty`. Nothing is kept between calls, so pick from a long list, since testing its nodes one by one can take the square of its length. For `:nth-child` and `:nth-last-child` you can avoid that by supplying `place`.
+
+A long attribute costs its length once for each part that tests it, however many nodes lead to it. With the flag `i`, a pick's time also grows with the length of the selector's value. Your other functions, such as `has_class`, are taken to be quick, and may be asked about a parent again for each of its children.
+
+Until it returns, a call keeps its own copies of your nodes. Each relation that searches keeps the nodes that it passes. A count such as `:nth-child(odd)` keeps the nodes whose positions it finds, even with no relation, and an attribute test may keep those whose value is long. A pick also holds the nodes that it returns. How much that takes depends on the size of your `Node`:
+- With an index or a handle, a search or a count keeps up to about 60 bytes for each node. So a hundred searches over 100,000 nodes can take 600 MB.
+- A larger node adds its whole size each time that it's kept, and takes longer to copy and compare. A path of `Int`s adds 8 bytes for each level, so in a chain, memory grows with the square of the depth. Picking `label box` or `:nth-child(odd).x` in a chain of 10,000 boxes takes about 400 MB with paths, and under 1 MB with indexes.
+
+So in a very deep tree, use an index or a handle, and not a path. Nothing limits the memory, so limit the length of text from strangers if your tree is very large.
+
 ## What's proved
-Of any text:
+These are proved of any text:
 - Parsing ends, and never panics, except by running out of stack.
 - A parsed `:not` or `:has` holds at least one selector.
-- If the parser reads a pseudo-class that's neither built in nor declared, the whole parse fails with that name, and with the offset, line and column of its colon. That includes one in a `:not`, a `:has`, an `:is`, a `:where` or a list. No known one is called unknown. Finding the pseudo-classes in a skipped choice, seeing where a name starts and ends, and resolving its escapes, are only tested.
+- If the parser reads a pseudo-class that's neither built in nor declared, the whole parse fails with that name, and with the offset, line and column of its colon. That includes one in a `:not`, a `:has`, an `:is`, a `:where` or a list. No known one is called unknown.
 
-The other proofs start from the parts that the parser made. That those parts say what your text says is only tested. That includes telling `:is` from `:where`, which choices are skipped, a formula's numbers, the order of the parts, and the text and offset that a mismatch gives for one.
-
-Of a selector:
+The other proofs start from the parts that the parser made, and not from your text. These are proved of any selector:
 - Its specificity is the count of its identifiers, classes and names. A `:not`, a `:has` or an `:is` counts as its most specific selector, and a `:where` as nothing. In comparing two, no number of classes makes up for an identifier, and no number of names for a class.
 - A formula selects exactly the positions that it describes, for any step and offset.
 - Matching and picking never overflow or use a bad index, short of counting 2^56 siblings.
 
-Of testing a node:
-- The node matches exactly when some chain of nodes fits, through any nesting of `:not`, `:has`, `:is` and `:where`. An `:is` or a `:where` fits exactly when one of its remaining choices does. Comparing an attribute's value, as in `[a^=v i]`, is only tested.
+These are proved of testing a node, if the tree keeps [its rules](#rules-that-your-tree-must-keep). They take the comparing of an attribute's value as given.
+- The node matches exactly when some chain of nodes fits, through any nesting of `:not`, `:has`, `:is` and `:where`. An `:is` or a `:where` fits exactly when one of its remaining choices does.
 - A formula is given the node's real position, from either end, among all siblings or those of its name, and with or without `place`.
-- There's a mismatch exactly when the node doesn't match. It blames the first part that no chain gets past, gives a node on which that part fails, and has the right reason. That this is the nearest node that the selector led to is only tested.
+- There's a mismatch exactly when the node doesn't match. It blames the first part that no chain gets past, gives a node on which that part fails, and has the right reason.
 - Matching ends. It takes at most (2r + 2)² × (p + 1) steps for p parts, where r counts the node's ancestors, its earlier siblings and theirs. But a pseudo-class is just one step there, however far it walks, so this doesn't limit the time.
 
-Of picking, with a selector or a list:
+These are proved of picking from such a tree, with a selector or a list:
 - A pick is exactly the nodes that match, in the order that `first_child` and `next_sibling` lead to them from the start, and `pick_first` is the first of them.
-- No node is picked twice, and each is the start or is under it. This one is proved only for the example's `Window`.
 - Picking ends.
+- In the example's `Window`, no node is picked twice, and each is the start or is under it.
 
-The proofs about testing and picking suppose that your tree keeps the rules under [Calls](#calls): its links agree and don't lead in a circle, siblings share a parent, `place` is right, and nothing changes during a call. Your functions have to return for every node that the links lead to, but may panic on other values, such as an index that's out of range.
-
-Those proofs are checked for a stand-in for any such tree, for the example's `Window` and for the demo's calls, but not for your own type. A `Window` is also proved to keep the rules if its widgets are listed in outline order, with links that agree. That the demo's tree keeps them is only tested.
+The proofs about testing and picking are checked for a stand-in for any tree that keeps the rules, for the example's `Window` and for the demo's calls, but not for your own type. A `Window` is also proved to keep the rules if its widgets are listed in outline order, with links that agree.
 
 `stet add` still lists some guards and loops as unproved, since it doesn't read the claims. Five of those loops follow your links, so they can only be proved to end for a tree that keeps the rules.
 
 ## What's only tested
-Besides the gaps above, no proof covers:
-- That valid text is accepted and other text is refused, or where an error points, apart from an unknown pseudo-class. That includes refusing comments and `of` clauses.
-- That an error's message has no control character.
-- How much time or memory parsing, matching and picking take, or that `pick_first` stops early.
-- That the limit on nesting keeps them within the stack.
-- That a match without `:has` or `:empty` never asks for children.
+In parsing, these are tested but not proved:
+- Valid text is accepted, and other text is refused, including comments and `of` clauses.
+- The parts say what your text says. That includes telling `:is` from `:where`, which choices are skipped, a formula's numbers, the order of the parts, and the text and offset that a mismatch gives for one.
+- The parser finds the pseudo-classes in a skipped choice, sees where a name starts and ends, and resolves its escapes.
+- An error other than an unknown pseudo-class points at the right place.
+- An error's message has no control character.
 
-Besides examples, the tests compare matches, picks from every start, whole mismatches and specificities with a model that tries every chain. They draw random trees, with and without places, and random selectors and lists, with every kind of test, choices that have to be skipped, and varied escapes, quotes, spaces and case. Others compare an `:is` or a `:where` with its choices parsed one by one, put comments, `of` clauses and near misses of known pseudo-classes anywhere in a selector, or try arbitrary and very long text. To check the time that a match or a pick takes, they count the links that random selectors follow in long lists, deep trees and lists with many names, and the long attributes that they read. The scripts in test/ time picks from 100,000 nodes, and check that a tree without `first_child` doesn't build.
+In matching and picking, these are tested but not proved:
+- An attribute's value is compared correctly, as in `[a^=v i]`.
+- A mismatch's node is the nearest that the selector led to.
+- In a tree other than the example's `Window`, no node is picked twice, or from outside the start.
+- `pick_first` stops early.
+- A match without `:has` or `:empty` never asks for children.
+- The demo's tree keeps the rules.
+
+No proof covers how much time or memory parsing, matching and picking take, or that the limit on nesting keeps them within the stack.
+
+Besides examples, the tests compare matches, picks from every start, whole mismatches and specificities with a model that tries every chain. They draw random trees, with and without places, and random selectors and lists, with every kind of test, choices that have to be skipped, and varied escapes, quotes, spaces and case. Others compare an `:is` or a `:where` with its choices parsed one by one, put comments, `of` clauses and near misses of known pseudo-classes anywhere in a selector, or try arbitrary and very long text. To check the time that a match or a pick takes, they count the links that random selectors follow in long lists, deep trees and lists with many names, and the long attributes that they read. The scripts in test/ time picks from 100,000 nodes, run the example above, and check that a tree without `first_child` doesn't build.
