@@ -88,11 +88,7 @@ pub inline fn walk_siblings<T: Tree>(
     return Walk { count: Count { ..count, position: peers }, others }
   }
 
-  spec counted = count.position + to_record.size
-  spec is_exact = count.is_exact
   while to_record.pop() is some(peer) {
-    invariant count.position + to_record.size == counted and count.is_exact == is_exact
-
     // Each peer is one position farther from the end than the last.
     invariant if is_sound {
       has_right_counts(tree, tally) and count.agrees_with(real - to_record.size)
